@@ -1,0 +1,74 @@
+// What the tests need to know about one group's values.
+
+import math
+import ./explanations { Explanation }
+
+// One value says nothing about how much a group varies, so it has no Summary.
+pub type Summary {
+  pub readonly name: Text,
+  pub readonly size: Size,
+  pub readonly mean: F64,
+  pub readonly standard_deviation: F64,
+
+  // What rounding took from `mean`. With many values far from zero, such as timestamps, that can be
+  // more than the standard error, and would pass for a real difference.
+  mean_remainder: F64,
+
+  // The largest absolute value, which says how coarsely the values are rounded.
+  internal readonly magnitude: F64,
+}
+  claim @size >= 2
+
+// The sums are exact, so the order of the values can't change any digit.
+internal fn summarize(name: Str, values: [F64]) -> Summary {
+  claim if succeeds { result.size == values.size and result.name == name }
+
+  if values.size < 2 { fail Explanation.too_few_values(name, values.size) }
+  var magnitude = 0.0
+  for value in values { magnitude = max(magnitude, value.abs()) }
+
+  // Scaling by a power of two keeps the squares from overflowing or vanishing.
+  (_, exponent) = magnitude.frexp()
+  var scaled = values.map(value => value.ldexp(-exponent))
+  (mean, remainder) = split_mean(scaled)
+  for edit value in scaled { value = value - mean - remainder }
+  variance = math.exact_dot(scaled, scaled) / F64(values.size - 1)
+  standard_deviation = variance.sqrt().ldexp(exponent)
+  if not standard_deviation.is_finite() { fail Explanation.out_of_range }
+
+  Summary {
+    name,
+    size: values.size,
+    mean: mean.ldexp(exponent),
+    standard_deviation,
+    mean_remainder: remainder.ldexp(exponent),
+    magnitude,
+  }
+}
+
+// Returns the rounded mean, and what the true mean exceeds it by.
+fn split_mean(values: [F64]) -> (F64, F64) {
+  count = F64(values.size)
+  var total = math.ExactSum.new()
+  total.add_all(values)
+  rough = total.value() / count
+  total.add_product(-rough, count)
+  excess = total.value() / count
+  mean = rough + excess
+  (mean, excess - (mean - rough))
+}
+
+// This group's mean minus the other's.
+internal fn Summary.minus(self, other: Summary) -> F64 {
+  (@mean - other.mean) + (@mean_remainder - other.mean_remainder)
+}
+
+internal fn Summary.standard_error(self) -> F64 { @standard_deviation / F64(@size).sqrt() }
+
+// Whether the values vary by no more than rounding does in numbers as large as `magnitude`. Testing
+// for exactly zero would miss 0.1 + 0.2 beside 0.3, and find any difference hugely significant.
+internal fn Summary.is_constant_beside(self, magnitude: F64) -> Bool {
+  claim if @standard_deviation == 0.0 and magnitude >= 0.0 { result }
+
+  @standard_deviation <= 10.0 * F64.epsilon() * magnitude
+}

@@ -1,0 +1,75 @@
+// Decides each record's fate: which group it's used in, or why it's left out.
+
+pub table Reason | description: Str {
+  no_group       | "it has no group"
+  other_group    | "its group isn't being compared"
+  no_value       | "it has no value"
+  not_finite     | "its value is infinite or NaN"
+}
+
+// `index` is the record's position in the caller's list, from 0.
+pub data Exclusion { index: Size, reason: Reason }
+
+// `group` is a position in a Roster.
+pub data Reading { group: Size, value: F64 }
+pub type Fate = used(Reading) | excluded(Reason)
+
+// The groups that are being compared, in the order they were first added.
+pub type Roster<G: Key + Owned> { positions: Map<G, Size> }
+
+pub fn Roster.new() -> Roster<G> { Roster { positions: Map() } }
+
+pub fn Roster.add(edit self, take group: G) {
+  if not @positions.has(group) { @positions.put(group, @positions.size) }
+}
+
+pub fn Roster.names<G: Key + Owned + Shown + Copy>(self) -> List<Text> {
+  @positions.keys().map(group => "{group}")
+}
+
+pub fn Roster.fate_of(self, group: G?, value: F64?) -> Fate {
+  claim (result is :used(_))
+    == (group is some(g) and @positions.has(g) and value is some(v) and v.is_finite())
+  claim if result is :used(reading) {
+    value == reading.value and group is some(g) and @positions.get(g) == reading.group
+  }
+
+  known = group else return :excluded(:no_group)
+  position = @positions.get(known) else return :excluded(:other_group)
+  number = value else return :excluded(:no_value)
+  if not number.is_finite() { return :excluded(:not_finite) }
+  :used(Reading { group: position, value: number })
+}
+
+pub fn count_used(fates: [Fate]) -> Size { fates.count(fate => fate is :used(_)) }
+
+pub fn exclusions(fates: [Fate]) -> List<Exclusion> {
+  claim result.size + count_used(fates) == fates.size
+  claim every item in result { fates.get(item.index) == :excluded(item.reason) }
+  claim every i in 1..result.size { result[i - 1].index < result[i].index }
+
+  var excluded = List<Exclusion>()
+  for index, fate in fates {
+    invariant excluded.size + count_used(fates[..index]) == index
+    invariant every item in excluded { item.index < index }
+
+    if fate is :excluded(reason) { excluded.push(Exclusion { index, reason }) }
+  }
+
+  excluded
+}
+
+// The used values of each group, in the records' order.
+pub fn values_by_group(fates: [Fate], group_count: Size) -> List<List<F64>> {
+  claim result.size == group_count
+  claim result.sum(values => values.size) == count_used(fates)
+
+  var groups = List.filled(group_count, List<F64>())
+  for index, fate in fates {
+    invariant groups.sum(values => values.size) == count_used(fates[..index])
+
+    if fate is :used(reading) { groups[reading.group].push(reading.value) }
+  }
+
+  groups
+}

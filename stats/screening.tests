@@ -1,0 +1,28 @@
+fn roster_of(groups: [Int]) -> Roster<Int> {
+  var roster = Roster<Int>.new()
+  for group in groups { roster.add(group) }
+  roster
+}
+
+expect roster_of([20, 10, 20]).names() == ["20", "10"]
+
+fn fate(group: Int?, value: F64?) -> Fate { roster_of([20, 10, 20]).fate_of(group, value) }
+
+expect fate(20, 1.5) == :used(Reading { group: 0, value: 1.5 })
+expect fate(10, 0.0) == :used(Reading { group: 1, value: 0.0 })
+
+test fate {
+  none, none         => :excluded(:no_group)
+  30, none           => :excluded(:other_group)
+  10, none           => :excluded(:no_value)
+  10, F64.nan()      => :excluded(:not_finite)
+  10, F64.infinity() => :excluded(:not_finite)
+}
+
+test "values go to their groups, and the rest are listed by position" {
+  fates = [fate(10, 1.0), fate(30, 2.0), fate(20, 3.0), fate(10, none), fate(10, 5.0)]
+  expect count_used(fates) == 3
+  expect values_by_group(fates, 2) == [[3.0], [1.0, 5.0]]
+  expect exclusions(fates)
+    == [Exclusion { index: 1, reason: :other_group }, Exclusion { index: 3, reason: :no_value }]
+}

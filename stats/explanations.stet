@@ -1,14 +1,20 @@
 // Why there's no verdict. The tests fail with one of these, and a report holds it.
 
 pub type Explanation =
+  | too_few_groups(Size)        // How many distinct groups there are.
   | too_few_values(Text, Size)  // A group's name, and how many usable values it has.
+  | constant_groups
   | out_of_range
 
 Explanation is Shown {
   fn text(self) -> Text {
     match self {
+      :too_few_groups(count) =>
+        "found {count.with_noun("group", "groups")}, and a test needs at least 2"
       :too_few_values(group, size) =>
         "{group} has {size.with_noun("usable value", "usable values")}, and a test needs at least 2"
+      :constant_groups =>
+        "the values don't vary within any group, so there's no noise to judge a difference against"
       :out_of_range =>
         "the results would be too large or too small for floating point, so use other units"
     }

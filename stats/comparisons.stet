@@ -1,0 +1,105 @@
+// Turns an estimated difference into its interval, p values, effect sizes and verdict. Every
+// interval that a caller sees is made here.
+
+import ./distributions { t_critical, t_two_tails, t_upper_tail }
+import ./explanations { Explanation }
+import ./summaries { Summary }
+import ./verdicts { Interval, Margin, Verdict }
+
+// Levels under a half are refused because 0.05 is surely a significance level passed by mistake,
+// and its narrow interval would lie inside almost any margin.
+pub type Confidence = F64 where 0.5 <= it < 1.0
+
+pub data Criteria { confidence: Confidence, margin: Margin? }
+
+pub table Method | title: Str {
+  welch          | "Welch's t test"
+  student        | "Student's t test"
+}
+
+// A standard deviation or a standard error, with the degrees of freedom it was estimated on.
+pub data Spread { value: F64, degrees: F64 }
+
+// `error` is the difference's standard error, and `deviation` is the unit of its effect size.
+pub data Estimate { method: Method, difference: F64, error: Spread, deviation: Spread }
+
+pub type Comparison {
+  pub readonly method: Method,
+  pub readonly first: Summary,
+  pub readonly second: Summary,
+
+  // The first group's mean minus the second's.
+  pub readonly difference: F64,
+  pub readonly interval: Interval,
+  pub readonly confidence: Confidence,
+  pub readonly margin: Margin?,
+  pub readonly verdict: Verdict,
+
+  pub readonly standard_error: F64,
+  pub readonly t: F64,
+  pub readonly degrees_of_freedom: F64,
+
+  // Two-sided, against there being no difference.
+  pub readonly p_value: F64,
+
+  // The larger p of the two one-sided tests against the margin's ends, if there's a margin.
+  pub readonly equivalence_p_value: F64?,
+
+  pub readonly cohens_d: F64,
+
+  // Cohen's d, corrected for its upward bias in small groups.
+  pub readonly hedges_g: F64,
+}
+  claim (@verdict == :equivalent)
+    == (@margin is some(margin) and -margin < @interval.low and @interval.high < margin)
+  claim (@verdict == :inconclusive)
+    == (@verdict != :equivalent and @interval.low <= 0.0 <= @interval.high)
+  claim @interval.low <= @difference <= @interval.high
+  claim @interval.low.is_finite() and @interval.high.is_finite()
+
+  // What a caller relies on when they treat equivalent groups as interchangeable.
+  claim if @verdict == :equivalent { @margin is some(margin) and @difference.abs() < margin }
+
+pub fn compare(
+  first: Summary,
+  second: Summary,
+  estimate: Estimate,
+  criteria: Criteria,
+) -> Comparison {
+  claim if succeeds {
+    result.margin == criteria.margin and result.confidence == criteria.confidence
+  }
+
+  difference = estimate.difference
+  error = estimate.error
+
+  // A smaller error has lost digits to underflow.
+  if not (F64.smallest_normal() <= error.value <= F64.max_value()) { fail Explanation.out_of_range }
+  reach = t_critical(1.0 - criteria.confidence, error.degrees) * error.value
+  low = difference - reach
+  high = difference + reach
+  if not (low.is_finite() and high.is_finite()) { fail Explanation.out_of_range }
+
+  interval = Interval { low, high }
+  t = difference / error.value
+  cohens_d = difference / estimate.deviation.value
+  Comparison {
+    method: estimate.method,
+    first,
+    second,
+    difference,
+    interval,
+    confidence: criteria.confidence,
+    margin: criteria.margin,
+    verdict: interval.verdict(criteria.margin),
+    standard_error: error.value,
+    t,
+    degrees_of_freedom: error.degrees,
+    p_value: t_two_tails(t, error.degrees),
+    equivalence_p_value: criteria.margin.map(
+      margin => t_upper_tail((margin - difference.abs()) / error.value, error.degrees)
+    ),
+    cohens_d,
+    hedges_g: cohens_d * (1.0 - 3.0 / (4.0 * estimate.deviation.degrees - 1.0)),
+  }
+}

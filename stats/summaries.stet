@@ -63,6 +63,8 @@ internal fn Summary.minus(self, other: Summary) -> F64 {
   (@mean - other.mean) + (@mean_remainder - other.mean_remainder)
 }
 
+internal fn Summary.degrees(self) -> F64 { F64(@size - 1) }
+
 internal fn Summary.standard_error(self) -> F64 { @standard_deviation / F64(@size).sqrt() }
 
 // Whether the values vary by no more than rounding does in numbers as large as `magnitude`. Testing

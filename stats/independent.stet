@@ -1,0 +1,82 @@
+// Groups whose records have nothing to do with each other's.
+
+import math
+import ./comparisons { Comparison, Criteria, Estimate, Spread, compare }
+import ./explanations { Explanation }
+import ./summaries { Summary, summarize }
+
+// Whether the groups are assumed to vary equally. Welch's tests don't assume so.
+pub type Variances = unequal | equal
+
+// Groups that are large enough, and vary enough, to test.
+pub type Groups {
+  pub readonly summaries: List<Summary>,
+  pub readonly variances: Variances,
+  pub readonly pooled: Spread,
+}
+  claim @summaries.size >= 2
+
+pub fn Groups.new(names: [Text], values: [List<F64>], variances: Variances) -> Groups {
+  require names.size == values.size
+
+  claim if succeeds {
+    result.summaries.map(group => group.size) == values.map(group => group.size)
+  }
+
+  if names.size < 2 { fail Explanation.too_few_groups(names.size) }
+  var summaries = List<Summary>(), magnitude = 0.0
+  for at, name in names {
+    summary = summarize(name, values[at])
+    magnitude = max(magnitude, summary.magnitude)
+    summaries.push(summary)
+  }
+
+  if summaries.all(group => group.is_constant_beside(magnitude)) {
+    fail Explanation.constant_groups
+  }
+
+  Groups { summaries, variances, pooled: pool(summaries) }
+}
+
+pub fn Groups.compare(self, first_at: Size, second_at: Size, criteria: Criteria) -> Comparison {
+  first = @summaries[first_at]
+  second = @summaries[second_at]
+  difference = first.minus(second)
+  estimate = match @variances {
+    :unequal => Estimate {
+      method: :welch,
+      difference,
+      error: welch_error(first, second),
+      deviation: pool([first, second]),
+    }
+    :equal => Estimate {
+      method: :student,
+      difference,
+      error: student_error(first, second, @pooled),
+      deviation: @pooled,
+    }
+  }
+
+  compare(first, second, estimate, criteria)
+}
+
+fn student_error(first: Summary, second: Summary, pooled: Spread) -> Spread {
+  Spread { ..pooled, value: pooled.value * (1.0 / F64(first.size) + 1.0 / F64(second.size)).sqrt() }
+}
+
+// The Welch-Satterthwaite formula, in shares of the variance so that nothing overflows.
+fn welch_error(first: Summary, second: Summary) -> Spread {
+  value = first.standard_error().hypot(second.standard_error())
+  terms = [first, second].map(group => (group.standard_error() / value).powi(4) / group.degrees())
+  Spread { value, degrees: 1.0 / terms.sum() }
+}
+
+// The standard deviation that the groups would have in common.
+fn pool(groups: [Summary]) -> Spread {
+  var largest = 0.0
+  for group in groups { largest = max(largest, group.standard_deviation) }
+
+  degrees = groups.sum(group => group.degrees())
+  squares = groups.map(group => group.degrees() * (group.standard_deviation / largest).powi(2))
+  Spread { value: largest * (math.exact_sum(squares) / degrees).sqrt(), degrees }
+}

@@ -1,0 +1,26 @@
+// What every test returns: what became of the records, and what was found.
+
+import ./explanations { Explanation }
+import ./screening { Exclusion, Fate, count_used, exclusions }
+
+pub type Outcome<Finding: Owned> = tested(Finding) | untestable(Explanation)
+
+pub data Report<Finding: Owned> {
+  // How many records passed screening, even if they then turned out to be untestable.
+  used: Size,
+
+  // All the other records, in their order.
+  excluded: List<Exclusion>,
+  outcome: Outcome<Finding>,
+}
+
+pub fn report<Finding: Owned>(fates: [Fate], take outcome: Outcome<Finding>) -> Report<Finding> {
+  Report { used: count_used(fates), excluded: exclusions(fates), outcome }
+}
+
+// Whether each of `count` records is either counted as used or listed once as excluded.
+pub spec fn Report.accounts_for(self, count: Int) -> Bool {
+  @used + @excluded.size == count
+    and (every item in @excluded { item.index < count })
+    and (every i in 1..@excluded.size { @excluded[i - 1].index < @excluded[i].index })
+}

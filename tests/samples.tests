@@ -1,0 +1,27 @@
+// Records for the tests, and short ways to read a report.
+
+import groupmeans { Explanation, Report }
+
+pub data Row { value: F64?, group: Text?, key: Int? = none }
+
+// Each value's key is its position.
+pub fn rows(group: Str, values: [F64]) -> List<Row> {
+  List.filled_by(values.size, at => Row { value: values[at], group, key: at })
+}
+
+// Extra hours of sleep that ten patients got from each of two drugs (Student, 1908).
+pub fn sleep() -> List<Row> {
+  rows("a", [0.7, -1.6, -0.2, -1.2, -0.1, 3.4, 3.7, 0.8, 0.0, 2.0])
+    + rows("b", [1.9, 0.8, 1.1, 0.1, -0.1, 4.4, 5.5, 1.6, 4.6, 3.4])
+}
+
+pub fn finding<Finding: Owned + Copy>(report: Report<Finding>) -> Finding {
+  match report.outcome {
+    :tested(found) => found
+    :untestable(why) => panic("no verdict: {why}")
+  }
+}
+
+pub fn explanation<Finding: Owned>(report: Report<Finding>) -> Explanation? {
+  if report.outcome is :untestable(why) { why } else { none }
+}

@@ -1,0 +1,90 @@
+// The reference values were worked out from the textbook's formulas with mpmath.
+
+import groupmeans { Comparison, Report, Variances, unpaired }
+import /stats/helpers { is_close }
+import ./samples { Row, explanation, finding, rows, sleep }
+
+fn a_against_b(records: [Row], variances: Variances = :unequal) -> Report<Comparison> {
+  unpaired(records, row => row.value, row => row.group, "a", "b", variances: variances)
+}
+
+test "Welch's test is the default" {
+  report = unpaired(sleep(), row => row.value, row => row.group, "a", "b")
+  found = finding(report)
+  expect report.used == 20 and report.excluded.is_empty()
+  expect found.method == :welch and found.verdict == :inconclusive
+  expect found.first.name == "a" and is_close(found.first.mean, 0.75)
+  expect is_close(found.difference, -1.58) and is_close(found.t, -1.86081346748685)
+  expect is_close(found.degrees_of_freedom, 17.7764735161785)
+  expect is_close(found.p_value, 0.0793941401873581)
+  expect is_close(found.interval.low, -3.36548323071171)
+  expect is_close(found.interval.high, 0.205483230711711)
+  expect is_close(found.cohens_d, -0.83218108134954)
+  expect is_close(found.hedges_g, -0.83218108134954 * 68.0 / 71.0)
+}
+
+test "Welch's and Student's tests part ways on groups of different sizes" {
+  welch = finding(a_against_b(sleep()[..14]))
+  expect is_close(welch.degrees_of_freedom, 11.8246361582929)
+  expect is_close(welch.p_value, 0.745626037676009)
+  expect is_close(welch.cohens_d, -0.141194928648141)
+
+  student = finding(a_against_b(sleep()[..14], :equal))
+  expect student.method == :student and student.degrees_of_freedom == 12.0
+  expect is_close(student.p_value, 0.815393982699241)
+  expect is_close(student.interval.high, 1.82908005630056)
+  expect is_close(student.cohens_d, -0.141194928648141)
+}
+
+test "equivalence is judged by the interval at the chosen confidence" {
+  at_90 = finding(unpaired(sleep(), row => row.value, row => row.group, "a", "b", 3.2, 0.90))
+  expect at_90.verdict == :equivalent and is_close(at_90.interval.low, -3.05338149733161)
+  expect at_90.equivalence_p_value is some(p) and is_close(p, 0.0363437352805123)
+
+  at_95 = finding(unpaired(sleep(), row => row.value, row => row.group, "a", "b", 3.2))
+  expect at_95.verdict == :inconclusive
+}
+
+test "unusable records are listed, and don't move the result" {
+  unusable = [
+    Row { value: none, group: "a" },
+    Row { value: F64.nan(), group: "b" },
+    Row { value: 1.0, group: "c" },
+    Row { value: 1.0, group: none },
+  ]
+
+  report = a_against_b(copy unusable[..] + sleep())
+  expect report.used == 20 and report.outcome == a_against_b(sleep()).outcome
+  expect report.excluded.map(item => (item.index, item.reason))
+    == [(0, :no_value), (1, :not_finite), (2, :other_group), (3, :no_group)]
+}
+
+test "groups that are too small get an explanation" {
+  variances = each(Variances.all)
+  expect explanation(a_against_b([], variances)) == :too_few_values("a", 0)
+  expect explanation(a_against_b(sleep()[..10], variances)) == :too_few_values("b", 0)
+  expect explanation(a_against_b(sleep()[..11], variances)) == :too_few_values("b", 1)
+  expect explanation(a_against_b(sleep()[..12], variances)) is none
+}
+
+test "groups that are too constant get an explanation" {
+  variances = each(Variances.all)
+  steady = rows("a", [0.3, F64(0.3).nextafter(1.0), 0.3])
+  expect explanation(a_against_b(steady + rows("b", [0.0, 0.0]), variances)) == :constant_groups
+  expect explanation(a_against_b(steady + rows("b", [1e-30, 2e-30]), variances)) == :constant_groups
+  expect explanation(a_against_b(steady + rows("b", [1.0, 2.0]), variances)) is none
+}
+
+test "a group can't be compared with itself" {
+  report = unpaired(sleep(), row => row.value, row => row.group, "a", "a")
+  expect explanation(report) == :too_few_groups(1)
+}
+
+type Arm = drug | placebo
+data Patient { arm: Arm, score: F64 }
+
+test "records and groups can be of any type, and needn't be optional" {
+  patients = List.filled_by(6, at => Patient { arm: Arm.all[at % 2], score: F64(at) })
+  found = finding(unpaired(patients, p => p.score, p => p.arm, Arm.placebo, Arm.drug))
+  expect found.first.name == "placebo" and found.difference == 1.0
+}

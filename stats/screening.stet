@@ -5,6 +5,9 @@ pub table Reason | description: Str {
   other_group    | "its group isn't being compared"
   no_value       | "it has no value"
   not_finite     | "its value is infinite or NaN"
+  no_key         | "it has no pairing key"
+  no_partner     | "no usable record in the other group has its key"
+  ambiguous_key  | "its key is on several usable records of one group"
 }
 
 // `index` is the record's position in the caller's list, from 0.

@@ -13,10 +13,58 @@ type Holder = only(Size) | several
 
 fn is_in(fate: Fate, group: Size) -> Bool { fate is :used(reading) and reading.group == group }
 
+// Whether the record at `at` is usable, is in `group` and has `key`.
+spec fn holds<K: Exact + Equal>(fates: [Fate], keys: [K?], at: Int, group: Int, key: K) -> Bool {
+  0 <= at < fates.size
+    and at < keys.size
+    and keys[at] == key
+    and fates[at] is :used(reading)
+    and reading.group == group
+}
+
+spec fn holds_alone<K: Exact + Equal>(
+  fates: [Fate],
+  keys: [K?],
+  at: Int,
+  group: Int,
+  key: K,
+) -> Bool {
+  holds(fates, keys, at, group, key)
+    and every other in 0..fates.size { other == at or not holds(fates, keys, other, group, key) }
+}
+
+// Whether the two records have the same key, and each is the only one in its group that does.
+spec fn are_partners<K: Exact + Equal>(fates: [Fate], keys: [K?], first: Int, second: Int) -> Bool {
+  0 <= first < keys.size
+    and keys[first] is some(key)
+    and holds_alone(fates, keys, first, 0, key)
+    and holds_alone(fates, keys, second, 1, key)
+}
+
 // `keys` has each record's key. If a key is repeated within a group, all of its records are
 // excluded, since choosing among them would make the result depend on their order.
 pub fn match_pairs<K: Key + Owned + Copy>(fates: [Fate], keys: [K?]) -> Matching {
   require keys.size == fates.size
+
+  claim every pair in result.pairs { are_partners(fates, keys, pair.first, pair.second) }
+  claim every first in 0..fates.size {
+    every second in 0..fates.size {
+      if are_partners(fates, keys, first, second) { result.pairs.has(Pair { first, second }) }
+    }
+  }
+
+  // No measurement is counted twice, and none is counted as used without being in a pair.
+  claim every i in 0..result.pairs.size {
+    every j in 0..i {
+      result.pairs[i].first != result.pairs[j].first
+        and result.pairs[i].second != result.pairs[j].second
+    }
+  }
+
+  claim result.fates.size == fates.size and count_used(result.fates) == 2 * result.pairs.size
+  claim every pair in result.pairs {
+    result.fates[pair.first] is :used(_) and result.fates[pair.second] is :used(_)
+  }
 
   firsts = holders(fates, keys, 0)
   seconds = holders(fates, keys, 1)
@@ -29,10 +77,22 @@ pub fn match_pairs<K: Key + Owned + Copy>(fates: [Fate], keys: [K?]) -> Matching
 
   var pairs = List<Pair>()
   for first, maybe_key in keys {
+    invariant matched.size == fates.size and count_used(matched) == 2 * pairs.size
+    invariant every pair in pairs {
+      pair.first < first and are_partners(fates, keys, pair.first, pair.second)
+    }
+
+    invariant every at in 0..fates.size {
+      (matched[at] is :used(_)) == pairs.any(pair => pair.first == at or pair.second == at)
+    }
+
     key = maybe_key else continue
     if firsts.get(key) == :only(first) and seconds.get(key) is some(:only(second)) {
+      prove are_partners(fates, keys, first, second)
+      prove matched[first] is :excluded(_) and matched[second] is :excluded(_)
       pairs.push(Pair { first, second })
       matched[first] = fates[first]
+      prove count_used(matched) == 2 * pairs.size - 1
       matched[second] = fates[second]
     }
   }
@@ -43,8 +103,34 @@ pub fn match_pairs<K: Key + Owned + Copy>(fates: [Fate], keys: [K?]) -> Matching
 fn holders<K: Key + Owned + Copy>(fates: [Fate], keys: [K?], group: Size) -> Map<K, Holder> {
   require keys.size == fates.size
 
+  claim every key: K {
+    every at in 0..fates.size {
+      (result.get(key) == :only(at)) == holds_alone(fates, keys, at, group, key)
+    }
+  }
+
+  claim every _, holder in result {
+    if holder is :only(at) { at < fates.size }
+  }
+
   var found = Map<K, Holder>()
   for at, fate in fates {
+    invariant every key: K {
+      found.has(key) == any i in 0..at { holds(fates, keys, i, group, key) }
+    }
+
+    invariant every key: K {
+      if found.get(key) is some(:only(only)) {
+        only < at and every i in 0..at { holds(fates, keys, i, group, key) == (i == only) }
+      }
+    }
+
+    invariant every key: K {
+      every i in 0..at {
+        if holds_alone(fates, keys, i, group, key) { found.get(key) == :only(i) }
+      }
+    }
+
     if is_in(fate, group) and keys[at] is some(key) {
       found.put(key, if found.has(key) { :several } else { :only(at) })
     }

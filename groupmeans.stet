@@ -11,6 +11,8 @@ pub module
 import ./stats/comparisons { Criteria }
 import ./stats/explanations
 import ./stats/independent { Groups }
+import ./stats/paired { compare_pairs }
+import ./stats/pairing { match_pairs }
 import ./stats/reports { report }
 import ./stats/screening { Roster, values_by_group }
 import ./stats/summaries
@@ -63,4 +65,36 @@ pub fn unpaired<Record, Group: Key + Owned + Copy + Shown>(
   }
 
   report(fates, :tested(found))
+}
+
+// Compares two groups by a paired t test, on records that are matched by their keys. The difference
+// is `first`'s mean minus `second`'s. A margin adds an equivalence test.
+pub fn paired<Record, Group: Key + Owned + Copy + Shown, PairKey: Key + Owned + Copy>(
+  records: [Record],
+  value_of: pure fn(Record) -> F64?,
+  group_of: pure fn(Record) -> Group?,
+  key_of: pure fn(Record) -> PairKey?,
+  first: Group,
+  second: Group,
+  margin: Margin? = none,
+  confidence: Confidence = 0.95,
+) -> Report<Comparison> {
+  claim result.accounts_for(records.size)
+  claim if result.outcome is :tested(found) {
+    found.margin == margin
+      and found.confidence == confidence
+      and found.first.size == found.second.size
+      and found.first.size + found.second.size == result.used
+  }
+
+  var roster = Roster<Group>.new()
+  roster.add(first)
+  roster.add(second)
+  fates = records.map(record => roster.fate_of(group_of(record), value_of(record)))
+  matching = match_pairs(fates, records.map(record => key_of(record)))
+  found = compare_pairs(roster.names(), matching, Criteria { confidence, margin }) catch why {
+    return report(matching.fates, :untestable(why))
+  }
+
+  report(matching.fates, :tested(found))
 }

@@ -15,6 +15,7 @@ pub data Criteria { confidence: Confidence, margin: Margin? }
 pub table Method | title: Str {
   welch          | "Welch's t test"
   student        | "Student's t test"
+  paired         | "Paired t test"
 }
 
 // A standard deviation or a standard error, with the degrees of freedom it was estimated on.

@@ -1,0 +1,78 @@
+// The reference values were worked out from the textbook's formulas with mpmath.
+
+import groupmeans { Comparison, Margin, Report, paired }
+import /stats/helpers { is_close }
+import ./samples { Row, explanation, finding, rows, sleep }
+
+fn a_against_b(records: [Row], margin: Margin? = none) -> Report<Comparison> {
+  paired(records, row => row.value, row => row.group, row => row.key, "a", "b", margin)
+}
+
+test "pairing finds the difference that the unpaired test misses" {
+  report = a_against_b(sleep())
+  found = finding(report)
+  expect report.used == 20 and report.excluded.is_empty()
+  expect found.method == :paired and found.verdict == :different
+  expect is_close(found.difference, -1.58) and is_close(found.t, -4.06212768338204)
+  expect found.degrees_of_freedom == 9.0 and is_close(found.p_value, 0.00283289019738427)
+  expect is_close(found.interval.low, -2.45988576327698)
+  expect is_close(found.interval.high, -0.700114236723017)
+  expect is_close(found.cohens_d, -1.28455756259105)
+  expect is_close(found.hedges_g, -1.28455756259105 * 32.0 / 35.0)
+}
+
+test "a margin has to hold the whole interval, and not just the difference" {
+  wide = finding(a_against_b(sleep(), 2.5))
+  expect wide.verdict == :equivalent
+  expect wide.equivalence_p_value is some(p) and is_close(p, 0.0211168602465008)
+  expect finding(a_against_b(sleep(), 2.4)).verdict == :different
+}
+
+test "records are matched by key, and not by position" {
+  expect a_against_b(sleep()[10..].reversed() + copy sleep()[..10]) == a_against_b(sleep())
+}
+
+test "records without exactly one partner are listed, and don't move the result" {
+  strays = [
+    Row { value: 1.0, group: "a", key: none },
+    Row { value: 1.0, group: "a", key: 20 },
+    Row { value: none, group: "b", key: 20 },
+    Row { value: 1.0, group: "a", key: 21 },
+    Row { value: 2.0, group: "b", key: 21 },
+    Row { value: 3.0, group: "b", key: 21 },
+    Row { value: none, group: "a", key: 0 },
+    Row { value: 1.0, group: "c", key: 0 },
+  ]
+
+  report = a_against_b(copy strays[..] + sleep())
+  expect report.used == 20 and report.outcome == a_against_b(sleep()).outcome
+  expect report.excluded.map(item => (item.index, item.reason)) == [
+    (0, :no_key),
+    (1, :no_partner),
+    (2, :no_value),
+    (3, :ambiguous_key),
+    (4, :ambiguous_key),
+    (5, :ambiguous_key),
+    (6, :no_value),
+    (7, :other_group),
+  ]
+}
+
+test "too few pairs get an explanation" {
+  expect explanation(a_against_b([])) == :too_few_pairs(0)
+  expect explanation(a_against_b(sleep()[..11])) == :too_few_pairs(1)
+  expect explanation(a_against_b(sleep()[..12])) is none
+
+  itself = paired(sleep(), row => row.value, row => row.group, row => row.key, "a", "a")
+  expect explanation(itself) == :too_few_groups(1)
+}
+
+test "differences that only rounding tells apart get an explanation" {
+  records = rows("a", [1000.1, 2000.2, 70000.3]) + rows("b", [1000.0, 2000.1, 70000.2])
+  expect explanation(a_against_b(records, 1.0)) == :constant_differences
+}
+
+test "differences that overflow get an explanation" {
+  records = rows("a", [1e308, 1.5e308]) + rows("b", [-1e308, -1.2e308])
+  expect explanation(a_against_b(records)) == :out_of_range
+}

@@ -5,6 +5,7 @@ pub type Explanation =
   | too_few_values(Text, Size)  // A group's name, and how many usable values it has.
   | too_few_pairs(Size)
   | constant_groups
+  | constant_group(Text)  // Its name. Only Welch's analysis of variance needs every group to vary.
   | constant_differences
   | out_of_range
 
@@ -19,6 +20,8 @@ Explanation is Shown {
         "found {count.with_noun("complete pair", "complete pairs")}, and a test needs at least 2"
       :constant_groups =>
         "the values don't vary within any group, so there's no noise to judge a difference against"
+      :constant_group(group) =>
+        "{group} doesn't vary, and Welch's analysis of variance needs every group to"
       :constant_differences =>
         "every pair differs by the same amount, so there's no noise to judge it against"
       :out_of_range =>

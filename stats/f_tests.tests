@@ -1,0 +1,44 @@
+// The reference values were worked out from the textbook's formulas with mpmath.
+
+import ./helpers { is_close }
+import ./independent { Variances }
+
+fn tested(values: [List<F64>], variances: Variances) -> FTest {
+  f_test(Groups(List.filled_by(values.size, at => "group {at}"), values, variances))
+}
+
+const uneven: List<List<F64>> = [
+  [4.17, 5.58, 5.18, 6.11],
+  [4.81, 4.17, 4.41, 3.59, 5.87, 3.83, 6.03, 4.89, 4.32, 4.69],
+  [6.31, 5.12, 5.54, 5.50, 5.37, 5.29, 4.92],
+  [1.9, 0.8, 1.1, 0.1, -0.1, 4.4, 5.5, 1.6, 4.6, 3.4],
+]
+
+test "Fisher's test matches the reference, in any units" {
+  unit = each(1.0, 1e-300, 1e300)
+  found = tested(uneven.map(values => values.map(x => x * unit)), :equal)
+  expect found.numerator_degrees == 3.0 and found.denominator_degrees == 27.0
+  expect is_close(found.f, 10.4601034280559) and is_close(found.p_value, 9.67788299931498e-5)
+  expect is_close(found.eta_squared, 0.537515304927692)
+  expect is_close(found.omega_squared, 0.477941427863077)
+}
+
+test "Welch's test matches the reference, in any units" {
+  unit = each(1.0, 1e-300, 1e300)
+  found = tested(uneven.map(values => values.map(x => x * unit)), :unequal)
+  expect found.numerator_degrees == 3.0 and is_close(found.denominator_degrees, 10.8629571230367)
+  expect is_close(found.f, 7.8325062440507) and is_close(found.p_value, 0.00461548359974579)
+  expect is_close(found.eta_squared, 0.537515304927692)
+}
+
+test "equal means give an F of 0 and a p of 1" {
+  found = tested([[1.0, 3.0], [0.0, 4.0], [1.0, 2.0, 3.0]], each(Variances.all))
+  expect found.f == 0.0 and found.p_value == 1.0
+  expect found.eta_squared == 0.0 and found.omega_squared < 0.0
+}
+
+test "one constant group stops Welch's test, but not Fisher's" {
+  values: List<List<F64>> = [[1.0, 3.0], [2.0, 2.0], [4.0, 6.0]]
+  expect tested(values, :unequal) fails :constant_group("group 1")
+  expect is_close(tested(values, :equal).f, 4.5)
+}

@@ -8,8 +8,10 @@
 
 pub module
 
+import ./stats/analyses { analyze }
 import ./stats/comparisons { Criteria }
 import ./stats/explanations
+import ./stats/f_tests
 import ./stats/independent { Groups }
 import ./stats/paired { compare_pairs }
 import ./stats/pairing { match_pairs }
@@ -29,6 +31,8 @@ pub type Reason = screening.Reason
 pub type Explanation = explanations.Explanation
 
 pub type Comparison = comparisons.Comparison
+pub type Analysis = analyses.Analysis
+pub type FTest = f_tests.FTest
 pub type Method = comparisons.Method
 pub type Summary = summaries.Summary
 pub type Interval = verdicts.Interval
@@ -97,4 +101,38 @@ pub fn paired<Record, Group: Key + Owned + Copy + Shown, PairKey: Key + Owned + 
   }
 
   report(matching.fates, :tested(found))
+}
+
+// Compares all the groups that the records name by one-way analysis of variance: Welch's, or
+// Fisher's if the variances are `:equal`. A margin adds an equivalence test of every pair.
+pub fn anova<Record, Group: Key + Owned + Copy + Shown>(
+  records: [Record],
+  value_of: pure fn(Record) -> F64?,
+  group_of: pure fn(Record) -> Group?,
+  margin: Margin? = none,
+  confidence: Confidence = 0.95,
+  variances: Variances = :unequal,
+) -> Report<Analysis> {
+  claim result.accounts_for(records.size)
+  claim if result.outcome is :tested(found) {
+    found.widest.margin == margin
+      and found.widest.confidence == confidence
+      and found.groups().sum(group => group.size) == result.used
+  }
+
+  // A group with no usable values is enrolled too, or the rest could be called equivalent without
+  // it.
+  var roster = Roster<Group>.new()
+  for record in records {
+    if group_of(record) is some(group) { roster.add(group) }
+  }
+
+  fates = records.map(record => roster.fate_of(group_of(record), value_of(record)))
+  names = roster.names()
+  values = values_by_group(fates, names.size)
+  found = analyze(Groups(names, values, variances), confidence, margin) catch why {
+    return report(fates, :untestable(why))
+  }
+
+  report(fates, :tested(found))
 }

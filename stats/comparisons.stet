@@ -10,7 +10,9 @@ import ./verdicts { Interval, Margin, Verdict }
 // and its narrow interval would lie inside almost any margin.
 pub type Confidence = F64 where 0.5 <= it < 1.0
 
-pub data Criteria { confidence: Confidence, margin: Margin? }
+// `family_size` is how many intervals have to hold at once. They share the risk equally
+// (Bonferroni).
+pub data Criteria { confidence: Confidence, margin: Margin?, family_size: Int = 1 }
 
 pub table Method | title: Str {
   welch          | "Welch's t test"
@@ -76,7 +78,8 @@ pub fn compare(
 
   // A smaller error has lost digits to underflow.
   if not (F64.smallest_normal() <= error.value <= F64.max_value()) { fail Explanation.out_of_range }
-  reach = t_critical(1.0 - criteria.confidence, error.degrees) * error.value
+  family_size = F64(criteria.family_size)
+  reach = t_critical((1.0 - criteria.confidence) / family_size, error.degrees) * error.value
   low = difference - reach
   high = difference + reach
   if not (low.is_finite() and high.is_finite()) { fail Explanation.out_of_range }
@@ -96,9 +99,12 @@ pub fn compare(
     standard_error: error.value,
     t,
     degrees_of_freedom: error.degrees,
-    p_value: t_two_tails(t, error.degrees),
+    p_value: min(1.0, family_size * t_two_tails(t, error.degrees)),
     equivalence_p_value: criteria.margin.map(
-      margin => t_upper_tail((margin - difference.abs()) / error.value, error.degrees)
+      margin => min(
+        1.0,
+        family_size * t_upper_tail((margin - difference.abs()) / error.value, error.degrees),
+      )
     ),
     cohens_d,
     hedges_g: cohens_d * (1.0 - 3.0 / (4.0 * estimate.deviation.degrees - 1.0)),

@@ -15,6 +15,13 @@ pub fn sleep() -> List<Row> {
     + rows("b", [1.9, 0.8, 1.1, 0.1, -0.1, 4.4, 5.5, 1.6, 4.6, 3.4])
 }
 
+// Dried weights of plants under a control and two treatments (Dobson, 1983).
+pub fn plants() -> List<Row> {
+  rows("control", [4.17, 5.58, 5.18, 6.11, 4.50, 4.61, 5.17, 4.53, 5.33, 5.14])
+    + rows("one", [4.81, 4.17, 4.41, 3.59, 5.87, 3.83, 6.03, 4.89, 4.32, 4.69])
+    + rows("two", [6.31, 5.12, 5.54, 5.50, 5.37, 5.29, 4.92, 6.15, 5.80, 5.26])
+}
+
 pub fn finding<Finding: Owned + Copy>(report: Report<Finding>) -> Finding {
   match report.outcome {
     :tested(found) => found

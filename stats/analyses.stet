@@ -1,0 +1,86 @@
+// One-way analysis of variance: an F test of all the groups, and an interval for each pair of them.
+
+import ./comparisons { Comparison, Criteria, Confidence }
+import ./explanations { Explanation }
+import ./f_tests { FTest, f_test }
+import ./independent { Groups, Variances }
+import ./summaries { Summary }
+import ./verdicts { Margin, Verdict, decide }
+
+pub type Analysis {
+  pub readonly verdict: Verdict,
+  pub readonly f_test: FTest,
+
+  // The group with the highest mean against the one with the lowest.
+  pub readonly widest: Comparison,
+
+  // The other pairs are worked out on request, since a few thousand groups make millions of them.
+  tested: Groups,
+  criteria: Criteria,
+}
+  claim (@verdict == :equivalent)
+    == (@widest.verdict == :equivalent and all_pairs_are_equivalent(@tested, @criteria))
+  claim (@verdict == :different)
+    == (@verdict != :equivalent and @f_test.p_value < 1.0 - @widest.confidence)
+
+pub fn analyze(take groups: Groups, confidence: Confidence, margin: Margin?) -> Analysis {
+  count = groups.summaries.size
+  criteria = Criteria { confidence, margin, family_size: count * (count - 1) / 2 }
+  overall = f_test(groups)
+
+  var order = List.filled_by(count, at => at)
+  order.sort_with((a, b) => groups.summaries[a].minus(groups.summaries[b]) > 0.0)
+  widest = groups.compare(order[0], order[count - 1], criteria)
+
+  // The widest pair doesn't settle it, since a noisy group between them has wider intervals.
+  is_within = widest.verdict == :equivalent and are_all_equivalent(groups, criteria)
+  verdict = decide(is_within, overall.p_value < 1.0 - confidence)
+  Analysis { verdict, f_test: overall, widest, tested: groups, criteria }
+}
+
+spec fn all_pairs_are_equivalent(groups: Groups, criteria: Criteria) -> Bool {
+  every first in 0..groups.summaries.size {
+    every second in first + 1..groups.summaries.size {
+      is_equivalent(groups, first, second, criteria)
+    }
+  }
+}
+
+fn is_equivalent(groups: Groups, first: Size, second: Size, criteria: Criteria) -> Bool {
+  (groups.compare(first, second, criteria).verdict == :equivalent) catch _ { false }
+}
+
+fn are_all_equivalent(groups: Groups, criteria: Criteria) -> Bool {
+  claim if succeeds { result == all_pairs_are_equivalent(groups, criteria) }
+
+  for first in 0..groups.summaries.size {
+    for second in first + 1..groups.summaries.size {
+      if groups.compare(first, second, criteria).verdict != :equivalent { return false }
+    }
+  }
+
+  true
+}
+
+// The groups, in the order of their first records.
+pub fn Analysis.groups(self) -> [Summary] { @tested.summaries }
+
+pub fn Analysis.variances(self) -> Variances { @tested.variances }
+
+// Every group against each later one. The intervals and p values allow for how many pairs there are
+// (Bonferroni), so the confidence is that all the intervals hold at once. It fails with
+// `:out_of_range` if floating point can't hold one of them.
+pub fn Analysis.pairs(self) -> List<Comparison> fails Explanation {
+  claim if succeeds and @verdict == :equivalent {
+    every pair in result { pair.verdict == :equivalent }
+  }
+
+  var pairs = List<Comparison>()
+  for first in 0..@tested.summaries.size {
+    for second in first + 1..@tested.summaries.size {
+      pairs.push(@tested.compare(first, second, @criteria))
+    }
+  }
+
+  pairs
+}

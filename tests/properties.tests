@@ -1,0 +1,218 @@
+// What has to hold of all three tests, on generated records.
+
+import groupmeans { Comparison, Margin, Outcome, Variances, anova, paired, unpaired }
+import random
+import ./samples { Row, finding, rows }
+
+// One subject's value in each of three groups.
+data Subject { a: i8, b: i8, c: i8 }
+
+fn records_of(subjects: [Subject], scale: F64 = 1.0, shift: F64 = 0.0) -> List<Row> {
+  rows("a", subjects.map(subject => F64(subject.a) * scale + shift))
+    + rows("b", subjects.map(subject => F64(subject.b) * scale + shift))
+    + rows("c", subjects.map(subject => F64(subject.c) * scale + shift))
+}
+
+fn unpaired_outcome(
+  records: [Row],
+  variances: Variances,
+  margin: Margin? = none,
+) -> Outcome<Comparison> {
+  unpaired(
+    records,
+    row => row.value,
+    row => row.group,
+    "a",
+    "b",
+    margin,
+    variances: variances,
+  ).outcome
+}
+
+fn paired_outcome(records: [Row], margin: Margin? = none) -> Outcome<Comparison> {
+  paired(records, row => row.value, row => row.group, row => row.key, "a", "b", margin).outcome
+}
+
+// The p value of each test that gives one.
+fn p_values(records: [Row], variances: Variances) -> List<F64> {
+  var found = List<F64>()
+  if unpaired_outcome(records, variances) is :tested(test) { found.push(test.p_value) }
+  if paired_outcome(records) is :tested(test) { found.push(test.p_value) }
+  report = anova(records, row => row.value, row => row.group, variances: variances)
+  if report.outcome is :tested(analysis) { found.push(analysis.f_test.p_value) }
+  found
+}
+
+fn agree(actual: F64, expected: F64) -> Bool {
+  actual.is_near(expected, 1e-10 * max(1.0, expected.abs()))
+}
+
+fn plain_mean(values: [F64]) -> F64 { values.sum() / F64(values.size) }
+
+fn plain_variance(values: [F64]) -> F64 {
+  mean = plain_mean(values)
+  values.sum(value => (value - mean) * (value - mean)) / F64(values.size - 1)
+}
+
+test "unpaired tests agree with the plain formulas" (
+  first: List<i8>,
+  second: List<i8>,
+  variances: Variances,
+) {
+  a = first.map(n => F64(n))
+  b = second.map(n => F64(n))
+  outcome = unpaired_outcome(rows("a", a) + rows("b", b), variances)
+  is_testable = min(a.size, b.size) >= 2 and plain_variance(a) + plain_variance(b) > 0.0
+  expect (outcome is :tested(_)) == is_testable
+
+  :tested(found) = outcome else return
+  (m, n) = (F64(a.size), F64(b.size))
+  (u, v) = (plain_variance(a) / m, plain_variance(b) / n)
+  pooled = ((m - 1.0) * plain_variance(a) + (n - 1.0) * plain_variance(b)) / (m + n - 2.0)
+  (error_squared, degrees) = match variances {
+    :unequal => (u + v, (u + v) * (u + v) / (u * u / (m - 1.0) + v * v / (n - 1.0)))
+    :equal => (pooled / m + pooled / n, m + n - 2.0)
+  }
+
+  difference = plain_mean(a) - plain_mean(b)
+  expect agree(found.t, difference / error_squared.sqrt())
+  expect agree(found.degrees_of_freedom, degrees)
+  expect agree(found.cohens_d, difference / pooled.sqrt())
+}
+
+test "the paired test agrees with the plain formula" (subjects: List<Subject>) {
+  changes = subjects.map(subject => F64(subject.a) - F64(subject.b))
+  outcome = paired_outcome(records_of(subjects))
+  expect (outcome is :tested(_)) == (changes.size >= 2 and plain_variance(changes) > 0.0)
+
+  :tested(found) = outcome else return
+  expect agree(found.t, plain_mean(changes) / (plain_variance(changes) / F64(changes.size)).sqrt())
+}
+
+test "analysis of two groups is the t test" (
+  first: List<i8>,
+  second: List<i8>,
+  variances: Variances,
+) {
+  records = rows("a", first.map(n => F64(n))) + rows("b", second.map(n => F64(n)))
+  report = anova(records, row => row.value, row => row.group, variances: variances)
+  :tested(analysis) = report.outcome else return
+  expect unpaired_outcome(records, variances) == :tested(analysis.pairs()[0])
+  expect agree(analysis.f_test.f, analysis.widest.t.powi(2))
+  expect agree(analysis.f_test.p_value, analysis.widest.p_value)
+}
+
+test "order, units and origin don't matter" (
+  subjects: List<Subject>,
+  variances: Variances,
+  seed: u32,
+) {
+  expected = p_values(records_of(subjects), variances)
+  var shuffled = records_of(subjects), rng = random.new(seed)
+  rng.shuffle(edit shuffled)
+
+  for records in [
+    shuffled,
+    records_of(subjects, 1e-290),
+    records_of(subjects, -1e290),
+    records_of(subjects, 1.0, 1e12),
+  ] {
+    actual = p_values(records, variances)
+    expect actual.size == expected.size
+    for at, p in actual { expect agree(p, expected[at]) }
+  }
+}
+
+fn expect_sound(found: Comparison) {
+  numbers = [
+    found.first.mean,
+    found.second.mean,
+    found.standard_error,
+    found.t,
+    found.degrees_of_freedom,
+    found.cohens_d,
+    found.hedges_g,
+  ]
+
+  expect numbers.all(number => number.is_finite())
+  expect 0.0 <= found.p_value <= 1.0
+  expect found.equivalence_p_value is some(p) and 0.0 <= p <= 1.0
+}
+
+fn expect_sound_or_explained(groups: [List<F64>], variances: Variances, margin: Margin) {
+  records = rows("a", groups[0]) + rows("b", groups[1]) + rows("c", groups[2])
+  if unpaired_outcome(records, variances, margin) is :tested(found) { expect_sound(found) }
+  if paired_outcome(records, margin) is :tested(found) { expect_sound(found) }
+
+  report = anova(records, row => row.value, row => row.group, margin, variances: variances)
+  :tested(analysis) = report.outcome else return
+  expect 0.0 <= analysis.f_test.p_value <= 1.0 and 0.0 <= analysis.f_test.eta_squared <= 1.0
+  expect analysis.f_test.omega_squared.is_finite()
+  expect_sound(analysis.widest)
+  pairs = analysis.pairs() catch :out_of_range { return }
+  for pair in pairs { expect_sound(pair) }
+}
+
+test "any floats give sound numbers or an explanation" (
+  a: List<F64>,
+  b: List<F64>,
+  c: List<F64>,
+  variances: Variances,
+  margin: Margin,
+) {
+  expect_sound_or_explained([a, b, c], variances, margin)
+}
+
+test "the ends of floating point give sound numbers or an explanation" {
+  variances = each(Variances.all)
+  margin = each(1e-300, 1e300)
+  top = F64.max_value()
+  groups: List<List<F64>> = [
+    [0.0, 0.0],
+    [0.0, 5e-324, 0.0, 0.0, 0.0, 0.0],
+    [1e-307, 9e-307],
+    [1.0, 2.0, 4.0],
+    [1e300, -1e300],
+    [top, top],
+    [top, top * 0.999999],
+    [-top, -top * 0.999999],
+    [0.0, top],
+    [-top, top],
+  ]
+
+  for a in groups {
+    for b in groups {
+      for c in groups { expect_sound_or_explained([a, b, c], variances, margin) }
+    }
+  }
+}
+
+fn normal_values(edit rng: random.Rng, count: Int, mean: F64, deviation: F64) -> List<F64> {
+  List.filled_by(count, _ => {
+    radius = (-2.0 * (1.0 - rng.float()).ln()).sqrt()
+    mean + deviation * radius * F64(360.0 * rng.float()).to_radians().cos()
+  })
+}
+
+// This needs no formula to be right, so it would catch one that the plain versions share. Each
+// bound is about three standard deviations from the count that's expected.
+test "in 2,000 experiments, mistakes are as rare as the confidence says" {
+  var rng = random.new(1908), missed = 0, falsely_equivalent = 0, falsely_different = 0
+  for _ in 0..2000 {
+    a = rows("a", normal_values(edit rng, 8, 1.0, 3.0))
+    b = rows("b", normal_values(edit rng, 15, -9.0, 1.0))
+    found = finding(unpaired(a + b, row => row.value, row => row.group, "a", "b", margin: 10.0))
+    if not (found.interval.low <= 10.0 <= found.interval.high) { missed += 1 }
+    if found.verdict == :equivalent { falsely_equivalent += 1 }
+
+    alike = a
+      + rows("c", normal_values(edit rng, 12, 1.0, 1.0))
+      + rows("d", normal_values(edit rng, 20, 1.0, 0.5))
+    analysis = finding(anova(alike, row => row.value, row => row.group))
+    if analysis.verdict == :different { falsely_different += 1 }
+  }
+
+  expect 70 <= missed <= 130
+  expect 29 <= falsely_equivalent <= 71
+  expect 70 <= falsely_different <= 130
+}

@@ -4,8 +4,9 @@ import ./comparisons { Comparison, Criteria, Confidence }
 import ./explanations { Explanation }
 import ./f_tests { FTest, f_test }
 import ./independent { Groups, Variances }
+import ./rounding { p_clause, rounded }
 import ./summaries { Summary }
-import ./verdicts { Margin, Verdict, decide }
+import ./verdicts { Margin, Verdict, decide, verdict_text }
 
 pub type Analysis {
   pub readonly verdict: Verdict,
@@ -83,4 +84,25 @@ pub fn Analysis.pairs(self) -> List<Comparison> fails Explanation {
   }
 
   pairs
+}
+
+pub Analysis is Shown {
+  fn text(self) -> Text {
+    author = match @variances() {
+      :unequal => "Welch"
+      :equal => "Fisher"
+    }
+
+    overall = @f_test
+    degrees = "{overall.numerator_degrees}, {rounded(overall.denominator_degrees)}"
+    var lines: List<Text> = [
+      "{author}'s analysis of variance: {verdict_text(@verdict, @widest.margin)}",
+    ]
+    for group in @groups() { lines.push("{group}") }
+
+    lines.push("widest gap: {@widest.difference_text()}")
+    lines.push("F({degrees}) = {rounded(overall.f)}, {p_clause(overall.p_value)}")
+    lines.push("eta² = {rounded(overall.eta_squared)}, omega² = {rounded(overall.omega_squared)}")
+    lines.join("\n  ")
+  }
 }

@@ -1,10 +1,12 @@
 // Turns an estimated difference into its interval, p values, effect sizes and verdict. Every
 // interval that a caller sees is made here.
 
+import arrays
 import ./distributions { t_critical, t_two_tails, t_upper_tail }
 import ./explanations { Explanation }
+import ./rounding { p_clause, rounded, rounded_to_scale }
 import ./summaries { Summary }
-import ./verdicts { Interval, Margin, Verdict }
+import ./verdicts { Interval, Margin, Verdict, verdict_text }
 
 // Levels under a half are refused because 0.05 is surely a significance level passed by mistake,
 // and its narrow interval would lie inside almost any margin.
@@ -37,6 +39,9 @@ pub type Comparison {
   pub readonly confidence: Confidence,
   pub readonly margin: Margin?,
   pub readonly verdict: Verdict,
+
+  // How many pairs of groups the interval and the p values are adjusted for. It's 1 in a t test.
+  pub readonly family_size: Int,
 
   pub readonly standard_error: F64,
   pub readonly t: F64,
@@ -96,6 +101,7 @@ pub fn compare(
     confidence: criteria.confidence,
     margin: criteria.margin,
     verdict: interval.verdict(criteria.margin),
+    family_size: criteria.family_size,
     standard_error: error.value,
     t,
     degrees_of_freedom: error.degrees,
@@ -108,5 +114,32 @@ pub fn compare(
     ),
     cohens_d,
     hedges_g: cohens_d * (1.0 - 3.0 / (4.0 * estimate.deviation.degrees - 1.0)),
+  }
+}
+
+// Such as "a - b = -1.58, 95% CI [-2.46, -0.7]".
+pub fn Comparison.difference_text(self) -> Text {
+  [difference, low, high] = arrays.map(
+    [@difference, @interval.low, @interval.high],
+    number => rounded_to_scale(number, @standard_error),
+  )
+  percent = (@confidence * 100.0).round_to(12)
+  adjustment: Text = if @family_size > 1 { ", adjusted for {@family_size} pairs" } else { "" }
+  "{@first.name} - {@second.name} = {difference}, {percent}% CI [{low}, {high}]{adjustment}"
+}
+
+pub Comparison is Shown {
+  fn text(self) -> Text {
+    var lines: List<Text> = [
+      "{@method.title}: {verdict_text(@verdict, @margin)}",
+      "{@first}",
+      "{@second}",
+      @difference_text(),
+      "t({rounded(@degrees_of_freedom)}) = {rounded(@t)}, {p_clause(@p_value)}",
+      "Cohen's d = {rounded(@cohens_d)}, Hedges' g = {rounded(@hedges_g)}",
+    ]
+
+    if @equivalence_p_value is some(p) { lines.push("two one-sided tests: {p_clause(p)}") }
+    lines.join("\n  ")
   }
 }

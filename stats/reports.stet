@@ -1,7 +1,7 @@
 // What every test returns: what became of the records, and what was found.
 
 import ./explanations { Explanation }
-import ./screening { Exclusion, Fate, count_used, exclusions }
+import ./screening { Exclusion, Fate, Reason, count_used, exclusions }
 
 pub type Outcome<Finding: Owned> = tested(Finding) | untestable(Explanation)
 
@@ -23,4 +23,25 @@ pub spec fn Report.accounts_for(self, count: Int) -> Bool {
   @used + @excluded.size == count
     and (every item in @excluded { item.index < count })
     and (every i in 1..@excluded.size { @excluded[i - 1].index < @excluded[i].index })
+}
+
+pub Report<Finding: Owned + Shown> is Shown {
+  fn text(self) -> Text {
+    var text = match @outcome {
+      :tested(found) => "{found}"
+      :untestable(why) => "No verdict: {why}"
+    }
+
+    text.add(
+      "\n  {@used.with_noun("record", "records")} used, {@excluded.size.with_commas()} excluded"
+    )
+    for reason in Reason.all {
+      count = @excluded.count(item => item.reason == reason)
+      if count > 0 {
+        text.add("\n    {count.with_commas()} because {reason.description}")
+      }
+    }
+
+    text
+  }
 }

@@ -1,13 +1,13 @@
 // Decides each record's fate: which group it's used in, or why it's left out.
 
 pub table Reason | description: Str {
-  no_group       | "it has no group"
-  other_group    | "its group isn't being compared"
-  no_value       | "it has no value"
-  not_finite     | "its value is infinite or NaN"
-  no_key         | "it has no pairing key"
-  no_partner     | "no usable record in the other group has its key"
-  ambiguous_key  | "its key is on several usable records of one group"
+  no_group       | "the group is missing"
+  other_group    | "the group isn't being compared"
+  no_value       | "the value is missing"
+  not_finite     | "the value is infinite or NaN"
+  no_key         | "the pairing key is missing"
+  no_partner     | "no usable record in the other group has the same key"
+  ambiguous_key  | "the key is on several usable records of one group"
 }
 
 // `index` is the record's position in the caller's list, from 0.

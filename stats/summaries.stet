@@ -2,6 +2,7 @@
 
 import math
 import ./explanations { Explanation }
+import ./rounding { rounded, rounded_to_scale }
 
 // One value says nothing about how much a group varies, so it has no Summary.
 pub type Summary {
@@ -73,4 +74,11 @@ internal fn Summary.is_constant_beside(self, magnitude: F64) -> Bool {
   claim if @standard_deviation == 0.0 and magnitude >= 0.0 { result }
 
   @standard_deviation <= 10.0 * F64.epsilon() * magnitude
+}
+
+pub Summary is Shown {
+  fn text(self) -> Text {
+    mean = rounded_to_scale(@mean, @standard_error())
+    "{@name}: n = {@size}, mean {mean}, SD {rounded(@standard_deviation)}"
+  }
 }

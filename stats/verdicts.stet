@@ -37,3 +37,11 @@ pub fn Interval.verdict(self, margin: Margin?) -> Verdict {
 
   decide(margin is some(m) and @is_inside(m), @low > 0.0 or @high < 0.0)
 }
+
+pub fn verdict_text(verdict: Verdict, margin: Margin?) -> Text {
+  limit = margin else return verdict.name
+  match verdict {
+    :equivalent => "equivalent within ±{limit}"
+    :different | :inconclusive => "{verdict.name} (not shown to be within ±{limit})"
+  }
+}

@@ -1,0 +1,39 @@
+import groupmeans { anova, paired, unpaired }
+import ./samples { Row, plants, sleep }
+
+test "a comparison prints its verdict, its evidence and what became of the records" {
+  records = sleep() + [Row { value: none, group: "a" }, Row { value: 1.0, group: "b", key: 99 }]
+  report = paired(records, row => row.value, row => row.group, row => row.key, "a", "b", 2.5)
+  expect "{report}" == """
+    Paired t test: equivalent within ±2.5
+      a: n = 10, mean 0.75, SD 1.79
+      b: n = 10, mean 2.33, SD 2
+      a - b = -1.58, 95% CI [-2.46, -0.7]
+      t(9) = -4.06, p = 0.00283
+      Cohen's d = -1.28, Hedges' g = -1.17
+      two one-sided tests: p = 0.0211
+      20 records used, 2 excluded
+        1 because the value is missing
+        1 because no usable record in the other group has the same key
+    """
+}
+
+test "an analysis prints its groups and its widest gap" {
+  expect "{anova(plants(), row => row.value, row => row.group, 0.5)}" == """
+    Welch's analysis of variance: different (not shown to be within ±0.5)
+      control: n = 10, mean 5.032, SD 0.583
+      one: n = 10, mean 4.661, SD 0.794
+      two: n = 10, mean 5.526, SD 0.443
+      widest gap: two - one = 0.865, 95% CI [0.085, 1.645], adjusted for 3 pairs
+      F(2, 17.1) = 5.18, p = 0.0174
+      eta² = 0.264, omega² = 0.204
+      30 records used, 0 excluded
+    """
+}
+
+test "an explanation is printed in place of the verdict" {
+  expect "{unpaired(sleep()[..11], row => row.value, row => row.group, "a", "b")}" == """
+    No verdict: b has 1 usable value, and a test needs at least 2
+      11 records used, 0 excluded
+    """
+}

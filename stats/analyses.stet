@@ -21,6 +21,7 @@ pub type Analysis {
 }
   claim (@verdict == :equivalent)
     == (@widest.verdict == :equivalent and all_pairs_are_equivalent(@tested, @criteria))
+  claim @widest.margin == @criteria.margin
   claim (@verdict == :different)
     == (@verdict != :equivalent and @f_test.p_value < 1.0 - @widest.confidence)
 
@@ -73,7 +74,9 @@ pub fn Analysis.variances(self) -> Variances { @tested.variances }
 // `:out_of_range` if floating point can't hold one of them.
 pub fn Analysis.pairs(self) -> List<Comparison> fails Explanation {
   claim if succeeds and @verdict == :equivalent {
-    every pair in result { pair.verdict == :equivalent }
+    every pair in result {
+      @widest.margin is some(margin) and -margin < pair.interval.low and pair.interval.high < margin
+    }
   }
 
   var pairs = List<Comparison>()

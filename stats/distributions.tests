@@ -83,3 +83,10 @@ test "a critical value has the tails that were asked for" (halvings: u8, n: u32)
   degrees = 1.0 + F64(n) / 16.0
   expect is_close(t_two_tails(t_critical(chance, degrees), degrees), chance)
 }
+
+test "the tails on either side of an F add up to 1" (n: u32, m: u32, step: i8) {
+  (numerator, denominator) = (1.0 + F64(n), 1.0 + F64(m) / 4.0)
+  f = (F64(step) / 32.0 * (1.0 / numerator + 1.0 / denominator).sqrt()).exp()
+  total = f_tail(f, numerator, denominator) + f_tail(1.0 / f, denominator, numerator)
+  expect total.is_near(1.0, 1e-10)
+}

@@ -13,3 +13,16 @@
 4. Groups too small or too constant to test get an explanation, and never a verdict.
 5. The p values and intervals are the textbook's, whatever the units or the order of my records.
 6. A verdict never rests on a number that is infinite or NaN.
+
+## Other rules
+- Every group needs two usable values, even where a pooled test could do with one. A paired test needs two pairs.
+- In `anova`, a group that's too small stops the whole analysis, even if all its values are missing. It's never dropped.
+- Values are constant if their standard deviation is at most ten machine epsilons of the largest value in the test. An unpaired test needs one group that isn't, and a paired test needs differences that aren't.
+- Welch's analysis of variance also needs each group to vary, judged by that group's own largest value.
+- Results that floating point can't hold get the explanation `:out_of_range`. Comparing a group with itself gets `:too_few_groups`.
+- A record gets the first reason that applies: no group, another group, no value, not finite, no key, an ambiguous key, no partner.
+- If a key is on two usable records of one group, all the usable records with that key are excluded. A record with no value doesn't make its key ambiguous.
+- Records that pass screening count as used even when the outcome is an explanation.
+- Cohen's d is in units of the two groups' pooled standard deviation, or all the groups' in Fisher's analysis, or the differences' in a paired test. Hedges' g is d times 1 - 3 / (4 df - 1).
+- Omega squared is reported as it comes out, even below zero.
+- Only the printed text is rounded. Verdicts use the full numbers.

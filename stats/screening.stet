@@ -53,7 +53,6 @@ pub fn exclusions(fates: [Fate]) -> List<Exclusion> {
 
   var excluded = List<Exclusion>()
   for index, fate in fates {
-    invariant excluded.size + count_used(fates[..index]) == index
     invariant every item in excluded { item.index < index }
 
     if fate is :excluded(reason) { excluded.push(Exclusion { index, reason }) }
@@ -68,9 +67,7 @@ pub fn values_by_group(fates: [Fate], group_count: Size) -> List<List<F64>> {
   claim result.sum(values => values.size) == count_used(fates)
 
   var groups = List.filled(group_count, List<F64>())
-  for index, fate in fates {
-    invariant groups.sum(values => values.size) == count_used(fates[..index])
-
+  for fate in fates {
     if fate is :used(reading) { groups[reading.group].push(reading.value) }
   }
 

@@ -1,7 +1,6 @@
 // Turns an estimated difference into its interval, p values, effect sizes and verdict. Every
 // interval that a caller sees is made here.
 
-import arrays
 import ./distributions { t_critical, t_two_tails, t_upper_tail }
 import ./explanations { Explanation }
 import ./rounding { p_clause, rounded, rounded_to_scale }
@@ -119,10 +118,9 @@ pub fn compare(
 
 // Such as "a - b = -1.58, 95% CI [-2.46, -0.7]".
 pub fn Comparison.difference_text(self) -> Text {
-  [difference, low, high] = arrays.map(
-    [@difference, @interval.low, @interval.high],
-    number => rounded_to_scale(number, @standard_error),
-  )
+  difference = rounded_to_scale(@difference, @standard_error)
+  low = rounded_to_scale(@interval.low, @standard_error)
+  high = rounded_to_scale(@interval.high, @standard_error)
   percent = (@confidence * 100.0).round_to(12)
   adjustment: Text = if @family_size > 1 { ", adjusted for {@family_size} pairs" } else { "" }
   "{@first.name} - {@second.name} = {difference}, {percent}% CI [{low}, {high}]{adjustment}"

@@ -40,7 +40,7 @@ pub type Verdict = verdicts.Verdict
 
 // Compares two groups of unrelated records by Welch's t test, or by Student's if the variances are
 // `:equal`. The difference is `first`'s mean minus `second`'s. A margin adds an equivalence test.
-pub fn unpaired<Record, Group: Key + Owned + Copy + Shown>(
+pub fn unpaired<Record, Group: Key + Copy + Shown>(
   records: [Record],
   value_of: pure fn(Record) -> F64?,
   group_of: pure fn(Record) -> Group?,
@@ -57,9 +57,7 @@ pub fn unpaired<Record, Group: Key + Owned + Copy + Shown>(
       and found.first.size + found.second.size == result.used
   }
 
-  var roster = Roster<Group>.new()
-  roster.add(first)
-  roster.add(second)
+  roster = Roster<Group>.new([first, second])
   fates = records.map(record => roster.fate_of(group_of(record), value_of(record)))
   names = roster.names()
   values = values_by_group(fates, names.size)
@@ -73,7 +71,7 @@ pub fn unpaired<Record, Group: Key + Owned + Copy + Shown>(
 
 // Compares two groups by a paired t test, on records that are matched by their keys. The difference
 // is `first`'s mean minus `second`'s. A margin adds an equivalence test.
-pub fn paired<Record, Group: Key + Owned + Copy + Shown, PairKey: Key + Owned + Copy>(
+pub fn paired<Record, Group: Key + Copy + Shown, PairKey: Key + Copy>(
   records: [Record],
   value_of: pure fn(Record) -> F64?,
   group_of: pure fn(Record) -> Group?,
@@ -91,9 +89,7 @@ pub fn paired<Record, Group: Key + Owned + Copy + Shown, PairKey: Key + Owned + 
       and found.first.size + found.second.size == result.used
   }
 
-  var roster = Roster<Group>.new()
-  roster.add(first)
-  roster.add(second)
+  roster = Roster<Group>.new([first, second])
   fates = records.map(record => roster.fate_of(group_of(record), value_of(record)))
   matching = match_pairs(fates, records.map(record => key_of(record)))
   found = compare_pairs(roster.names(), matching, Criteria { confidence, margin }) catch why {
@@ -105,7 +101,7 @@ pub fn paired<Record, Group: Key + Owned + Copy + Shown, PairKey: Key + Owned + 
 
 // Compares all the groups that the records name by one-way analysis of variance: Welch's, or
 // Fisher's if the variances are `:equal`. A margin adds an equivalence test of every pair.
-pub fn anova<Record, Group: Key + Owned + Copy + Shown>(
+pub fn anova<Record, Group: Key + Copy + Shown>(
   records: [Record],
   value_of: pure fn(Record) -> F64?,
   group_of: pure fn(Record) -> Group?,
@@ -122,11 +118,7 @@ pub fn anova<Record, Group: Key + Owned + Copy + Shown>(
 
   // A group with no usable values is enrolled too, or the rest could be called equivalent without
   // it.
-  var roster = Roster<Group>.new()
-  for record in records {
-    if group_of(record) is some(group) { roster.add(group) }
-  }
-
+  roster = Roster<Group>.new(records.filter_map(record => group_of(record)))
   fates = records.map(record => roster.fate_of(group_of(record), value_of(record)))
   names = roster.names()
   values = values_by_group(fates, names.size)

@@ -43,7 +43,7 @@ spec fn are_partners<K: Exact + Equal>(fates: [Fate], keys: [K?], first: Int, se
 
 // `keys` has each record's key. If a key is repeated within a group, all of its records are
 // excluded, since choosing among them would make the result depend on their order.
-pub fn match_pairs<K: Key + Owned + Copy>(fates: [Fate], keys: [K?]) -> Matching {
+pub fn match_pairs<K: Key + Copy>(fates: [Fate], keys: [K?]) -> Matching {
   require keys.size == fates.size
 
   claim every pair in result.pairs { are_partners(fates, keys, pair.first, pair.second) }
@@ -100,7 +100,7 @@ pub fn match_pairs<K: Key + Owned + Copy>(fates: [Fate], keys: [K?]) -> Matching
   Matching { pairs, fates: matched }
 }
 
-fn holders<K: Key + Owned + Copy>(fates: [Fate], keys: [K?], group: Size) -> Map<K, Holder> {
+fn holders<K: Key + Copy>(fates: [Fate], keys: [K?], group: Size) -> Map<K, Holder> {
   require keys.size == fates.size
 
   claim every key: K {
@@ -139,7 +139,7 @@ fn holders<K: Key + Owned + Copy>(fates: [Fate], keys: [K?], group: Size) -> Map
   found
 }
 
-fn reason_if_unpaired<K: Key + Owned>(
+fn reason_if_unpaired<K: Key>(
   maybe_key: K?,
   firsts: Map<K, Holder>,
   seconds: Map<K, Holder>,

@@ -17,16 +17,21 @@ pub data Exclusion { index: Size, reason: Reason }
 pub data Reading { group: Size, value: F64 }
 pub type Fate = used(Reading) | excluded(Reason)
 
-// The groups that are being compared, in the order they were first added.
-pub type Roster<G: Key + Owned> { positions: Map<G, Size> }
+// The groups that are being compared, each once, in the order they were first named.
+pub type Roster<G: Key> { positions: Map<G, Size> }
 
-pub fn Roster.new() -> Roster<G> { Roster { positions: Map() } }
+pub fn Roster.new<G: Key + Copy>(groups: [G]) -> Roster<G> {
+  claim result.positions.size <= groups.size
 
-pub fn Roster.add(edit self, take group: G) {
-  if not @positions.has(group) { @positions.put(group, @positions.size) }
+  var positions = Map<G, Size>()
+  for group in groups {
+    if not positions.has(group) { positions.put(group, positions.size) }
+  }
+
+  Roster { positions }
 }
 
-pub fn Roster.names<G: Key + Owned + Shown + Copy>(self) -> List<Text> {
+pub fn Roster.names<G: Key + Shown + Copy>(self) -> List<Text> {
   @positions.keys().map(group => "{group}")
 }
 

@@ -1,12 +1,6 @@
-fn roster_of(groups: [Int]) -> Roster<Int> {
-  var roster = Roster<Int>.new()
-  for group in groups { roster.add(group) }
-  roster
-}
+expect Roster<Int>.new([20, 10, 20]).names() == ["20", "10"]
 
-expect roster_of([20, 10, 20]).names() == ["20", "10"]
-
-fn fate(group: Int?, value: F64?) -> Fate { roster_of([20, 10, 20]).fate_of(group, value) }
+fn fate(group: Int?, value: F64?) -> Fate { Roster<Int>.new([20, 10, 20]).fate_of(group, value) }
 
 expect fate(20, 1.5) == :used(Reading { group: 0, value: 1.5 })
 expect fate(10, 0.0) == :used(Reading { group: 1, value: 0.0 })

@@ -76,3 +76,15 @@ test "differences that overflow get an explanation" {
   records = rows("a", [1e308, 1.5e308]) + rows("b", [-1e308, -1.2e308])
   expect explanation(a_against_b(records)) == :out_of_range
 }
+
+data Line { group: Str, key: Str, value: F64 }
+
+test "groups and keys can be text that the records borrow" {
+  lines = ["a x 1", "a y 5", "b y 2", "b x 0"].map(line => {
+    words = line.words().list()
+    Line { group: words[0], key: words[1], value: words[2].to_float() else panic("not a number") }
+  })
+
+  found = finding(paired(lines, line => line.value, line => line.group, line => line.key, "a", "b"))
+  expect found.difference == 2.0 and is_close(found.t, 2.0)
+}

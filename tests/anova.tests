@@ -34,6 +34,43 @@ test "Fisher's analysis pools all the groups for each pair" {
   expect is_close(found.widest.cohens_d, 1.38760860990772)
 }
 
+// Neither the highest mean nor the lowest is at an end, and the sizes and spreads all differ.
+fn five_groups() -> List<Row> {
+  rows("mid", [5.1, 4.4, 5.9, 5.0, 4.7, 5.3])
+    + rows("low", [2.9, 3.8, 3.1])
+    + rows("upper", [6.6, 5.2, 7.4, 6.1])
+    + rows("top", [7.9, 6.4, 9.3, 8.8, 7.0])
+    + rows("lower", [4.2, 3.9, 4.6, 3.3, 4.4, 4.0, 3.6])
+}
+
+test "Welch's widest gap among five groups allows for all ten pairs" {
+  widest = finding(analyzed(five_groups(), 7.0)).widest
+  expect widest.first.name == "top" and widest.second.name == "low" and widest.family_size == 10
+  expect is_close(widest.interval.low, 1.90229032077662)
+  expect is_close(widest.interval.high, 7.32437634589004)
+  expect is_close(widest.p_value, 0.00374490984408788)
+  expect widest.equivalence_p_value is some(p) and is_close(p, 0.0438319906349022)
+  expect is_close(widest.cohens_d, 4.51123167435674) and is_close(widest.hedges_g, 3.92281015161456)
+}
+
+test "Fisher's widest gap takes both effect sizes from all five groups" {
+  widest = finding(analyzed(five_groups(), 7.0, :equal)).widest
+  expect widest.first.name == "top" and widest.second.name == "low" and widest.family_size == 10
+  expect is_close(widest.interval.low, 2.87653757337311)
+  expect is_close(widest.interval.high, 6.35012909329356)
+  expect is_close(widest.p_value, 5.69040952266293e-7)
+  expect widest.equivalence_p_value is some(p) and is_close(p, 0.00161365788233178)
+  expect is_close(widest.cohens_d, 6.11708599388297) and is_close(widest.hedges_g, 5.88479158905197)
+}
+
+// Adjusted for just 3 pairs, the widest intervals would end at 6.66 and 6.05.
+test "five groups aren't equivalent by intervals that would only do for three" {
+  expect finding(analyzed(five_groups(), 7.3)).verdict == :different
+  expect finding(analyzed(five_groups(), 7.4)).verdict == :equivalent
+  expect finding(analyzed(five_groups(), 6.3, :equal)).verdict == :different
+  expect finding(analyzed(five_groups(), 6.4, :equal)).verdict == :equivalent
+}
+
 test "every pair is listed once, with its own verdict" {
   pairs = finding(analyzed(plants())).pairs()
   expect pairs.map(pair => "{pair.first.name}-{pair.second.name} {pair.verdict}")
@@ -61,6 +98,27 @@ test "a noisy group in the middle prevents equivalence" {
 test "when all the means tie, the widest pair is still two groups" {
   found = finding(analyzed(rows("a", [1.0, 3.0]) + rows("b", [0.0, 4.0])))
   expect found.widest.first.name == "a" and found.widest.second.name == "b"
+}
+
+test "of tied means, the widest pair has the first of the highest and the last of the lowest" {
+  records = rows("a", [0.0, 2.0])
+    + rows("b", [4.0, 6.0])
+    + rows("c", [3.0, 7.0])
+    + rows("d", [-1.0, 3.0])
+    + rows("e", [2.0, 4.0])
+  found = finding(analyzed(records))
+  expect found.widest.first.name == "b" and found.widest.second.name == "d"
+}
+
+test "means that round to the same number are still put in order" {
+  records = rows("mid", [0.0, 0.0, 0.0, 100.0, -99.0].map(x => x + 4e15))
+    + rows("low", [0.0, 0.0, 0.0, 100.0, -100.0].map(x => x + 4e15))
+    + rows("top", [0.0, 0.0, 100.0, -99.5, 0.0, 0.0, 0.0, 1.0, 0.0, 0.5, 0.5].map(x => x + 4e15))
+    + rows("lower", [0.0, 0.0, 0.0, 100.0, -99.5].map(x => x + 4e15))
+  found = finding(analyzed(records))
+  expect found.groups().all(group => group.mean == 4e15)
+  expect found.widest.first.name == "top" and found.widest.second.name == "low"
+  expect is_close(found.widest.difference, 2.5 / 11.0)
 }
 
 test "a group with no usable values is explained, and not dropped" {

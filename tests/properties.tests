@@ -2,6 +2,7 @@
 
 import groupmeans { Comparison, Margin, Outcome, Variances, anova, paired, unpaired }
 import random
+import ./plain { agree, plain_mean, plain_variance }
 import ./samples { Row, finding, rows }
 
 // One subject's value in each of three groups.
@@ -41,17 +42,6 @@ fn p_values(records: [Row], variances: Variances) -> List<F64> {
   report = anova(records, row => row.value, row => row.group, variances: variances)
   if report.outcome is :tested(analysis) { found.push(analysis.f_test.p_value) }
   found
-}
-
-fn agree(actual: F64, expected: F64) -> Bool {
-  actual.is_near(expected, 1e-10 * max(1.0, expected.abs()))
-}
-
-fn plain_mean(values: [F64]) -> F64 { values.sum() / F64(values.size) }
-
-fn plain_variance(values: [F64]) -> F64 {
-  mean = plain_mean(values)
-  values.sum(value => (value - mean) * (value - mean)) / F64(values.size - 1)
 }
 
 test "unpaired tests agree with the plain formulas" (
@@ -215,4 +205,23 @@ test "in 2,000 experiments, mistakes are as rare as the confidence says" {
   expect 70 <= missed <= 130
   expect 29 <= falsely_equivalent <= 71
   expect 70 <= falsely_different <= 130
+}
+
+// The true means are equal, so an interval misses if it leaves out zero. Were they adjusted for
+// just 3 pairs, about one experiment in seven would have a miss.
+test "in 1,000 experiments on six groups, all 15 intervals hold as often as the confidence says" {
+  variances = each(Variances.all)
+  var rng = random.new(1936), missed = 0
+  for _ in 0..1000 {
+    var records = List<Row>()
+    for at in 0..6 {
+      records.append(rows("{at}", normal_values(edit rng, 6 + at, 1.0, 2.0)))
+    }
+
+    analysis = finding(anova(records, row => row.value, row => row.group, variances: variances))
+    if analysis.pairs().any(pair => pair.verdict == :different) { missed += 1 }
+  }
+
+  // Bonferroni's adjustment is a little cautious, so about 36 are expected, and not 50.
+  expect 18 <= missed <= 54
 }

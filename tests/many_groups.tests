@@ -1,0 +1,57 @@
+// Analysis of variance against the plain formulas, on two to eight generated groups.
+
+import groupmeans { Variances, anova }
+import /stats/distributions { f_tail }
+import ./plain { Request, agree, expect_plain, plain_f_test, plain_mean, plain_unpaired }
+import ./samples { Row, finding, rows }
+
+// A group's first two values differ, so that every generated analysis can be tested.
+data Sample { start: i8, gap: u8, others: List<i8> } where others.size <= 6
+data Samples { first: Sample, second: Sample, others: List<Sample> } where others.size <= 6
+
+fn Sample.values(self) -> List<F64> {
+  start = F64(@start)
+  @others.map(n => F64(n)) + [start, start + 1.0 + F64(@gap)]
+}
+
+test "every number of an analysis agrees with the plain formulas" (
+  samples: Samples,
+  variances: Variances,
+  request: Request,
+) {
+  groups = (samples.others + [samples.first, samples.second]).map(sample => sample.values())
+  var records = List<Row>()
+  for at, values in groups { records.append(rows("{at}", values)) }
+
+  (margin, confidence) = (request.margin(), request.confidence())
+  found = finding(anova(records, row => row.value, row => row.group, margin, confidence, variances))
+
+  overall = found.f_test
+  plain = plain_f_test(groups, variances)
+  expect overall.numerator_degrees == F64(groups.size - 1)
+  expect agree(overall.f, plain.f) and agree(overall.denominator_degrees, plain.denominator_degrees)
+  expect agree(overall.p_value, f_tail(plain.f, F64(groups.size - 1), plain.denominator_degrees))
+  expect agree(overall.eta_squared, plain.eta_squared)
+  expect agree(overall.omega_squared, plain.omega_squared)
+
+  var places = List<(Int, Int)>(), highest = 0, lowest = 0
+  for at, values in groups {
+    for later in at + 1..groups.size { places.push((at, later)) }
+    if plain_mean(values) > plain_mean(groups[highest]) { highest = at }
+    if plain_mean(values) <= plain_mean(groups[lowest]) { lowest = at }
+  }
+
+  widest = found.widest
+  expect widest.first.name == "{highest}" and widest.second.name == "{lowest}"
+  expect_plain(widest, plain_unpaired(groups, highest, lowest, variances), request, places.size)
+
+  pairs = found.pairs()
+  expect pairs.size == places.size
+  for at, pair in pairs {
+    (first, second) = places[at]
+    expect pair.first.name == "{first}" and pair.second.name == "{second}"
+    expect_plain(pair, plain_unpaired(groups, first, second, variances), request, places.size)
+  }
+
+  expect (found.verdict == :equivalent) == pairs.all(pair => pair.verdict == :equivalent)
+}

@@ -1,0 +1,104 @@
+// Where "too constant" ends: at a standard deviation of ten machine epsilons of the largest value.
+
+import groupmeans { Explanation, Variances, anova, paired, unpaired }
+import ./samples { Row, explanation, rows }
+
+// Powers of two, so that scaling by them rounds nothing.
+const units = [1.0, -1.0, F64(1.0).ldexp(-600), F64(-1.0).ldexp(600)]
+
+// Three values around `center`, whose standard deviation is exactly that many machine epsilons.
+fn jitter(center: F64, epsilons: F64, unit: F64) -> List<F64> {
+  [-1.0, 0.0, 1.0].map(step => (center + step * epsilons * F64.epsilon()) * unit)
+}
+
+fn why_not_unpaired(records: [Row], variances: Variances) -> Explanation? {
+  explanation(unpaired(records, row => row.value, row => row.group, "a", "b", variances: variances))
+}
+
+fn why_not_paired(records: [Row]) -> Explanation? {
+  explanation(paired(records, row => row.value, row => row.group, row => row.key, "a", "b"))
+}
+
+fn why_not_anova(records: [Row], variances: Variances) -> Explanation? {
+  explanation(anova(records, row => row.value, row => row.group, variances: variances))
+}
+
+test "an unpaired test draws the line by the largest value of either group" {
+  (large, small) = each(("a", "b"), ("b", "a"))
+  (unit, variances) = (each(units), each(Variances.all))
+  flat = rows(large, jitter(1.0, 0.0, unit))
+  expect why_not_unpaired(flat + rows(small, jitter(0.0, 10.0, unit)), variances)
+    == :constant_groups
+  expect why_not_unpaired(flat + rows(small, jitter(0.0, 10.001, unit)), variances) is none
+}
+
+test "a paired test draws the line by the largest value of either group" {
+  (large, small) = each(("a", "b"), ("b", "a"))
+  unit = each(units)
+  flat = rows(large, jitter(1.0, 0.0, unit))
+  expect why_not_paired(flat + rows(small, jitter(0.0, 10.0, unit))) == :constant_differences
+  expect why_not_paired(flat + rows(small, jitter(0.0, 11.0, unit))) is none
+}
+
+test "the largest value counts wherever it stands, and however small its difference is" {
+  at = each(0..3)
+  var base = [0.0, 0.0, 0.0]
+  base[at] = each(1.0, -1.0)
+  for (epsilons, is_constant) in [(9.0, true), (11.0, false)] {
+    moved = List.filled_by(3, i => base[i] + jitter(0.0, epsilons, 1.0)[i])
+    expect (why_not_paired(rows("a", base) + rows("b", moved)) == :constant_differences)
+      == is_constant
+  }
+}
+
+test "Fisher's analysis needs one group that varies beside the largest value of all" {
+  (large, varying) = (each(0..4), each(0..4))
+  if large == varying { return }
+
+  for (epsilons, is_constant) in [(10.0, true), (10.001, false)] {
+    var records = List<Row>()
+    for at in 0..4 {
+      center = if at == large { 1.0 } else { 0.0 }
+      records.append(rows("{at}", jitter(center, if at == varying { epsilons } else { 0.0 }, 1.0)))
+    }
+
+    why = why_not_anova(records, :equal)
+    expect if is_constant { why == :constant_groups } else { why is none }
+  }
+}
+
+test "Welch's analysis needs each group to vary beside its own largest value" {
+  (unit, place) = (each(units), each(0..3))
+  for (epsilons, is_constant) in [(10.0, true), (11.0, false)] {
+    var groups: List<List<Row>> = [
+      rows("huge", [1e20 * unit, 2e20 * unit]),
+      rows("tiny", [1e-20 * unit, 0.0]),
+    ]
+    groups.insert(place, rows("steady", jitter(1.0, epsilons, unit)))
+    why = why_not_anova(groups.flat_map(group => group), :unequal)
+    expect if is_constant { why == :constant_group("steady") } else { why is none }
+  }
+}
+
+test "a huge value that's excluded doesn't make the others look constant" {
+  records = rows("a", [1.0, 2.0]) + rows("b", [1.0, 4.0])
+  expect why_not_unpaired(records + rows("c", [1e300]), each(Variances.all)) is none
+  expect why_not_paired(records + [Row { value: 1e300, group: "a", key: 9 }]) is none
+}
+
+test "groups that each repeat one value never get a verdict" (
+  a: F64,
+  b: F64,
+  extra_a: u8,
+  extra_b: u8,
+  variances: Variances,
+) {
+  if not (a.is_finite() and b.is_finite()) { return }
+  records =
+    rows("a", List.filled(2 + Int(extra_a), a)) + rows("b", List.filled(2 + Int(extra_b), b))
+  expect why_not_unpaired(records, variances) == :constant_groups
+  expect why_not_anova(records, variances) == :constant_groups
+
+  expected: Explanation = if (a - b).is_finite() { :constant_differences } else { :out_of_range }
+  expect why_not_paired(records) == expected
+}

@@ -1,4 +1,4 @@
-import groupmeans { anova, paired, unpaired }
+import groupmeans { Explanation, anova, paired, unpaired }
 import ./samples { Row, plants, sleep }
 
 test "a comparison prints its verdict, its evidence and what became of the records" {
@@ -36,4 +36,20 @@ test "an explanation is printed in place of the verdict" {
     No verdict: b has 1 usable value, and a test needs at least 2
       11 records used, 0 excluded
     """
+}
+
+test "Fisher's analysis is named, and no margin is mentioned if there's none" {
+  text = "{anova(plants(), row => row.value, row => row.group, variances: :equal)}"
+  expect text.lines()[0] == "Fisher's analysis of variance: different"
+}
+
+fn worded(why: Explanation) -> Text { "{why}" }
+
+test worded {
+  :too_few_groups(1)    => "found 1 group, and a test needs at least 2"
+  :too_few_pairs(0)     => "found 0 complete pairs, and a test needs at least 2"
+  :constant_groups      => "the values don't vary within any group, so there's no noise to judge a difference against"
+  :constant_group("b")  => "b doesn't vary, and Welch's analysis of variance needs every group to"
+  :constant_differences => "every pair differs by the same amount, so there's no noise to judge it against"
+  :out_of_range         => "the results would be too large or too small for floating point, so use other units"
 }

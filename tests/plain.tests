@@ -54,6 +54,13 @@ pub fn plain_unpaired(
   }
 }
 
+pub fn plain_paired(changes: [F64]) -> PlainTest {
+  unit = plain_variance(changes).sqrt()
+  degrees = F64(changes.size - 1)
+  error = unit / F64(changes.size).sqrt()
+  PlainTest { difference: plain_mean(changes), error, degrees, unit, unit_degrees: degrees }
+}
+
 pub data PlainFTest { f: F64, denominator_degrees: F64, eta_squared: F64, omega_squared: F64 }
 
 pub fn plain_f_test(groups: [List<F64>], variances: Variances) -> PlainFTest {

@@ -1,0 +1,138 @@
+// All three tests against a slow reading of NOTES.md, on records with gaps and repeated keys.
+
+import groupmeans { Exclusion, Explanation, Reason, Report, Summary, Variances }
+import groupmeans { anova, paired, unpaired }
+import random
+import ./plain { Request, agree, expect_plain, plain_mean, plain_variance }
+import ./plain { plain_paired, plain_unpaired }
+import ./samples { Row, explanation, finding, sleep }
+
+// From none to 30 records, which are usable often enough to reach a verdict. With so few values,
+// groups are often constant too.
+fn messy_records(seed: u32) -> List<Row> {
+  var rng = random.new(seed)
+  groups: List<Text?> = ["a", "b", "a", "b", "a", "b", "c", none]
+  faults: List<F64?> = [none, F64.nan(), F64.infinity(), -F64.infinity()]
+  (count, levels) = (rng.below(31), 1 + rng.below(6))
+  List.filled_by(count, _ => Row {
+    value: if rng.below(8) == 0 { faults[rng.below(4)] } else { F64(rng.below(levels) - 2) },
+    group: groups[rng.below(groups.size)],
+    key: if rng.below(12) == 0 { none } else { rng.below(1 + count / 3) },
+  })
+}
+
+fn screened(row: Row, compared: [Text]) -> Reason? {
+  group = row.group else return :no_group
+  if not compared.has(group) { return :other_group }
+  value = row.value else return :no_value
+  if value.is_nan() or value.abs() == F64.infinity() { :not_finite } else { none }
+}
+
+fn usable(records: [Row], group: Text) -> List<Row> {
+  records.filter(row => screened(row, [group]) is none)
+}
+
+fn values_of(records: [Row]) -> List<F64> { records.filter_map(row => row.value) }
+
+fn unmatched(row: Row, records: [Row]) -> Reason? {
+  if screened(row, ["a", "b"]) is some(reason) { return reason }
+  if row.key is none { return :no_key }
+  counts = ["a", "b"].map(group => usable(records, group).count(other => other.key == row.key))
+  if counts.any(count => count > 1) { return :ambiguous_key }
+  if counts.has(0) { :no_partner } else { none }
+}
+
+fn expect_listed<Finding: Owned>(report: Report<Finding>, reasons: [Reason?]) {
+  var excluded = List<Exclusion>()
+  for index, maybe in reasons {
+    if maybe is some(reason) { excluded.push(Exclusion { index, reason }) }
+  }
+
+  expect report.excluded == excluded and report.used == reasons.size - excluded.size
+}
+
+fn expect_summary(found: Summary, name: Str, values: [F64]) {
+  expect found.name == name and found.size == values.size
+  expect agree(found.mean, plain_mean(values))
+  expect agree(found.standard_deviation, plain_variance(values).sqrt())
+}
+
+fn is_flat(values: [F64]) -> Bool { values.all(value => value == values[0]) }
+
+fn obstacle(names: [Text], groups: [List<F64>]) -> Explanation? {
+  if names.size < 2 { return :too_few_groups(names.size) }
+  for at, values in groups {
+    if values.size < 2 { return :too_few_values(names[at], values.size) }
+  }
+
+  if groups.all(values => is_flat(values)) { :constant_groups } else { none }
+}
+
+test "an unpaired test uses just the usable records" (
+  seed: u32,
+  variances: Variances,
+  request: Request,
+) {
+  records = messy_records(seed)
+  (margin, confidence) = (request.margin(), request.confidence())
+  report = unpaired(records, r => r.value, r => r.group, "b", "a", margin, confidence, variances)
+  expect_listed(report, records.map(row => screened(row, ["a", "b"])))
+
+  groups = [values_of(usable(records, "b")), values_of(usable(records, "a"))]
+  expect explanation(report) == obstacle(["b", "a"], groups)
+
+  :tested(found) = report.outcome else return
+  expect_summary(found.first, "b", groups[0])
+  expect_summary(found.second, "a", groups[1])
+  expect_plain(found, plain_unpaired(groups, 0, 1, variances), request)
+}
+
+test "a paired test uses just the records with one partner" (seed: u32, request: Request) {
+  records = messy_records(seed)
+  (margin, confidence) = (request.margin(), request.confidence())
+  report = paired(records, r => r.value, r => r.group, r => r.key, "b", "a", margin, confidence)
+  expect_listed(report, records.map(row => unmatched(row, records)))
+
+  matched = records.filter(row => unmatched(row, records) is none).sorted_by(row => row.key else 0)
+  (firsts, seconds) = (values_of(usable(matched, "b")), values_of(usable(matched, "a")))
+  changes = List.filled_by(firsts.size, at => firsts[at] - seconds[at])
+  if changes.size < 2 {
+    expect explanation(report) == :too_few_pairs(changes.size)
+  } else if is_flat(changes) {
+    expect explanation(report) == :constant_differences
+  } else {
+    found = finding(report)
+    expect_summary(found.first, "b", firsts)
+    expect_summary(found.second, "a", seconds)
+    expect_plain(found, plain_paired(changes), request)
+  }
+}
+
+test "an analysis uses just the usable records, of every group" (seed: u32, variances: Variances) {
+  records = messy_records(seed)
+  report = anova(records, row => row.value, row => row.group, variances: variances)
+  var names = List<Text>()
+  for name in records.filter_map(row => row.group) { names.push_unique(name) }
+  expect_listed(report, records.map(row => screened(row, names)))
+
+  groups = names.map(name => values_of(usable(records, name)))
+  var expected = obstacle(names, groups)
+  if expected is none and variances == :unequal and groups.find_where(is_flat) is some(at) {
+    expected = :constant_group(names[at])
+  }
+
+  expect explanation(report) == expected
+
+  :tested(found) = report.outcome else return
+  expect found.groups().size == names.size
+  for at, summary in found.groups() { expect_summary(summary, names[at], groups[at]) }
+}
+
+test "a record gets the first reason that applies, whatever mix of faults it has" {
+  groups: List<Text?> = [none, "c", "a", "b"]
+  values: List<F64?> = [none, F64.nan(), -F64.infinity(), 1.0]
+  keys: List<Int?> = [none, 0, 99]
+  records = sleep() + [Row { value: each(values), group: each(groups), key: each(keys) }]
+  report = paired(records, row => row.value, row => row.group, row => row.key, "a", "b")
+  expect_listed(report, records.map(row => unmatched(row, records)))
+}

@@ -21,9 +21,17 @@ pub type Analysis {
 }
   claim (@verdict == :equivalent)
     == (@widest.verdict == :equivalent and all_pairs_are_equivalent(@tested, @criteria))
-  claim @widest.margin == @criteria.margin
+  claim @widest.follows(@criteria)
   claim (@verdict == :different)
     == (@verdict != :equivalent and @f_test.p_value < 1.0 - @widest.confidence)
+
+  // The widest pair is two of the groups, and no group's mean is outside theirs.
+  claim any group in @tested.summaries { identical(group, @widest.first) }
+  claim any group in @tested.summaries { identical(group, @widest.second) }
+  claim every group in @tested.summaries { @widest.second.mean <= group.mean <= @widest.first.mean }
+
+  // The intervals allow for every pair that the groups make.
+  claim 2 * @criteria.family_size == @tested.summaries.size * (@tested.summaries.size - 1)
 
 pub fn analyze(take groups: Groups, confidence: Confidence, margin: Margin?) -> Analysis {
   count = groups.summaries.size
@@ -31,7 +39,7 @@ pub fn analyze(take groups: Groups, confidence: Confidence, margin: Margin?) -> 
   overall = f_test(groups)
 
   var order = List.filled_by(count, at => at)
-  order.sort_with((a, b) => groups.summaries[a].minus(groups.summaries[b]) > 0.0)
+  order.sort_with((a, b) => groups.summaries[a].is_above(groups.summaries[b]))
   widest = groups.compare(order[0], order[count - 1], criteria)
 
   // The widest pair doesn't settle it, since a noisy group between them has wider intervals.
@@ -73,6 +81,13 @@ pub fn Analysis.variances(self) -> Variances { @tested.variances }
 // (Bonferroni), so the confidence is that all the intervals hold at once. It fails with
 // `:out_of_range` if floating point can't hold one of them.
 pub fn Analysis.pairs(self) -> List<Comparison> fails Explanation {
+  // Each interval allows for as many pairs as there are in the list.
+  claim if succeeds {
+    result.size == @widest.family_size and every pair in result {
+      pair.family_size == result.size and pair.confidence == @widest.confidence
+    }
+  }
+
   claim if succeeds and @verdict == :equivalent {
     every pair in result {
       @widest.margin is some(margin) and -margin < pair.interval.low and pair.interval.high < margin
@@ -80,8 +95,19 @@ pub fn Analysis.pairs(self) -> List<Comparison> fails Explanation {
   }
 
   var pairs = List<Comparison>()
-  for first in 0..@tested.summaries.size {
-    for second in first + 1..@tested.summaries.size {
+  count = @tested.summaries.size
+  for first in 0..count {
+    invariant 2 * pairs.size == first * (2 * count - first - 1)
+    invariant every pair in pairs {
+      pair.follows(@criteria) and (@verdict != :equivalent or pair.verdict == :equivalent)
+    }
+
+    for second in first + 1..count {
+      invariant 2 * pairs.size == first * (2 * count - first - 1) + 2 * (second - first - 1)
+      invariant every pair in pairs {
+        pair.follows(@criteria) and (@verdict != :equivalent or pair.verdict == :equivalent)
+      }
+
       pairs.push(@tested.compare(first, second, @criteria))
     }
   }

@@ -67,6 +67,12 @@ pub type Comparison {
   // What a caller relies on when they treat equivalent groups as interchangeable.
   claim if @verdict == :equivalent { @margin is some(margin) and @difference.abs() < margin }
 
+internal spec fn Comparison.follows(self, criteria: Criteria) -> Bool {
+  @margin == criteria.margin
+    and @confidence == criteria.confidence
+    and @family_size == criteria.family_size
+}
+
 pub fn compare(
   first: Summary,
   second: Summary,
@@ -74,7 +80,7 @@ pub fn compare(
   criteria: Criteria,
 ) -> Comparison {
   claim if succeeds {
-    result.margin == criteria.margin and result.confidence == criteria.confidence
+    result.follows(criteria) and identical(result.first, first) and identical(result.second, second)
   }
 
   difference = estimate.difference

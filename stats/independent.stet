@@ -39,6 +39,12 @@ pub fn Groups.new(names: [Text], values: [List<F64>], variances: Variances) -> G
 }
 
 pub fn Groups.compare(self, first_at: Size, second_at: Size, criteria: Criteria) -> Comparison {
+  claim if succeeds {
+    result.follows(criteria)
+      and identical(result.first, @summaries[first_at])
+      and identical(result.second, @summaries[second_at])
+  }
+
   first = @summaries[first_at]
   second = @summaries[second_at]
   difference = first.minus(second)

@@ -19,6 +19,7 @@ pub type Summary {
   internal readonly magnitude: F64,
 }
   claim @size >= 2
+  claim @mean.is_finite() and @mean_remainder.is_finite() and @standard_deviation.is_finite()
 
 // The sums are exact, so the order of the values can't change any digit.
 internal fn summarize(name: Str, values: [F64]) -> Summary {
@@ -31,20 +32,17 @@ internal fn summarize(name: Str, values: [F64]) -> Summary {
   // Scaling by a power of two keeps the squares from overflowing or vanishing.
   (_, exponent) = magnitude.frexp()
   var scaled = values.map(value => value.ldexp(-exponent))
-  (mean, remainder) = split_mean(scaled)
-  for edit value in scaled { value = value - mean - remainder }
+  (center, remainder) = split_mean(scaled)
+  for edit value in scaled { value = value - center - remainder }
   variance = math.exact_dot(scaled, scaled) / F64(values.size - 1)
   standard_deviation = variance.sqrt().ldexp(exponent)
-  if not standard_deviation.is_finite() { fail Explanation.out_of_range }
-
-  Summary {
-    name,
-    size: values.size,
-    mean: mean.ldexp(exponent),
-    standard_deviation,
-    mean_remainder: remainder.ldexp(exponent),
-    magnitude,
+  mean = center.ldexp(exponent)
+  mean_remainder = remainder.ldexp(exponent)
+  if not (mean.is_finite() and mean_remainder.is_finite() and standard_deviation.is_finite()) {
+    fail Explanation.out_of_range
   }
+
+  Summary { name, size: values.size, mean, standard_deviation, mean_remainder, magnitude }
 }
 
 // Returns the rounded mean, and what the true mean exceeds it by.
@@ -62,6 +60,12 @@ fn split_mean(values: [F64]) -> (F64, F64) {
 // This group's mean minus the other's.
 internal fn Summary.minus(self, other: Summary) -> F64 {
   (@mean - other.mean) + (@mean_remainder - other.mean_remainder)
+}
+
+// Whether this group's mean is the higher. The remainders only decide between means that round to
+// the same number. Unlike the sign of `minus`, this rounds nothing, so it's surely an order.
+internal fn Summary.is_above(self, other: Summary) -> Bool {
+  @mean > other.mean or (@mean == other.mean and @mean_remainder > other.mean_remainder)
 }
 
 internal fn Summary.degrees(self) -> F64 { F64(@size - 1) }

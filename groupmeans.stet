@@ -16,6 +16,7 @@ import ./stats/independent { Groups }
 import ./stats/paired { compare_pairs }
 import ./stats/pairing { match_pairs }
 import ./stats/reports { report }
+import ./stats/rules { anova_reason, unpaired_reason }
 import ./stats/screening { Roster, values_by_group }
 import ./stats/summaries
 import ./stats/verdicts
@@ -51,6 +52,10 @@ pub fn unpaired<Record, Group: Key + Copy + Shown>(
   variances: Variances = :unequal,
 ) -> Report<Comparison> {
   claim result.accounts_for(records.size)
+  claim every at, record in records {
+    result.lists(at, unpaired_reason(group_of(record), value_of(record), first, second))
+  }
+
   claim if result.outcome is :tested(found) {
     found.margin == margin
       and found.confidence == confidence
@@ -110,6 +115,10 @@ pub fn anova<Record, Group: Key + Copy + Shown>(
   variances: Variances = :unequal,
 ) -> Report<Analysis> {
   claim result.accounts_for(records.size)
+  claim every at, record in records {
+    result.lists(at, anova_reason(group_of(record), value_of(record)))
+  }
+
   claim if result.outcome is :tested(found) {
     found.widest.margin == margin
       and found.widest.confidence == confidence

@@ -25,6 +25,12 @@ pub spec fn Report.accounts_for(self, count: Int) -> Bool {
     and (every i in 1..@excluded.size { @excluded[i - 1].index < @excluded[i].index })
 }
 
+// Whether the record at `index` is listed as excluded for `reason`, or isn't listed if that's none.
+pub spec fn Report.lists(self, index: Int, reason: Reason?) -> Bool {
+  (every item in @excluded { item.index != index or reason == item.reason })
+    and (reason is none or any item in @excluded { item.index == index })
+}
+
 pub Report<Finding: Owned + Shown> is Shown {
   fn text(self) -> Text {
     var text = match @outcome {

@@ -22,6 +22,7 @@ pub type Roster<G: Key> { positions: Map<G, Size> }
 
 pub fn Roster.new<G: Key + Copy>(groups: [G]) -> Roster<G> {
   claim result.positions.size <= groups.size
+  claim every group: G { result.positions.has(group) == groups.has(group) }
 
   var positions = Map<G, Size>()
   for group in groups {
@@ -54,11 +55,18 @@ pub fn count_used(fates: [Fate]) -> Size { fates.count(fate => fate is :used(_))
 pub fn exclusions(fates: [Fate]) -> List<Exclusion> {
   claim result.size + count_used(fates) == fates.size
   claim every item in result { fates.get(item.index) == :excluded(item.reason) }
+  claim every at, fate in fates {
+    fate is :used(_) or any item in result { item.index == at }
+  }
+
   claim every i in 1..result.size { result[i - 1].index < result[i].index }
 
   var excluded = List<Exclusion>()
   for index, fate in fates {
     invariant every item in excluded { item.index < index }
+    invariant every at in 0..index {
+      fates[at] is :used(_) or any item in excluded { item.index == at }
+    }
 
     if fate is :excluded(reason) { excluded.push(Exclusion { index, reason }) }
   }

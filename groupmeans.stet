@@ -14,9 +14,9 @@ import ./stats/explanations
 import ./stats/f_tests
 import ./stats/independent { Groups }
 import ./stats/paired { compare_pairs }
-import ./stats/pairing { match_pairs }
+import ./stats/pairing { is_screening_of, match_pairs, reasons_agree }
 import ./stats/reports { report }
-import ./stats/rules { anova_reason, unpaired_reason }
+import ./stats/rules { Columns, anova_reason, unpaired_reason }
 import ./stats/screening { Roster, values_by_group }
 import ./stats/summaries
 import ./stats/verdicts
@@ -86,7 +86,19 @@ pub fn paired<Record, Group: Key + Copy + Shown, PairKey: Key + Copy>(
   margin: Margin? = none,
   confidence: Confidence = 0.95,
 ) -> Report<Comparison> {
+  spec columns = Columns {
+    groups: records.map(record => group_of(record)),
+    values: records.map(record => value_of(record)),
+    keys: records.map(record => key_of(record)),
+    first,
+    second,
+  }
+
   claim result.accounts_for(records.size)
+  claim every at, record in records {
+    result.lists(at, columns.paired_reason(group_of(record), value_of(record), key_of(record)))
+  }
+
   claim if result.outcome is :tested(found) {
     found.margin == margin
       and found.confidence == confidence
@@ -96,7 +108,17 @@ pub fn paired<Record, Group: Key + Copy + Shown, PairKey: Key + Copy>(
 
   roster = Roster<Group>.new([first, second])
   fates = records.map(record => roster.fate_of(group_of(record), value_of(record)))
-  matching = match_pairs(fates, records.map(record => key_of(record)))
+  keys = records.map(record => key_of(record))
+  matching = match_pairs(fates, keys)
+  prove identical(keys, columns.keys)
+  prove is_screening_of(fates, columns)
+  prove every at, record in records {
+    matching.fates[at].reason()
+      == columns.paired_reason(group_of(record), value_of(record), key_of(record))
+  } by {
+    reasons_agree(fates, columns, at)
+  }
+
   found = compare_pairs(roster.names(), matching, Criteria { confidence, margin }) catch why {
     return report(matching.fates, :untestable(why))
   }

@@ -1,5 +1,8 @@
 // Matches the records of groups 0 and 1 by their keys.
 
+part proofs/pairing
+
+import ./rules { Columns, unpaired_reason }
 import ./screening { Fate, Reason, count_used }
 
 // The positions of a record in group 0 and of its partner in group 1.
@@ -41,6 +44,32 @@ spec fn are_partners<K: Exact + Equal>(fates: [Fate], keys: [K?], first: Int, se
     and holds_alone(fates, keys, second, 1, key)
 }
 
+spec fn is_held<K: Exact + Equal>(fates: [Fate], keys: [K?], group: Int, key: K) -> Bool {
+  any at in 0..fates.size { holds(fates, keys, at, group, key) }
+}
+
+spec fn is_repeated<K: Exact + Equal>(fates: [Fate], keys: [K?], group: Int, key: K) -> Bool {
+  any i in 0..fates.size {
+    any j in 0..i {
+      holds(fates, keys, i, group, key) and holds(fates, keys, j, group, key)
+    }
+  }
+}
+
+// Why the record at `at` is in no pair, or none if it's in one.
+pub spec fn matching_reason<K: Exact + Equal>(fates: [Fate], keys: [K?], at: Int) -> Reason? {
+  require 0 <= at < fates.size, at < keys.size
+
+  :used(reading) = fates[at] else return fates[at].reason()
+  key = keys[at] else return :no_key
+  if is_repeated(fates, keys, 0, key) or is_repeated(fates, keys, 1, key) { return :ambiguous_key }
+  if reading.group <= 1 and is_held(fates, keys, 1 - reading.group, key) {
+    none
+  } else {
+    :no_partner
+  }
+}
+
 // `keys` has each record's key. If a key is repeated within a group, all of its records are
 // excluded, since choosing among them would make the result depend on their order.
 pub fn match_pairs<K: Key + Copy>(fates: [Fate], keys: [K?]) -> Matching {
@@ -66,6 +95,10 @@ pub fn match_pairs<K: Key + Copy>(fates: [Fate], keys: [K?]) -> Matching {
     result.fates[pair.first] is :used(_) and result.fates[pair.second] is :used(_)
   }
 
+  // A record in a pair keeps its value, and any other is excluded for the right reason.
+  claim every at, fate in result.fates { fate is :excluded(_) or identical(fate, fates[at]) }
+  claim every at, fate in result.fates { fate.reason() == matching_reason(fates, keys, at) }
+
   firsts = holders(fates, keys, 0)
   seconds = holders(fates, keys, 1)
 
@@ -75,6 +108,7 @@ pub fn match_pairs<K: Key + Copy>(fates: [Fate], keys: [K?]) -> Matching {
     :used(_) => Fate.excluded(reason_if_unpaired(keys[at], firsts, seconds))
   })
 
+  spec unmatched = matched
   var pairs = List<Pair>()
   for first, maybe_key in keys {
     invariant matched.size == fates.size and count_used(matched) == 2 * pairs.size
@@ -84,6 +118,18 @@ pub fn match_pairs<K: Key + Copy>(fates: [Fate], keys: [K?]) -> Matching {
 
     invariant every at in 0..fates.size {
       (matched[at] is :used(_)) == pairs.any(pair => pair.first == at or pair.second == at)
+    }
+
+    invariant every at, fate in matched {
+      identical(fate, if fate is :used(_) { fates[at] } else { unmatched[at] })
+    }
+
+    invariant every at in 0..first {
+      every other in 0..fates.size {
+        if are_partners(fates, keys, at, other) {
+          matched[at] is :used(_) and matched[other] is :used(_)
+        }
+      }
     }
 
     key = maybe_key else continue
@@ -97,6 +143,11 @@ pub fn match_pairs<K: Key + Copy>(fates: [Fate], keys: [K?]) -> Matching {
     }
   }
 
+  prove every at in 0..fates.size { matched[at].reason() == matching_reason(fates, keys, at) } by {
+    partners_have_no_reason(fates, keys, at)
+    prove (matched[at] is :used(_)) == has_partner(fates, keys, at)
+  }
+
   Matching { pairs, fates: matched }
 }
 
@@ -107,6 +158,11 @@ fn holders<K: Key + Copy>(fates: [Fate], keys: [K?], group: Size) -> Map<K, Hold
     every at in 0..fates.size {
       (result.get(key) == :only(at)) == holds_alone(fates, keys, at, group, key)
     }
+  }
+
+  claim every key: K { result.has(key) == is_held(fates, keys, group, key) }
+  claim every key: K {
+    (result.get(key) == :several) == is_repeated(fates, keys, group, key)
   }
 
   claim every _, holder in result {
@@ -129,6 +185,10 @@ fn holders<K: Key + Copy>(fates: [Fate], keys: [K?], group: Size) -> Map<K, Hold
       every i in 0..at {
         if holds_alone(fates, keys, i, group, key) { found.get(key) == :only(i) }
       }
+    }
+
+    invariant every key: K {
+      if found.get(key) == :several { is_repeated(fates, keys, group, key) }
     }
 
     if is_in(fate, group) and keys[at] is some(key) {

@@ -15,6 +15,8 @@ pub data Report<Finding: Owned> {
 }
 
 pub fn report<Finding: Owned>(fates: [Fate], take outcome: Outcome<Finding>) -> Report<Finding> {
+  claim every at, fate in fates { result.lists(at, fate.reason()) }
+
   Report { used: count_used(fates), excluded: exclusions(fates), outcome }
 }
 

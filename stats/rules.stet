@@ -20,3 +20,41 @@ pub spec fn unpaired_reason<G: Exact + Equal>(
   if group is some(known) and known != first and known != second { return :other_group }
   anova_reason(group, value)
 }
+
+// All the records of a paired test, by what the caller's functions say of each.
+pub spec data Columns<G: Exact + Equal, K: Exact + Equal> {
+  groups: List<G?>,
+  values: List<F64?>,
+  keys: List<K?>,
+  first: G,
+  second: G,
+}
+
+// Whether the record at `at` is usable, and has `key`.
+pub spec fn Columns.offers(self, at: Int, key: K) -> Bool {
+  0 <= at < min(@groups.size, min(@values.size, @keys.size))
+    and unpaired_reason(@groups[at], @values[at], @first, @second) is none
+    and @keys[at] == key
+}
+
+// Whether `key` is on two usable records of one group.
+pub spec fn Columns.is_ambiguous(self, key: K) -> Bool {
+  any i in 0..@groups.size {
+    any j in 0..i {
+      @offers(i, key) and @offers(j, key) and @groups[i] == @groups[j]
+    }
+  }
+}
+
+// Whether `key` is on a usable record outside `group`.
+pub spec fn Columns.has_partner(self, group: G?, key: K) -> Bool {
+  any i in 0..@groups.size { @offers(i, key) and @groups[i] != group }
+}
+
+// Why one of the records is excluded from a paired test, if it is.
+pub spec fn Columns.paired_reason(self, group: G?, value: F64?, maybe_key: K?) -> Reason? {
+  if unpaired_reason(group, value, @first, @second) is some(reason) { return reason }
+  key = maybe_key else return :no_key
+  if @is_ambiguous(key) { return :ambiguous_key }
+  if @has_partner(group, key) { none } else { :no_partner }
+}

@@ -17,12 +17,21 @@ pub data Exclusion { index: Size, reason: Reason }
 pub data Reading { group: Size, value: F64 }
 pub type Fate = used(Reading) | excluded(Reason)
 
+pub spec fn Fate.reason(self) -> Reason? {
+  if self is :excluded(reason) { reason } else { none }
+}
+
 // The groups that are being compared, each once, in the order they were first named.
 pub type Roster<G: Key> { positions: Map<G, Size> }
 
 pub fn Roster.new<G: Key + Copy>(groups: [G]) -> Roster<G> {
   claim result.positions.size <= groups.size
   claim every group: G { result.positions.has(group) == groups.has(group) }
+  claim if groups.size > 0 {
+    every group: G { (result.positions.get(group) == 0) == (group == groups[0]) }
+  }
+
+  claim every _, at in result.positions { at < result.positions.size }
 
   var positions = Map<G, Size>()
   for group in groups {

@@ -1,0 +1,67 @@
+// Lemmas about which records the matcher leaves out.
+
+part of pairing
+
+spec fn has_partner<K: Exact + Equal>(fates: [Fate], keys: [K?], at: Int) -> Bool {
+  any other in 0..fates.size {
+    are_partners(fates, keys, at, other) or are_partners(fates, keys, other, at)
+  }
+}
+
+proof fn partners_have_no_reason<K: Exact + Equal>(fates: [Fate], keys: [K?], at: Int) {
+  require keys.size == fates.size, 0 <= at < fates.size
+
+  claim (matching_reason(fates, keys, at) is none) == has_partner(fates, keys, at)
+
+  if fates[at] is :used(reading) and keys[at] is some(key) {
+    if matching_reason(fates, keys, at) is none {
+      other = range_list(0, fates.size)
+          .find_where(i => holds(fates, keys, i, 1 - reading.group, key))
+        else return
+      prove holds_alone(fates, keys, at, reading.group, key)
+      prove holds_alone(fates, keys, other, 1 - reading.group, key)
+      prove are_partners(fates, keys, at, other) or are_partners(fates, keys, other, at)
+    }
+  }
+}
+
+// Whether `fates` are what screening makes of the records, with `first` as group 0.
+pub spec fn is_screening_of<G: Exact + Equal, K: Exact + Equal>(
+  fates: [Fate],
+  columns: Columns<G, K>,
+) -> Bool {
+  fates.size == columns.groups.size == columns.values.size == columns.keys.size
+    and every at, fate in fates {
+      fate.reason()
+          == unpaired_reason(columns.groups[at], columns.values[at], columns.first, columns.second)
+        and if fate is :used(reading) {
+          reading.group == if columns.groups[at] == columns.first { 0 } else { 1 }
+        } else {
+          true
+        }
+    }
+}
+
+// The matcher's reasons, which are about fates, are the ones that the rules give the records.
+pub proof fn reasons_agree<G: Exact + Equal, K: Exact + Equal>(
+  fates: [Fate],
+  columns: Columns<G, K>,
+  at: Int,
+) {
+  require is_screening_of(fates, columns), 0 <= at < fates.size
+
+  claim matching_reason(fates, columns.keys, at)
+    == columns.paired_reason(columns.groups[at], columns.values[at], columns.keys[at])
+
+  keys = columns.keys
+  if fates[at] is :used(reading) and keys[at] is some(key) {
+    prove every i in 0..fates.size {
+      columns.offers(i, key) == (holds(fates, keys, i, 0, key) or holds(fates, keys, i, 1, key))
+    }
+
+    prove columns.is_ambiguous(key)
+      == (is_repeated(fates, keys, 0, key) or is_repeated(fates, keys, 1, key))
+    prove columns.has_partner(columns.groups[at], key)
+      == is_held(fates, keys, 1 - reading.group, key)
+  }
+}

@@ -16,8 +16,10 @@ import ./stats/independent { Groups }
 import ./stats/paired { compare_pairs }
 import ./stats/pairing { is_screening_of, match_pairs, reasons_agree }
 import ./stats/reports { report }
-import ./stats/rules { Columns, anova_reason, unpaired_reason }
-import ./stats/screening { Roster, values_by_group }
+import ./stats/rules {
+  Columns, anova_reason, exceeds_rounding, unpaired_reason, usable_values, varies,
+}
+import ./stats/screening { Roster, values_agree, values_by_group }
 import ./stats/summaries
 import ./stats/verdicts
 
@@ -51,6 +53,11 @@ pub fn unpaired<Record, Group: Key + Copy + Shown>(
   confidence: Confidence = 0.95,
   variances: Variances = :unequal,
 ) -> Report<Comparison> {
+  spec groups = records.map(record => group_of(record))
+  spec measured = records.map(record => value_of(record))
+  spec firsts = usable_values(first, groups, measured)
+  spec seconds = usable_values(second, groups, measured)
+
   claim result.accounts_for(records.size)
   claim every at, record in records {
     result.lists(at, unpaired_reason(group_of(record), value_of(record), first, second))
@@ -62,6 +69,20 @@ pub fn unpaired<Record, Group: Key + Copy + Shown>(
       and found.first.size + found.second.size == result.used
   }
 
+  // Groups that are too small or too constant never get a verdict.
+  claim if result.outcome is :tested(found) {
+    found.first.size == firsts.size >= 2
+      and found.second.size == seconds.size >= 2
+      and (varies(firsts) or varies(seconds))
+  }
+
+  claim if result.outcome is :tested(found) {
+    every value in firsts + seconds {
+      exceeds_rounding(found.first.standard_deviation, value)
+        or exceeds_rounding(found.second.standard_deviation, value)
+    }
+  }
+
   roster = Roster<Group>.new([first, second])
   fates = records.map(record => roster.fate_of(group_of(record), value_of(record)))
   names = roster.names()
@@ -71,6 +92,9 @@ pub fn unpaired<Record, Group: Key + Copy + Shown>(
     return report(fates, :untestable(why))
   }
 
+  prove first != second
+  prove identical(values[0], firsts) by { values_agree(fates, 0, first, groups, measured) }
+  prove identical(values[1], seconds) by { values_agree(fates, 1, second, groups, measured) }
   report(fates, :tested(found))
 }
 

@@ -4,6 +4,7 @@ import math { exact_sum }
 import ./distributions { f_tail }
 import ./explanations { Explanation }
 import ./independent { Groups }
+import ./rules { exceeds_rounding }
 import ./summaries { Summary }
 
 pub data FTest {
@@ -22,6 +23,9 @@ pub data FTest {
 // Welch's test, or Fisher's if the variances are equal. The effect sizes are the same for both.
 pub fn f_test(groups: Groups) -> FTest {
   claim if succeeds { result.f.is_finite() }
+  claim if succeeds and groups.variances == :unequal {
+    every group in groups.summaries { exceeds_rounding(group.standard_deviation, group.magnitude) }
+  }
 
   // Both sums of squares are in units of the pooled variance, so that neither can overflow.
   between = squares_between(

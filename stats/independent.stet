@@ -3,6 +3,7 @@
 import math
 import ./comparisons { Comparison, Criteria, Estimate, Spread, compare }
 import ./explanations { Explanation }
+import ./rules { exceeds_rounding, smaller_values_round_less, varies }
 import ./summaries { Summary, summarize }
 
 // Whether the groups are assumed to vary equally. Welch's tests don't assume so.
@@ -15,6 +16,17 @@ pub type Groups {
   pub readonly pooled: Spread,
 }
   claim @summaries.size >= 2
+  claim any varying in @summaries {
+    every group in @summaries {
+      exceeds_rounding(varying.standard_deviation, group.magnitude)
+    }
+  }
+
+spec fn stands_out(summary: Summary, own: [F64], all: [List<F64>]) -> Bool {
+  varies(own) and every group in all {
+    every value in group { exceeds_rounding(summary.standard_deviation, value) }
+  }
+}
 
 pub fn Groups.new(names: [Text], values: [List<F64>], variances: Variances) -> Groups {
   require names.size == values.size
@@ -23,9 +35,25 @@ pub fn Groups.new(names: [Text], values: [List<F64>], variances: Variances) -> G
     result.summaries.map(group => group.size) == values.map(group => group.size)
   }
 
+  claim if succeeds {
+    result.variances == variances and every at, group in result.summaries {
+      group.describes(values[at]) and group.name == names[at]
+    }
+  }
+
+  // Some group varies by more than rounding does in any of the values.
+  claim if succeeds {
+    any at in 0..values.size { stands_out(result.summaries[at], values[at], values) }
+  }
+
   if names.size < 2 { fail Explanation.too_few_groups(names.size) }
   var summaries = List<Summary>(), magnitude = 0.0
   for at, name in names {
+    invariant summaries.size == at and 0.0 <= magnitude <= F64.max_value()
+    invariant every i, group in summaries {
+      group.describes(values[i]) and group.name == names[i] and group.magnitude <= magnitude
+    }
+
     summary = summarize(name, values[at])
     magnitude = max(magnitude, summary.magnitude)
     summaries.push(summary)
@@ -33,6 +61,22 @@ pub fn Groups.new(names: [Text], values: [List<F64>], variances: Variances) -> G
 
   if summaries.all(group => group.is_constant_beside(magnitude)) {
     fail Explanation.constant_groups
+  }
+
+  prove every at in 0..values.size {
+    if not summaries[at].is_constant_beside(magnitude) {
+      stands_out(summaries[at], values[at], values)
+    }
+  } by {
+    prove every group in values {
+      every value in group { value.abs() <= magnitude }
+    }
+
+    prove every group in values {
+      every value in group { exceeds_rounding(summaries[at].standard_deviation, value) }
+    } by {
+      smaller_values_round_less(summaries[at].standard_deviation, magnitude, value)
+    }
   }
 
   Groups { summaries, variances, pooled: pool(summaries) }

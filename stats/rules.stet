@@ -58,3 +58,30 @@ pub spec fn Columns.paired_reason(self, group: G?, value: F64?, maybe_key: K?) -
   if @is_ambiguous(key) { return :ambiguous_key }
   if @has_partner(group, key) { none } else { :no_partner }
 }
+
+// The usable values of the group that's `wanted`, given each record's group and value.
+pub spec fn usable_values<G: Exact + Equal>(wanted: G, groups: [G?], values: [F64?]) -> [F64] {
+  if groups.size == 0 or groups.size != values.size { return [] }
+  last = groups.size - 1
+  earlier = usable_values(wanted, groups[..last], values[..last])
+  if groups[last] == wanted and values[last] is some(value) and value.is_finite() {
+    earlier + [value]
+  } else {
+    earlier
+  }
+}
+
+pub spec fn varies(values: [F64]) -> Bool {
+  any value in values { value != values[0] }
+}
+
+// Whether a standard deviation is more than ten machine epsilons of `value`.
+pub spec fn exceeds_rounding(deviation: F64, value: F64) -> Bool {
+  deviation > 2.220446049250313e-15 * value.abs()
+}
+
+pub proof fn smaller_values_round_less(deviation: F64, magnitude: F64, value: F64) {
+  require exceeds_rounding(deviation, magnitude), value.abs() <= magnitude
+
+  claim exceeds_rounding(deviation, value) and deviation > 0.0
+}

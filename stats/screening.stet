@@ -1,5 +1,9 @@
 // Decides each record's fate: which group it's used in, or why it's left out.
 
+part proofs/screening
+
+import ./rules { usable_values }
+
 pub table Reason | description: Str {
   no_group       | "the group is missing"
   other_group    | "the group isn't being compared"
@@ -83,13 +87,24 @@ pub fn exclusions(fates: [Fate]) -> List<Exclusion> {
   excluded
 }
 
+pub spec fn values_in(fates: [Fate], group: Int) -> [F64] {
+  fates.filter_map(fate => if fate is :used(reading) and reading.group == group {
+    reading.value
+  } else {
+    none
+  })
+}
+
 // The used values of each group, in the records' order.
 pub fn values_by_group(fates: [Fate], group_count: Size) -> List<List<F64>> {
   claim result.size == group_count
   claim result.sum(values => values.size) == count_used(fates)
+  claim every group, values in result { identical(values, values_in(fates, group)) }
 
   var groups = List.filled(group_count, List<F64>())
-  for fate in fates {
+  for at, fate in fates {
+    invariant every group, values in groups { identical(values, values_in(fates[..at], group)) }
+
     if fate is :used(reading) { groups[reading.group].push(reading.value) }
   }
 

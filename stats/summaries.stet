@@ -3,6 +3,7 @@
 import math
 import ./explanations { Explanation }
 import ./rounding { rounded, rounded_to_scale }
+import ./rules { exceeds_rounding, varies }
 
 // One value says nothing about how much a group varies, so it has no Summary.
 pub type Summary {
@@ -20,14 +21,29 @@ pub type Summary {
 }
   claim @size >= 2
   claim @mean.is_finite() and @mean_remainder.is_finite() and @standard_deviation.is_finite()
+  claim 0.0 <= @magnitude <= F64.max_value()
+
+// What the proofs know of how a summary follows from its values. The rest is only tested.
+internal spec fn Summary.describes(self, values: [F64]) -> Bool {
+  @size == values.size
+    and (every value in values { value.abs() <= @magnitude })
+    and (@standard_deviation == 0.0 or varies(values))
+}
 
 // The sums are exact, so the order of the values can't change any digit.
 internal fn summarize(name: Str, values: [F64]) -> Summary {
-  claim if succeeds { result.size == values.size and result.name == name }
+  claim if succeeds { result.describes(values) and result.name == name }
 
   if values.size < 2 { fail Explanation.too_few_values(name, values.size) }
   var magnitude = 0.0
-  for value in values { magnitude = max(magnitude, value.abs()) }
+  for at, value in values {
+    invariant not magnitude < 0.0
+    invariant magnitude.is_nan() or every earlier in values[..at] { earlier.abs() <= magnitude }
+
+    magnitude = max(magnitude, value.abs())
+  }
+
+  if not magnitude.is_finite() { fail Explanation.out_of_range }
 
   // Scaling by a power of two keeps the squares from overflowing or vanishing.
   (_, exponent) = magnitude.frexp()
@@ -35,7 +51,10 @@ internal fn summarize(name: Str, values: [F64]) -> Summary {
   (center, remainder) = split_mean(scaled)
   for edit value in scaled { value = value - center - remainder }
   variance = math.exact_dot(scaled, scaled) / F64(values.size - 1)
-  standard_deviation = variance.sqrt().ldexp(exponent)
+
+  // The sums give equal values no spread too, but a proof can't follow them.
+  is_flat = values.all(value => value == values[0])
+  standard_deviation = if is_flat { 0.0 } else { variance.sqrt().ldexp(exponent) }
   mean = center.ldexp(exponent)
   mean_remainder = remainder.ldexp(exponent)
   if not (mean.is_finite() and mean_remainder.is_finite() and standard_deviation.is_finite()) {
@@ -76,6 +95,9 @@ internal fn Summary.standard_error(self) -> F64 { @standard_deviation / F64(@siz
 // for exactly zero would miss 0.1 + 0.2 beside 0.3, and find any difference hugely significant.
 internal fn Summary.is_constant_beside(self, magnitude: F64) -> Bool {
   claim if @standard_deviation == 0.0 and magnitude >= 0.0 { result }
+  claim if magnitude >= 0.0 {
+    result == not exceeds_rounding(@standard_deviation, magnitude)
+  }
 
   @standard_deviation <= 10.0 * F64.epsilon() * magnitude
 }

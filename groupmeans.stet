@@ -160,6 +160,10 @@ pub fn anova<Record, Group: Key + Copy + Shown>(
   confidence: Confidence = 0.95,
   variances: Variances = :unequal,
 ) -> Report<Analysis> {
+  spec named = records.filter_map(record => group_of(record))
+  spec groups = records.map(record => group_of(record))
+  spec measured = records.map(record => value_of(record))
+
   claim result.accounts_for(records.size)
   claim every at, record in records {
     result.lists(at, anova_reason(group_of(record), value_of(record)))
@@ -171,14 +175,41 @@ pub fn anova<Record, Group: Key + Copy + Shown>(
       and found.groups().sum(group => group.size) == result.used
   }
 
+  // No group is dropped, and there's no verdict if one is too small or all are constant.
+  claim if result.outcome is :tested(found) {
+    found.variances() == variances
+      and (every group in named { found.includes(usable_values(group, groups, measured)) })
+      and any group in named { varies(usable_values(group, groups, measured)) }
+  }
+
   // A group with no usable values is enrolled too, or the rest could be called equivalent without
   // it.
   roster = Roster<Group>.new(records.filter_map(record => group_of(record)))
   fates = records.map(record => roster.fate_of(group_of(record), value_of(record)))
   names = roster.names()
   values = values_by_group(fates, names.size)
+  prove every at, group in roster.groups() {
+    identical(values[at], usable_values(group, groups, measured))
+  } by {
+    values_agree(fates, at, group, groups, measured)
+  }
+
+  prove every group in roster.groups() { named.has(group) }
   found = analyze(Groups(names, values, variances), confidence, margin) catch why {
     return report(fates, :untestable(why))
+  }
+
+  prove every at in 0..values.size { found.includes(values[at]) } by {
+    prove found.groups()[at].describes(values[at])
+    spec group = found.groups()[at]
+    prove variances == :equal or group.standard_deviation > 0.0
+  }
+
+  prove every group in named { found.includes(usable_values(group, groups, measured)) } by {
+    prove roster.groups().has(group)
+    if roster.groups().find(group) is some(at) {
+      prove identical(values[at], usable_values(group, groups, measured))
+    }
   }
 
   report(fates, :tested(found))

@@ -5,6 +5,7 @@ import ./explanations { Explanation }
 import ./f_tests { FTest, f_test }
 import ./independent { Groups, Variances }
 import ./rounding { p_clause, rounded }
+import ./rules { exceeds_rounding, varies }
 import ./summaries { Summary }
 import ./verdicts { Margin, Verdict, decide, verdict_text }
 
@@ -25,6 +26,11 @@ pub type Analysis {
   claim (@verdict == :different)
     == (@verdict != :equivalent and @f_test.p_value < 1.0 - @widest.confidence)
 
+  // Welch's analysis weights each group by its precision, so each has to vary.
+  claim if @tested.variances == :unequal {
+    every group in @tested.summaries { exceeds_rounding(group.standard_deviation, group.magnitude) }
+  }
+
   // The widest pair is two of the groups, and no group's mean is outside theirs.
   claim any group in @tested.summaries { identical(group, @widest.first) }
   claim any group in @tested.summaries { identical(group, @widest.second) }
@@ -34,6 +40,13 @@ pub type Analysis {
   claim 2 * @criteria.family_size == @tested.summaries.size * (@tested.summaries.size - 1)
 
 pub fn analyze(take groups: Groups, confidence: Confidence, margin: Margin?) -> Analysis {
+  claim if succeeds {
+    identical(result.groups(), groups.summaries)
+      and result.variances() == groups.variances
+      and result.widest.margin == margin
+      and result.widest.confidence == confidence
+  }
+
   count = groups.summaries.size
   criteria = Criteria { confidence, margin, family_size: count * (count - 1) / 2 }
   overall = f_test(groups)
@@ -76,6 +89,13 @@ fn are_all_equivalent(groups: Groups, criteria: Criteria) -> Bool {
 pub fn Analysis.groups(self) -> [Summary] { @tested.summaries }
 
 pub fn Analysis.variances(self) -> Variances { @tested.variances }
+
+// Whether one of the groups has these values, and they're enough to test.
+pub spec fn Analysis.includes(self, values: [F64]) -> Bool {
+  values.size >= 2
+    and (@variances() == :equal or varies(values))
+    and any group in @groups() { group.describes(values) }
+}
 
 // Every group against each later one. The intervals and p values allow for how many pairs there are
 // (Bonferroni), so the confidence is that all the intervals hold at once. It fails with

@@ -77,11 +77,13 @@ pub spec fn varies(values: [F64]) -> Bool {
 
 // Whether a standard deviation is more than ten machine epsilons of `value`.
 pub spec fn exceeds_rounding(deviation: F64, value: F64) -> Bool {
+  claim if result { deviation > 0.0 }
+
   deviation > 2.220446049250313e-15 * value.abs()
 }
 
 pub proof fn smaller_values_round_less(deviation: F64, magnitude: F64, value: F64) {
   require exceeds_rounding(deviation, magnitude), value.abs() <= magnitude
 
-  claim exceeds_rounding(deviation, value) and deviation > 0.0
+  claim exceeds_rounding(deviation, value)
 }

@@ -27,6 +27,9 @@ pub spec fn Fate.reason(self) -> Reason? {
 
 // The groups that are being compared, each once, in the order they were first named.
 pub type Roster<G: Key> { positions: Map<G, Size> }
+  claim every at, entry in @positions.entry_list() { entry.value == at }
+
+pub spec fn Roster.groups<G: Key + Copy>(self) -> [G] { @positions.keys() }
 
 pub fn Roster.new<G: Key + Copy>(groups: [G]) -> Roster<G> {
   claim result.positions.size <= groups.size
@@ -35,10 +38,10 @@ pub fn Roster.new<G: Key + Copy>(groups: [G]) -> Roster<G> {
     every group: G { (result.positions.get(group) == 0) == (group == groups[0]) }
   }
 
-  claim every _, at in result.positions { at < result.positions.size }
-
   var positions = Map<G, Size>()
   for group in groups {
+    invariant every at, entry in positions.entry_list() { entry.value == at }
+
     if not positions.has(group) { positions.put(group, positions.size) }
   }
 

@@ -24,7 +24,7 @@ pub type Summary {
   claim 0.0 <= @magnitude <= F64.max_value()
 
 // What the proofs know of how a summary follows from its values. The rest is only tested.
-internal spec fn Summary.describes(self, values: [F64]) -> Bool {
+pub spec fn Summary.describes(self, values: [F64]) -> Bool {
   @size == values.size
     and (every value in values { value.abs() <= @magnitude })
     and (@standard_deviation == 0.0 or varies(values))

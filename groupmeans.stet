@@ -13,8 +13,8 @@ import ./stats/comparisons { Criteria }
 import ./stats/explanations
 import ./stats/f_tests
 import ./stats/independent { Groups }
-import ./stats/paired { compare_pairs }
-import ./stats/pairing { is_screening_of, match_pairs, reasons_agree }
+import ./stats/paired { change, compare_pairs }
+import ./stats/pairing { is_screening_of, match_pairs, partners_agree, reasons_agree }
 import ./stats/reports { report }
 import ./stats/rules {
   Columns, anova_reason, exceeds_rounding, unpaired_reason, usable_values, varies,
@@ -130,6 +130,9 @@ pub fn paired<Record, Group: Key + Copy + Shown, PairKey: Key + Copy>(
       and found.first.size + found.second.size == result.used
   }
 
+  // Too few pairs, or ones that all differ by the same amount, never get a verdict.
+  claim if result.outcome is :tested(_) { columns.has_varying_changes() }
+
   roster = Roster<Group>.new([first, second])
   fates = records.map(record => roster.fate_of(group_of(record), value_of(record)))
   keys = records.map(record => key_of(record))
@@ -145,6 +148,13 @@ pub fn paired<Record, Group: Key + Copy + Shown, PairKey: Key + Copy>(
 
   found = compare_pairs(roster.names(), matching, Criteria { confidence, margin }) catch why {
     return report(matching.fates, :untestable(why))
+  }
+
+  prove first != second
+  prove every pair in matching.pairs {
+    identical(columns.change(pair.first, pair.second), some(change(matching, pair)))
+  } by {
+    partners_agree(fates, columns, pair.first, pair.second)
   }
 
   report(matching.fates, :tested(found))

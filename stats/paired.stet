@@ -2,11 +2,28 @@
 
 import ./comparisons { Comparison, Criteria, Estimate, Spread, compare }
 import ./explanations { Explanation }
-import ./pairing { Matching }
+import ./pairing { Matching, Pair }
+import ./rules { exceeds_rounding, smaller_values_round_less }
 import ./screening { Fate }
 import ./summaries { summarize }
 
 pub fn compare_pairs(names: [Text], matching: Matching, criteria: Criteria) -> Comparison {
+  // Too few pairs, or ones that all differ by the same amount, never get a verdict.
+  claim if succeeds {
+    matching.pairs.size >= 2 and any pair in matching.pairs {
+      change(matching, pair) != change(matching, matching.pairs[0])
+    }
+  }
+
+  // The standard error comes from a deviation that's more than the rounding of either group.
+  claim if succeeds {
+    any deviation: F64 {
+      result.standard_error == deviation / F64(matching.pairs.size).sqrt()
+        and exceeds_rounding(deviation, result.first.magnitude)
+        and exceeds_rounding(deviation, result.second.magnitude)
+    }
+  }
+
   if names.size < 2 { fail Explanation.too_few_groups(names.size) }
   pairs = matching.pairs
   if pairs.size < 2 { fail Explanation.too_few_pairs(pairs.size) }
@@ -22,6 +39,16 @@ pub fn compare_pairs(names: [Text], matching: Matching, criteria: Criteria) -> C
     fail Explanation.constant_differences
   }
 
+  proof smaller_values_round_less(
+    changes.standard_deviation,
+    max(first.magnitude, second.magnitude),
+    first.magnitude,
+  )
+  proof smaller_values_round_less(
+    changes.standard_deviation,
+    max(first.magnitude, second.magnitude),
+    second.magnitude,
+  )
   estimate = Estimate {
     method: :paired,
     difference: first.minus(second),
@@ -30,6 +57,16 @@ pub fn compare_pairs(names: [Text], matching: Matching, criteria: Criteria) -> C
   }
 
   compare(first, second, estimate, criteria)
+}
+
+// The first value of a pair minus the second.
+pub spec fn change(matching: Matching, pair: Pair) -> F64 {
+  if matching.fates.get(pair.first) is some(:used(a))
+      and matching.fates.get(pair.second) is some(:used(b)) {
+    a.value - b.value
+  } else {
+    0.0
+  }
 }
 
 fn value_of(fate: Fate) -> F64 {

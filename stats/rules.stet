@@ -59,6 +59,27 @@ pub spec fn Columns.paired_reason(self, group: G?, value: F64?, maybe_key: K?) -
   if @has_partner(group, key) { none } else { :no_partner }
 }
 
+// The first record's value minus the second's, if the two are a pair.
+pub spec fn Columns.change(self, first: Int, second: Int) -> F64? {
+  key = try try @keys.get(first)
+  if not (@offers(first, key) and @offers(second, key)) or @is_ambiguous(key) { return none }
+  if @groups[first] != @first or @groups[second] != @second or @first == @second { return none }
+  (try @values[first]) - (try @values[second])
+}
+
+// Whether there are two pairs that don't differ by the same amount.
+pub spec fn Columns.has_varying_changes(self) -> Bool {
+  any a in 0..@keys.size {
+    any b in 0..@keys.size {
+      any c in 0..@keys.size {
+        any d in 0..@keys.size {
+          @change(a, b) is some(x) and @change(c, d) is some(y) and x != y
+        }
+      }
+    }
+  }
+}
+
 // The usable values of the group that's `wanted`, given each record's group and value.
 pub spec fn usable_values<G: Exact + Equal>(wanted: G, groups: [G?], values: [F64?]) -> [F64] {
   if groups.size == 0 or groups.size != values.size { return [] }

@@ -35,7 +35,8 @@ pub spec fn is_screening_of<G: Exact + Equal, K: Exact + Equal>(
       fate.reason()
           == unpaired_reason(columns.groups[at], columns.values[at], columns.first, columns.second)
         and if fate is :used(reading) {
-          reading.group == if columns.groups[at] == columns.first { 0 } else { 1 }
+          identical(columns.values[at], some(reading.value))
+            and reading.group == if columns.groups[at] == columns.first { 0 } else { 1 }
         } else {
           true
         }
@@ -64,4 +65,21 @@ pub proof fn reasons_agree<G: Exact + Equal, K: Exact + Equal>(
     prove columns.has_partner(columns.groups[at], key)
       == is_held(fates, keys, 1 - reading.group, key)
   }
+}
+
+// The matcher's partners are a pair by the rules too, with the same values.
+pub proof fn partners_agree<G: Exact + Equal, K: Exact + Equal>(
+  fates: [Fate],
+  columns: Columns<G, K>,
+  first: Int,
+  second: Int,
+) {
+  require is_screening_of(fates, columns), are_partners(fates, columns.keys, first, second)
+
+  claim fates[first] is :used(a)
+    and fates[second] is :used(b)
+    and identical(columns.change(first, second), some(a.value - b.value))
+
+  partners_have_no_reason(fates, columns.keys, first)
+  reasons_agree(fates, columns, first)
 }

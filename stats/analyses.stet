@@ -25,6 +25,7 @@ pub type Analysis {
   claim @widest.follows(@criteria)
   claim (@verdict == :different)
     == (@verdict != :equivalent and @f_test.p_value < 1.0 - @widest.confidence)
+  claim @f_test.f.is_finite()
 
   // Welch's analysis weights each group by its precision, so each has to vary.
   claim if @tested.variances == :unequal {

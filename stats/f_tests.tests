@@ -42,3 +42,14 @@ test "one constant group stops Welch's test, but not Fisher's" {
   expect tested(values, :unequal) fails :constant_group("group 1")
   expect is_close(tested(values, :equal).f, 4.5)
 }
+
+// The precise groups' squares add up to 8, the noisy one's is 0.25, and Welch's correction is
+// 1.375. Measured from the noisy group's mean, the other two would round to the same number.
+test "a very noisy group doesn't blur the precise ones" {
+  found = tested([[-1e20, 3e20], [1.0, 3.0], [5.0, 7.0]], :unequal)
+  expect is_close(found.f, 8.25 / 2.0 / 1.375)
+}
+
+test "a group whose error has lost digits to underflow stops Welch's test" {
+  expect tested([[-3.0, -1.0], [0.0, 1e-320], [1.0, 3.0]], :unequal) fails :out_of_range
+}

@@ -2,6 +2,7 @@
 
 import groupmeans { Comparison, Margin, Outcome, Variances, anova, paired, unpaired }
 import random
+import /stats/distributions { t_two_tails }
 import ./plain { agree, plain_mean, plain_variance }
 import ./samples { Row, finding, rows }
 
@@ -125,6 +126,7 @@ fn expect_sound(found: Comparison) {
   ]
 
   expect numbers.all(number => number.is_finite())
+  expect not "{found}".contains("NaN")
   expect 0.0 <= found.p_value <= 1.0
   expect found.equivalence_p_value is some(p) and 0.0 <= p <= 1.0
 }
@@ -175,6 +177,23 @@ test "the ends of floating point give sound numbers or an explanation" {
       for c in groups { expect_sound_or_explained([a, b, c], variances, margin) }
     }
   }
+}
+
+// The tails that these intervals leave are as small as 1e-21, on as little as one degree of
+// freedom.
+test "the ends of confidence give sound intervals, however many groups share it" {
+  (variances, count) = (each(Variances.all), each(2, 3, 500))
+  confidence = each(0.5, F64(1.0).nextafter(0.0))
+  var records = rows("wide", [-1e6, 3e6])
+  for at in 1..count { records.append(rows("{at}", [F64(at), F64(at) + 1.0])) }
+
+  report = anova(records, row => row.value, row => row.group, 1.0, confidence, variances)
+  widest = finding(report).widest
+  expect_sound(widest)
+
+  t = (widest.interval.high - widest.difference) / widest.standard_error
+  tails = t_two_tails(t, widest.degrees_of_freedom) * F64(count * (count - 1) / 2)
+  expect agree(tails / (1.0 - confidence), 1.0)
 }
 
 fn normal_values(edit rng: random.Rng, count: Int, mean: F64, deviation: F64) -> List<F64> {

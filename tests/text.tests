@@ -53,3 +53,8 @@ test worded {
   :constant_differences => "every pair differs by the same amount, so there's no noise to judge it against"
   :out_of_range         => "the results would be too large or too small for floating point, so use other units"
 }
+
+test "a confidence level is printed with all of its digits" {
+  report = unpaired(sleep(), row => row.value, row => row.group, "a", "b", confidence: 0.999)
+  expect "{report}".contains(" 99.9% CI ")
+}

@@ -8,7 +8,7 @@
 
 pub module
 
-import ./stats/analyses { analyze }
+import ./stats/analyses { analyze, includes_every_group }
 import ./stats/comparisons { Criteria }
 import ./stats/explanations
 import ./stats/f_tests
@@ -204,23 +204,10 @@ pub fn anova<Record, Group: Key + Copy + Shown>(
     values_agree(fates, at, group, groups, measured)
   }
 
-  prove every group in roster.groups() { named.has(group) }
   found = analyze(Groups(names, values, variances), confidence, margin) catch why {
     return report(fates, :untestable(why))
   }
 
-  prove every at in 0..values.size { found.includes(values[at]) } by {
-    prove found.groups()[at].describes(values[at])
-    spec group = found.groups()[at]
-    prove variances == :equal or group.standard_deviation > 0.0
-  }
-
-  prove every group in named { found.includes(usable_values(group, groups, measured)) } by {
-    prove roster.groups().has(group)
-    if roster.groups().find(group) is some(at) {
-      prove identical(values[at], usable_values(group, groups, measured))
-    }
-  }
-
+  proof includes_every_group(found, roster.groups(), named, groups, measured)
   report(fates, :tested(found))
 }

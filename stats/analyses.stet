@@ -1,11 +1,13 @@
 // One-way analysis of variance: an F test of all the groups, and an interval for each pair of them.
 
+part proofs/analyses
+
 import ./comparisons { Comparison, Criteria, Confidence }
 import ./explanations { Explanation }
 import ./f_tests { FTest, f_test }
 import ./independent { Groups, Variances }
 import ./rounding { p_clause, rounded }
-import ./rules { exceeds_rounding, varies }
+import ./rules { exceeds_rounding, usable_values, varies }
 import ./summaries { Summary }
 import ./verdicts { Margin, Verdict, decide, verdict_text }
 

@@ -34,6 +34,8 @@ pub spec fn Roster.groups<G: Key + Copy>(self) -> [G] { @positions.keys() }
 pub fn Roster.new<G: Key + Copy>(groups: [G]) -> Roster<G> {
   claim result.positions.size <= groups.size
   claim every group: G { result.positions.has(group) == groups.has(group) }
+  claim every group in groups { result.groups().has(group) }
+  claim every group in result.groups() { groups.has(group) }
   claim if groups.size > 0 {
     every group: G { (result.positions.get(group) == 0) == (group == groups[0]) }
   }

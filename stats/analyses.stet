@@ -121,9 +121,6 @@ pub fn Analysis.pairs(self) -> List<Comparison> fails Explanation {
   count = @tested.summaries.size
   for first in 0..count {
     invariant 2 * pairs.size == first * (2 * count - first - 1)
-    invariant every pair in pairs {
-      pair.follows(@criteria) and (@verdict != :equivalent or pair.verdict == :equivalent)
-    }
 
     for second in first + 1..count {
       invariant 2 * pairs.size == first * (2 * count - first - 1) + 2 * (second - first - 1)

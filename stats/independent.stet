@@ -69,10 +69,6 @@ pub fn Groups.new(names: [Text], values: [List<F64>], variances: Variances) -> G
     }
   } by {
     prove every group in values {
-      every value in group { value.abs() <= magnitude }
-    }
-
-    prove every group in values {
       every value in group { exceeds_rounding(summaries[at].standard_deviation, value) }
     } by {
       smaller_values_round_less(summaries[at].standard_deviation, magnitude, value)

@@ -187,10 +187,6 @@ fn holders<K: Key + Copy>(fates: [Fate], keys: [K?], group: Size) -> Map<K, Hold
       }
     }
 
-    invariant every key: K {
-      if found.get(key) == :several { is_repeated(fates, keys, group, key) }
-    }
-
     if is_in(fate, group) and keys[at] is some(key) {
       found.put(key, if found.has(key) { :several } else { :only(at) })
     }

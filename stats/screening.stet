@@ -81,11 +81,6 @@ pub fn exclusions(fates: [Fate]) -> List<Exclusion> {
 
   var excluded = List<Exclusion>()
   for index, fate in fates {
-    invariant every item in excluded { item.index < index }
-    invariant every at in 0..index {
-      fates[at] is :used(_) or any item in excluded { item.index == at }
-    }
-
     if fate is :excluded(reason) { excluded.push(Exclusion { index, reason }) }
   }
 

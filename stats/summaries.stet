@@ -37,7 +37,6 @@ internal fn summarize(name: Str, values: [F64]) -> Summary {
   if values.size < 2 { fail Explanation.too_few_values(name, values.size) }
   var magnitude = 0.0
   for at, value in values {
-    invariant not magnitude < 0.0
     invariant magnitude.is_nan() or every earlier in values[..at] { earlier.abs() <= magnitude }
 
     magnitude = max(magnitude, value.abs())

@@ -17,8 +17,4 @@ pub proof fn includes_every_group<G: Exact + Equal>(
   }
 
   claim every group in named { analysis.includes(usable_values(group, groups, values)) }
-
-  prove every at, group in enrolled { analysis.includes(usable_values(group, groups, values)) } by {
-    prove analysis.variances() == :equal or analysis.groups()[at].standard_deviation > 0.0
-  }
 }

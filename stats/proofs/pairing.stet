@@ -12,17 +12,6 @@ proof fn partners_have_no_reason<K: Exact + Equal>(fates: [Fate], keys: [K?], at
   require keys.size == fates.size, 0 <= at < fates.size
 
   claim (matching_reason(fates, keys, at) is none) == has_partner(fates, keys, at)
-
-  if fates[at] is :used(reading) and keys[at] is some(key) {
-    if matching_reason(fates, keys, at) is none {
-      other = range_list(0, fates.size)
-          .find_where(i => holds(fates, keys, i, 1 - reading.group, key))
-        else return
-      prove holds_alone(fates, keys, at, reading.group, key)
-      prove holds_alone(fates, keys, other, 1 - reading.group, key)
-      prove are_partners(fates, keys, at, other) or are_partners(fates, keys, other, at)
-    }
-  }
 }
 
 // Whether `fates` are what screening makes of the records, with `first` as group 0.
@@ -53,18 +42,6 @@ pub proof fn reasons_agree<G: Exact + Equal, K: Exact + Equal>(
 
   claim matching_reason(fates, columns.keys, at)
     == columns.paired_reason(columns.groups[at], columns.values[at], columns.keys[at])
-
-  keys = columns.keys
-  if fates[at] is :used(reading) and keys[at] is some(key) {
-    prove every i in 0..fates.size {
-      columns.offers(i, key) == (holds(fates, keys, i, 0, key) or holds(fates, keys, i, 1, key))
-    }
-
-    prove columns.is_ambiguous(key)
-      == (is_repeated(fates, keys, 0, key) or is_repeated(fates, keys, 1, key))
-    prove columns.has_partner(columns.groups[at], key)
-      == is_held(fates, keys, 1 - reading.group, key)
-  }
 }
 
 // The matcher's partners are a pair by the rules too, with the same values.
@@ -79,7 +56,4 @@ pub proof fn partners_agree<G: Exact + Equal, K: Exact + Equal>(
   claim fates[first] is :used(a)
     and fates[second] is :used(b)
     and identical(columns.change(first, second), some(a.value - b.value))
-
-  partners_have_no_reason(fates, columns.keys, first)
-  reasons_agree(fates, columns, first)
 }

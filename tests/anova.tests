@@ -110,6 +110,14 @@ test "of tied means, the widest pair has the first of the highest and the last o
   expect found.widest.first.name == "b" and found.widest.second.name == "d"
 }
 
+test "the widest gap's interval doesn't depend on which of two tied groups comes first" {
+  steady = rows("steady", [4.0, 5.0, 5.0, 6.0])
+  noisy = rows("noisy", [0.0, 5.0, 5.0, 10.0])
+  low = rows("low", [1.0, 2.0, 1.0, 2.0])
+  expect finding(analyzed(steady + noisy + low)).widest.interval
+    == finding(analyzed(noisy + steady + low)).widest.interval
+}
+
 test "means that round to the same number are still put in order" {
   records = rows("mid", [0.0, 0.0, 0.0, 100.0, -99.0].map(x => x + 4e15))
     + rows("low", [0.0, 0.0, 0.0, 100.0, -100.0].map(x => x + 4e15))

@@ -1,0 +1,40 @@
+// Shuffling the records changes nothing that a caller acts on.
+
+import groupmeans { Margin, Variances, anova, paired, unpaired }
+import random
+import ./plain { agree }
+import ./samples { Row, explanation, rows }
+
+// Two to six groups of a few small scores. Their means often tie, and their spreads and sizes too.
+fn scores(edit rng: random.Rng) -> List<Row> {
+  var records = List<Row>()
+  for group in 0..2 + rng.below(5) {
+    others = List.filled_by(rng.below(3), _ => F64(rng.below(5)))
+    records.append(rows("{group}", others + [F64(rng.below(2)), F64(3 + rng.below(2))]))
+  }
+
+  records
+}
+
+fn expect_alike(records: [Row], shuffled: [Row], margin: Margin?, variances: Variances) {
+  expect unpaired(records, r => r.value, r => r.group, "0", "1", margin, 0.95, variances).outcome
+    == unpaired(shuffled, r => r.value, r => r.group, "0", "1", margin, 0.95, variances).outcome
+  expect paired(records, r => r.value, r => r.group, r => r.key, "0", "1", margin).outcome
+    == paired(shuffled, r => r.value, r => r.group, r => r.key, "0", "1", margin).outcome
+
+  before = anova(records, r => r.value, r => r.group, margin, 0.95, variances)
+  after = anova(shuffled, r => r.value, r => r.group, margin, 0.95, variances)
+  expect explanation(before) == explanation(after)
+  if before.outcome is :tested(a) and after.outcome is :tested(b) {
+    expect a.verdict == b.verdict and a.widest == b.widest
+    expect agree(a.f_test.f, b.f_test.f) and agree(a.f_test.p_value, b.f_test.p_value)
+  }
+}
+
+test "the order of the records changes no outcome" (seed: u32, variances: Variances) {
+  var rng = random.new(seed)
+  records = scores(edit rng)
+  var shuffled = copy records
+  rng.shuffle(edit shuffled)
+  expect_alike(records, shuffled, Margin.of(F64(rng.below(40))), variances)
+}

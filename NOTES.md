@@ -20,7 +20,7 @@
 - Values are constant if their standard deviation is at most ten machine epsilons of the largest value in the test. An unpaired test needs one group that isn't, and a paired test needs differences that aren't.
 - Welch's analysis of variance also needs each group to vary, judged by that group's own largest value.
 - Fisher's analysis needs one group that isn't constant. It judges every pair by the spread of all the groups, so a pair of constant groups in it still gets a verdict.
-- If means tie, `widest` takes the earliest of the highest groups and the latest of the lowest, in the order of their first records. So reordering records can change which tied pair it shows.
+- If means tie at either end, `widest` takes the smallest of the tied groups, then the one that varies most, then the first by name. Means only tie if they do as floats, so other units can round a tie apart.
 - Results that floating point can't hold get the explanation `:out_of_range`. Comparing a group with itself gets `:too_few_groups`.
 - A record gets the first reason that applies: no group, another group, no value, not finite, no key, an ambiguous key, no partner.
 - If a key is on two usable records of one group, all the usable records with that key are excluded. A record with no value doesn't make its key ambiguous.

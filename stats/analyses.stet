@@ -35,8 +35,12 @@ pub type Analysis {
   }
 
   // The widest pair is two of the groups, and no group's mean is outside theirs.
-  claim any group in @tested.summaries { identical(group, @widest.first) }
-  claim any group in @tested.summaries { identical(group, @widest.second) }
+  claim any i in 0..@tested.summaries.size {
+    identical(@tested.summaries[i], @widest.first) and any j in 0..@tested.summaries.size {
+      j != i and identical(@tested.summaries[j], @widest.second)
+    }
+  }
+
   claim every group in @tested.summaries { @widest.second.mean <= group.mean <= @widest.first.mean }
 
   // The intervals allow for every pair that the groups make.
@@ -54,14 +58,44 @@ pub fn analyze(take groups: Groups, confidence: Confidence, margin: Margin?) -> 
   criteria = Criteria { confidence, margin, family_size: count * (count - 1) / 2 }
   overall = f_test(groups)
 
-  var order = List.filled_by(count, at => at)
-  order.sort_with((a, b) => groups.summaries[a].is_above(groups.summaries[b]))
-  widest = groups.compare(order[0], order[count - 1], criteria)
+  (highest, lowest) = extremes(groups.summaries)
+  widest = groups.compare(highest, lowest, criteria)
 
   // The widest pair doesn't settle it, since a noisy group between them has wider intervals.
   is_within = widest.verdict == :equivalent and are_all_equivalent(groups, criteria)
   verdict = decide(is_within, overall.p_value < 1.0 - confidence)
   Analysis { verdict, f_test: overall, widest, tested: groups, criteria }
+}
+
+// The positions of the groups with the highest and the lowest mean. Of tied groups, it takes the
+// one whose mean is least sure: the smallest, and then the one that varies most. Names settle the
+// rest, so that the order of the records never does.
+fn extremes(groups: [Summary]) -> (Size, Size) {
+  require groups.size >= 2
+
+  claim result.0 < groups.size and result.1 < groups.size and result.0 != result.1
+  claim every group in groups { groups[result.1].mean <= group.mean <= groups[result.0].mean }
+
+  var order = List.filled_by(groups.size, at => at)
+  order.sort_by(at => (groups[at].size, -groups[at].standard_deviation, groups[at].name[..]))
+  prove order[0] != order[1]
+  prove every at in 0..groups.size { order.has(at) }
+  var highest = order[0], lowest = order[0]
+  for step, at in order {
+    invariant highest < groups.size and lowest < groups.size
+    invariant not groups[order[0]].is_above(groups[highest])
+      and (highest == order[0] or groups[highest].is_above(groups[order[0]]))
+      and (lowest == order[0] or groups[order[0]].is_above(groups[lowest]))
+    invariant every earlier in order[..step] {
+      groups[lowest].mean <= groups[earlier].mean <= groups[highest].mean
+    }
+
+    if groups[at].is_above(groups[highest]) { highest = at }
+    if groups[lowest].is_above(groups[at]) { lowest = at }
+  }
+
+  // If all the means tie, any other group is as low.
+  (highest, if lowest == highest { order[1] } else { lowest })
 }
 
 spec fn all_pairs_are_equivalent(groups: Groups, criteria: Criteria) -> Bool {

@@ -97,17 +97,19 @@ test "a noisy group in the middle prevents equivalence" {
 
 test "when all the means tie, the widest pair is still two groups" {
   found = finding(analyzed(rows("a", [1.0, 3.0]) + rows("b", [0.0, 4.0])))
-  expect found.widest.first.name == "a" and found.widest.second.name == "b"
+  expect found.widest.first.name == "b" and found.widest.second.name == "a"
 }
 
-test "of tied means, the widest pair has the first of the highest and the last of the lowest" {
+test "of tied means, the widest pair has the smallest, then the noisiest, then the first by name" {
   records = rows("a", [0.0, 2.0])
     + rows("b", [4.0, 6.0])
+    + rows("large", [0.0, 5.0, 10.0])
     + rows("c", [3.0, 7.0])
+    + rows("twin", [-1.0, 3.0])
     + rows("d", [-1.0, 3.0])
     + rows("e", [2.0, 4.0])
   found = finding(analyzed(records))
-  expect found.widest.first.name == "b" and found.widest.second.name == "d"
+  expect found.widest.first.name == "c" and found.widest.second.name == "d"
 }
 
 test "the widest gap's interval doesn't depend on which of two tied groups comes first" {

@@ -34,12 +34,17 @@ test "every number of an analysis agrees with the plain formulas" (
   expect agree(overall.eta_squared, plain.eta_squared)
   expect agree(overall.omega_squared, plain.omega_squared)
 
-  var places = List<(Int, Int)>(), highest = 0, lowest = 0
-  for at, values in groups {
+  var places = List<(Int, Int)>()
+  for at in 0..groups.size {
     for later in at + 1..groups.size { places.push((at, later)) }
-    if plain_mean(values) > plain_mean(groups[highest]) { highest = at }
-    if plain_mean(values) <= plain_mean(groups[lowest]) { lowest = at }
   }
+
+  // The deviations are the package's own, since a plain one could round two equal ones apart.
+  deviations = found.groups().map(group => group.standard_deviation)
+  rank = List.filled_by(groups.size, at => (groups[at].size, -deviations[at], at))
+  all = List.filled_by(groups.size, at => at)
+  highest = all.sorted_by(at => (-plain_mean(groups[at]), rank[at]))[0]
+  lowest = all.filter(at => at != highest).sorted_by(at => (plain_mean(groups[at]), rank[at]))[0]
 
   widest = found.widest
   expect widest.first.name == "{highest}" and widest.second.name == "{lowest}"

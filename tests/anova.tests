@@ -95,6 +95,15 @@ test "a noisy group in the middle prevents equivalence" {
   expect found.widest.verdict == :equivalent and found.verdict == :inconclusive
 }
 
+test "a pair whose interval overflows isn't equivalent, wherever its records stand" {
+  steady = rows("low", [1.0, 2.0, 1.0, 2.0]) + rows("high", [2.0, 3.0, 2.0, 3.0])
+  noisy = rows("noisy", [-100.0, 104.0])
+  vast = rows("vast", [-5e307, 5e307, 6.0])
+  for records in [steady + noisy + vast, steady + vast + noisy] {
+    expect analyzed(records, 10.0).outcome is :tested(found) and found.verdict == :inconclusive
+  }
+}
+
 test "when all the means tie, the widest pair is still two groups" {
   found = finding(analyzed(rows("a", [1.0, 3.0]) + rows("b", [0.0, 4.0])))
   expect found.widest.first.name == "b" and found.widest.second.name == "a"

@@ -111,7 +111,7 @@ fn is_equivalent(groups: Groups, first: Size, second: Size, criteria: Criteria) 
 }
 
 fn are_all_equivalent(groups: Groups, criteria: Criteria) -> Bool {
-  claim if succeeds { result == all_pairs_are_equivalent(groups, criteria) }
+  claim succeeds and result == all_pairs_are_equivalent(groups, criteria)
 
   for first in 0..groups.summaries.size {
     for second in first + 1..groups.summaries.size {

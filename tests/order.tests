@@ -38,3 +38,21 @@ test "the order of the records changes no outcome" (seed: u32, variances: Varian
   rng.shuffle(edit shuffled)
   expect_alike(records, shuffled, Margin.of(F64(rng.below(40))), variances)
 }
+
+// The widest pair is steady, so it's the groups between them that decide. The last spread's
+// intervals overflow.
+test "a margin never costs an analysis its verdict" (seed: u32, variances: Variances) {
+  var rng = random.new(seed), records = rows("0", [-1.0, 0.0, 1.0]) + rows("1", [3.0, 4.0, 5.0])
+  spreads = [0.5, 100.0, 1e300, 5e307]
+  for group in 2..3 + rng.below(4) {
+    spread = spreads[rng.below(spreads.size)]
+    records.append(rows("{group}", [-spread, spread, 6.0]))
+  }
+
+  var shuffled = copy records
+  rng.shuffle(edit shuffled)
+  margin = each(100.0, 1e305)
+  expect explanation(anova(shuffled, r => r.value, r => r.group, margin, 0.95, variances))
+    == explanation(anova(records, r => r.value, r => r.group, none, 0.95, variances))
+  expect_alike(records, shuffled, margin, variances)
+}

@@ -22,6 +22,7 @@
 - Fisher's analysis needs one group that isn't constant. It judges every pair by the spread of all the groups, so a pair of constant groups in it still gets a verdict.
 - If means tie at either end, `widest` takes the smallest of the tied groups, then the one that varies most, then the first by name. Means only tie if they do as floats, so other units can round a tie apart.
 - Results that floating point can't hold get the explanation `:out_of_range`. Comparing a group with itself gets `:too_few_groups`.
+- If only the interval of a pair other than `widest` overflows, an analysis keeps its verdict, which isn't equivalent, and `pairs()` fails with `:out_of_range`.
 - A record gets the first reason that applies: no group, another group, no value, not finite, no key, an ambiguous key, no partner.
 - If a key is on two usable records of one group, all the usable records with that key are excluded. A record with no value doesn't make its key ambiguous.
 - Records that pass screening count as used even when the outcome is an explanation.

@@ -115,7 +115,9 @@ fn are_all_equivalent(groups: Groups, criteria: Criteria) -> Bool {
 
   for first in 0..groups.summaries.size {
     for second in first + 1..groups.summaries.size {
-      if groups.compare(first, second, criteria).verdict != :equivalent { return false }
+      // An interval that overflows is wider than any margin.
+      pair = groups.compare(first, second, criteria) catch _ { return false }
+      if pair.verdict != :equivalent { return false }
     }
   }
 

@@ -72,6 +72,12 @@ test "differences that only rounding tells apart get an explanation" {
   expect explanation(a_against_b(records, 1.0)) == :constant_differences
 }
 
+// Floats near 1e15 are an eighth apart, so a plain subtraction rounds these to 0, 5 and 10.
+test "differences keep their spread when one group is far larger than the other" {
+  found = finding(a_against_b(rows("a", [1e15, 1e15, 1e15]) + rows("b", [0.06, 5.0, 9.94])))
+  expect is_close(found.standard_error, 4.94 / F64(3.0).sqrt())
+}
+
 test "differences that overflow get an explanation" {
   records = rows("a", [1e308, 1.5e308]) + rows("b", [-1e308, -1.2e308])
   expect explanation(a_against_b(records)) == :out_of_range

@@ -114,6 +114,32 @@ test "order, units and origin don't matter" (
   }
 }
 
+// Group a is moved as far as floats hold its whole numbers, and b keeps fractions that floats so
+// large don't have. No value is rounded, so no spread should change.
+test "moving one group changes no standard error" (
+  subjects: List<Subject>,
+  variances: Variances,
+  distance: i32,
+) {
+  a = subjects.map(subject => F64(subject.a) * 1024.0)
+  b = rows("b", subjects.map(subject => F64(subject.b) / 7.0))
+  near = rows("a", a) + b
+  shift = F64(distance) * each(1.0, 1024.0, 1048576.0)
+  far = rows("a", a.map(value => value + shift)) + b
+  for outcomes in [
+    (unpaired_outcome(near, variances), unpaired_outcome(far, variances)),
+    (paired_outcome(near), paired_outcome(far)),
+  ] {
+    // Groups that vary too little for the distance rightly become constant.
+    if outcomes.1 is :untestable(_) and a.all(value => value == a[0]) { continue }
+    expect (outcomes.0 is :tested(_)) == (outcomes.1 is :tested(_))
+    if outcomes is (:tested(before), :tested(after)) {
+      expect agree(after.standard_error, before.standard_error)
+      expect agree(after.degrees_of_freedom, before.degrees_of_freedom)
+    }
+  }
+}
+
 fn expect_sound(found: Comparison) {
   numbers = [
     found.first.mean,

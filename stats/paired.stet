@@ -1,5 +1,6 @@
 // The paired t test, which asks whether the differences within pairs average zero.
 
+import math
 import ./comparisons { Comparison, Criteria, Estimate, Spread, compare }
 import ./explanations { Explanation }
 import ./pairing { Matching, Pair }
@@ -32,10 +33,21 @@ pub fn compare_pairs(names: [Text], matching: Matching, criteria: Criteria) -> C
   seconds = pairs.map(pair => value_of(matching.fates[pair.second]))
   first = summarize(names[0], firsts)
   second = summarize(names[1], seconds)
-  changes = summarize("changes", List.filled_by(pairs.size, at => firsts[at] - seconds[at]))
+  rough = List.filled_by(pairs.size, at => firsts[at] - seconds[at])
+
+  // Only the changes' spread is needed. Measuring them from near their own size keeps the digits
+  // that a subtraction rounds away if one group's values are far larger than the other's.
+  origin = nearest_zero(rough)
+  changes = summarize("changes", List.filled_by(pairs.size, at => math.exact_sum([
+    firsts[at],
+    -seconds[at],
+    -origin,
+  ])))
 
   // A change carries the rounding of the two values that it came from, however small it is itself.
-  if changes.is_constant_beside(max(first.magnitude, second.magnitude)) {
+  // That covers equal changes too, but a proof can't follow the sums.
+  is_flat = rough.all(value => value == rough[0])
+  if is_flat or changes.is_constant_beside(max(first.magnitude, second.magnitude)) {
     fail Explanation.constant_differences
   }
 
@@ -57,6 +69,17 @@ pub fn compare_pairs(names: [Text], matching: Matching, criteria: Criteria) -> C
   }
 
   compare(first, second, estimate, criteria)
+}
+
+// The point of the values' range that's nearest zero. No value's distance from it can overflow.
+fn nearest_zero(values: [F64]) -> F64 {
+  var low = values[0], high = values[0]
+  for value in values {
+    low = min(low, value)
+    high = max(high, value)
+  }
+
+  F64(0.0).clamp(low, high)
 }
 
 // The first value of a pair minus the second.

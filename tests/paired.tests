@@ -83,6 +83,12 @@ test "differences that overflow get an explanation" {
   expect explanation(a_against_b(records)) == :out_of_range
 }
 
+test "differences near both ends of floating point can still be tested" {
+  a = List.filled(99, 1e308) + [-1e308]
+  found = finding(a_against_b(rows("a", a) + rows("b", List.filled(100, 0.0))))
+  expect is_close(found.standard_error, 2e306)
+}
+
 data Line { group: Str, key: Str, value: F64 }
 
 test "groups and keys can be text that the records borrow" {

@@ -1,5 +1,5 @@
-import groupmeans { Explanation, anova, paired, unpaired }
-import ./samples { Row, plants, sleep }
+import groupmeans { Explanation, Margin, anova, paired, unpaired }
+import ./samples { Row, plants, rows, sleep }
 
 test "a comparison prints its verdict, its evidence and what became of the records" {
   records = sleep() + [Row { value: none, group: "a" }, Row { value: 1.0, group: "b", key: 99 }]
@@ -57,4 +57,22 @@ test worded {
 test "a confidence level is printed with all of its digits" {
   report = unpaired(sleep(), row => row.value, row => row.group, "a", "b", confidence: 0.999)
   expect "{report}".contains(" 99.9% CI ")
+}
+
+// The interval reaches 2.306004 each way.
+fn shifted_text(shift: F64, margin: Margin?) -> Text {
+  values = [1.0, 2.0, 3.0, 4.0, 5.0]
+  records = rows("a", values.map(value => value + shift)) + rows("b", values)
+  "{unpaired(records, row => row.value, row => row.group, "a", "b", margin)}"
+}
+
+test "the printed interval of equivalent groups is inside the margin" {
+  text = shifted_text(0.0, 2.308)
+  expect text.contains("equivalent within ±2.308") and text.contains("CI [-2.306, 2.306]")
+}
+
+test "the printed interval and p of different groups are clear of 0 and 0.05" {
+  text = shifted_text(2.3061, none)
+  expect text.contains("different") and text.contains("CI [0.0001, 4.61]")
+  expect text.contains("p = 0.04999")
 }

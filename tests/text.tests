@@ -1,5 +1,5 @@
-import groupmeans { Explanation, Margin, anova, paired, unpaired }
-import ./samples { Row, plants, rows, sleep }
+import groupmeans { Explanation, Margin, Verdict, anova, paired, unpaired }
+import ./samples { Row, finding, plants, rows, sleep }
 
 test "a comparison prints its verdict, its evidence and what became of the records" {
   records = sleep() + [Row { value: none, group: "a" }, Row { value: 1.0, group: "b", key: 99 }]
@@ -75,4 +75,42 @@ test "the printed interval and p of different groups are clear of 0 and 0.05" {
   text = shifted_text(2.3061, none)
   expect text.contains("different") and text.contains("CI [0.0001, 4.61]")
   expect text.contains("p = 0.04999")
+}
+
+// Reads the number that stands between the first `before` and the next `after`.
+fn number_in(text: Str, before: Str, after: Str) -> F64 {
+  rest = text.cut_text(before).1 else panic("the text has no {before}")
+  rest.cut_text(after).0.to_float() else panic("no number follows {before}")
+}
+
+// What README.md's table makes of a printed interval.
+fn verdict_by_eye(text: Str, margin: Margin?) -> Verdict {
+  interval = text.cut_text("CI ").1 else panic("the text has no interval")
+  (low, high) = (number_in(interval, "[", ","), number_in(interval, ", ", "]"))
+  if margin is some(limit) and -limit < low and high < limit { return :equivalent }
+  if low > 0.0 or high < 0.0 { :different } else { :inconclusive }
+}
+
+// One end of the interval is put just beside zero, and the margin just beside the other.
+test "a reader gets the same verdict from the printed numbers" (tail: List<i8>, a: i8, b: i8) {
+  nudge = F64(0.1).powi(each(1, 3, 5, 9))
+  values = tail.map(n => F64(n)) + [0.0, 1.0, 3.0]
+  same = rows("a", values) + rows("b", values)
+  reach = finding(unpaired(same, r => r.value, r => r.group, "a", "b")).interval.high
+  shift = each(1.0, -1.0) * reach * (1.0 + (F64(a) + 0.5) / 256.0 * nudge)
+  records = rows("a", values.map(value => value + shift)) + rows("b", values)
+  near_end = (shift.abs() + reach) * (1.0 + (F64(b) + 0.5) / 256.0 * nudge)
+  margin = Margin.of(each(near_end, 0.0))
+
+  found = finding(unpaired(records, r => r.value, r => r.group, "a", "b", margin))
+  text = "{found}\n"
+  expect verdict_by_eye(text, margin) == found.verdict
+  expect (number_in(text, ", p = ", "\n") < 0.05) == (found.p_value < 0.05)
+  if margin is not none {
+    expect (number_in(text, "tests: p = ", "\n") < 0.025) == (found.verdict == :equivalent)
+  }
+
+  analysis = finding(anova(records, r => r.value, r => r.group, margin))
+  expect verdict_by_eye("{analysis}", margin) == analysis.widest.verdict
+  expect (number_in("{analysis}", ", p = ", "\n") < 0.05) == (analysis.f_test.p_value < 0.05)
 }

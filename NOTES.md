@@ -28,4 +28,4 @@
 - Records that pass screening count as used even when the outcome is an explanation.
 - Cohen's d is in units of the two groups' pooled standard deviation, or all the groups' in Fisher's analysis, or the differences' in a paired test. Hedges' g is d times 1 - 3 / (4 df - 1).
 - Omega squared is reported as it comes out, even below zero.
-- Only the printed text is rounded. Verdicts use the full numbers.
+- Only the printed text is rounded. Verdicts use the full numbers. An interval's end or a p value gets more digits if rounding would carry it onto or over zero, the margin or its level.

@@ -186,7 +186,8 @@ pub Analysis is Shown {
     for group in @groups() { lines.push("{group}") }
 
     lines.push("widest gap: {@widest.difference_text()}")
-    lines.push("F({degrees}) = {rounded(overall.f)}, {p_clause(overall.p_value)}")
+    p = p_clause(overall.p_value, 1.0 - @widest.confidence)
+    lines.push("F({degrees}) = {rounded(overall.f)}, {p}")
     lines.push("eta² = {rounded(overall.eta_squared)}, omega² = {rounded(overall.omega_squared)}")
     lines.join("\n  ")
   }

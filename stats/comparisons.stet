@@ -125,8 +125,9 @@ pub fn compare(
 // Such as "a - b = -1.58, 95% CI [-2.46, -0.7]".
 pub fn Comparison.difference_text(self) -> Text {
   difference = rounded_to_scale(@difference, @standard_error)
-  low = rounded_to_scale(@interval.low, @standard_error)
-  high = rounded_to_scale(@interval.high, @standard_error)
+  lines: List<F64> = if @margin is some(margin) { [-margin, 0.0, margin] } else { [0.0] }
+  low = rounded_to_scale(@interval.low, @standard_error, lines)
+  high = rounded_to_scale(@interval.high, @standard_error, lines)
   percent = (@confidence * 100.0).round_to(12)
   adjustment: Text = if @family_size > 1 { ", adjusted for {@family_size} pairs" } else { "" }
   "{@first.name} - {@second.name} = {difference}, {percent}% CI [{low}, {high}]{adjustment}"
@@ -134,16 +135,20 @@ pub fn Comparison.difference_text(self) -> Text {
 
 pub Comparison is Shown {
   fn text(self) -> Text {
+    level = 1.0 - @confidence
     var lines: List<Text> = [
       "{@method.title}: {verdict_text(@verdict, @margin)}",
       "{@first}",
       "{@second}",
       @difference_text(),
-      "t({rounded(@degrees_of_freedom)}) = {rounded(@t)}, {p_clause(@p_value)}",
+      "t({rounded(@degrees_of_freedom)}) = {rounded(@t)}, {p_clause(@p_value, level)}",
       "Cohen's d = {rounded(@cohens_d)}, Hedges' g = {rounded(@hedges_g)}",
     ]
 
-    if @equivalence_p_value is some(p) { lines.push("two one-sided tests: {p_clause(p)}") }
+    if @equivalence_p_value is some(p) {
+      lines.push("two one-sided tests: {p_clause(p, level / 2.0)}")
+    }
+
     lines.join("\n  ")
   }
 }

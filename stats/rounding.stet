@@ -2,23 +2,34 @@
 
 // Writes `number` to the place of the third significant digit of `scale`. Rounding by the standard
 // error, say, keeps 1000000.3 apart from 1000000.5, and works in any units.
-pub fn rounded_to_scale(number: F64, scale: F64) -> Text {
+// It adds digits if rounding would carry the number onto or over one of `lines`.
+pub fn rounded_to_scale(number: F64, scale: F64, lines: [F64] = []) -> Text {
   (digits, exponent) = number.decimal_digits() else return "{number}"
   (scale_digits, scale_exponent) = scale.decimal_digits() else return "{number}"
-  place = scale_exponent + "{scale_digits.abs()}".size - 3
-  dropped = place - exponent
-  if scale == 0.0 or dropped <= 0 { return "{number}" }
+  if scale == 0.0 { return "{number}" }
 
-  // A float has at most 17 digits.
-  if dropped > 17 { return "0" }
-  unit = Int(10).pow(dropped)
-  "{F64.from_decimal(digits.sign() * ((digits.abs() + unit / 2) / unit), place)}"
+  coarsest = scale_exponent + "{scale_digits.abs()}".size - 3
+
+  // A float has at most 17 digits, so dropping more leaves zero, as dropping 18 does.
+  for dropped in reverse 1..=min(coarsest - exponent, 18) {
+    unit = Int(10).pow(dropped)
+    near = F64.from_decimal(digits.sign() * ((digits.abs() + unit / 2) / unit), exponent + dropped)
+    if lines.all(line => (near < line) == (number < line) and (near > line) == (number > line)) {
+      return "{near}"
+    }
+  }
+
+  "{number}"
 }
 
 // Writes three significant digits, or more if that takes them all to reach the decimal point.
 pub fn rounded(number: F64) -> Text { rounded_to_scale(number, min(number.abs(), 100.0)) }
 
-// Writes "p = 0.0159". A p that has underflowed isn't passed off as zero.
-pub fn p_clause(p: F64) -> Text {
-  if p < 1e-100 { "p < 1e-100" } else { "p = {rounded(p)}" }
+// Writes "p = 0.0159", on the right side of the `level` that it's judged by. A p that has
+// underflowed isn't passed off as zero.
+pub fn p_clause(p: F64, level: F64) -> Text {
+  if p < 1e-100 { return "p < 1e-100" }
+
+  // A reader takes 1 - 0.95 to be 0.05, though as a float it's a little more.
+  "p = {rounded_to_scale(p, p, [level.round_to(15)])}"
 }

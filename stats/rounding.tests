@@ -2,11 +2,14 @@ expect rounded_to_scale(1000000.34567, 0.2) == "1000000.346"
 expect rounded_to_scale(-1.23456e-200, 5e-201) == "-1.235e-200"
 expect rounded_to_scale(each(-1e-4, 1e-30), 1.0) == "0"
 expect rounded_to_scale(1.23456, 0.0) == "1.23456"
+expect rounded_to_scale(-1.2e-30, 1.0, [0.0]) == "-1e-30"
+expect rounded_to_scale(0.49996, 1.0, [0.5]) == "0.49996"
+expect rounded_to_scale(0.5, 1.0, [0.5]) == "0.5"
 expect rounded(-0.83218) == "-0.832"
 expect rounded(9.9996) == "10"
 expect rounded(123456.7) == "123457"
-expect p_clause(0.0159099) == "p = 0.0159"
-expect p_clause(0.0) == "p < 1e-100"
+expect p_clause(0.0159099, 0.05) == "p = 0.0159"
+expect p_clause(0.0, 0.05) == "p < 1e-100"
 
 test "rounding moves a number by at most half a percent of the scale" (number: F64, scale: F64) {
   if not (number.abs() < 1e308 and 1e-300 < scale < 1e308) { return }

@@ -5,6 +5,7 @@ expect rounded_to_scale(1.23456, 0.0) == "1.23456"
 expect rounded_to_scale(-1.2e-30, 1.0, [0.0]) == "-1e-30"
 expect rounded_to_scale(0.49996, 1.0, [0.5]) == "0.49996"
 expect rounded_to_scale(0.5, 1.0, [0.5]) == "0.5"
+expect rounded_to_scale(1.796e308, 1e308) == "1.796e+308"
 expect rounded(-0.83218) == "-0.832"
 expect rounded(9.9996) == "10"
 expect rounded(123456.7) == "123457"

@@ -12,8 +12,10 @@ expect rounded(123456.7) == "123457"
 expect p_clause(0.0159099, 0.05) == "p = 0.0159"
 expect p_clause(0.0, 0.05) == "p < 1e-100"
 
-test "rounding moves a number by at most half a percent of the scale" (number: F64, scale: F64) {
-  if not (number.abs() < 1e308 and 1e-300 < scale < 1e308) { return }
+test "rounding moves a number by at most half a percent of the scale" (drawn: F64, spread: F64) {
+  number = each(drawn, F64.max_value(), -F64.max_value())
+  scale = each(spread, number, number / 1000.0).abs()
+  if not (number.is_finite() and scale.is_finite()) { return }
   written = rounded_to_scale(number, scale).to_float()
   expect written is some(value) and value.is_near(number, scale * 0.00501 + number.abs() * 1e-15)
 }

@@ -2,7 +2,7 @@
 
 // Writes `number` to the place of the third significant digit of `scale`. Rounding by the standard
 // error, say, keeps 1000000.3 apart from 1000000.5, and works in any units.
-// It adds digits if rounding would carry the number onto or over one of `lines`.
+// It adds digits if rounding would carry the number onto or over one of `lines`, or to infinity.
 pub fn rounded_to_scale(number: F64, scale: F64, lines: [F64] = []) -> Text {
   (digits, exponent) = number.decimal_digits() else return "{number}"
   (scale_digits, scale_exponent) = scale.decimal_digits() else return "{number}"
@@ -14,9 +14,9 @@ pub fn rounded_to_scale(number: F64, scale: F64, lines: [F64] = []) -> Text {
   for dropped in reverse 1..=min(coarsest - exponent, 18) {
     unit = Int(10).pow(dropped)
     near = F64.from_decimal(digits.sign() * ((digits.abs() + unit / 2) / unit), exponent + dropped)
-    if lines.all(line => (near < line) == (number < line) and (near > line) == (number > line)) {
-      return "{near}"
-    }
+    keeps_sides =
+      lines.all(line => (near < line) == (number < line) and (near > line) == (number > line))
+    if keeps_sides and near.is_finite() { return "{near}" }
   }
 
   "{number}"

@@ -59,6 +59,11 @@ test "a confidence level is printed with all of its digits" {
   expect "{report}".contains(" 99.9% CI ")
 }
 
+test "a confidence just under 1 isn't printed as 100%" {
+  report = unpaired(sleep(), r => r.value, r => r.group, "a", "b", confidence: 0.999999999999999)
+  expect "{report}".contains(" 99.9999999999999% CI ")
+}
+
 // The interval reaches 2.306004 each way.
 fn shifted_text(shift: F64, margin: Margin?) -> Text {
   values = [1.0, 2.0, 3.0, 4.0, 5.0]

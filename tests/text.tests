@@ -88,6 +88,13 @@ fn number_in(text: Str, before: Str, after: Str) -> F64 {
   rest.cut_text(after).0.to_float() else panic("no number follows {before}")
 }
 
+test "the printed confidence is the one that was given, and is under 100%" (step: u16) {
+  confidence = 1.0 - F64(0.5).powi(each(2..=53)) * (1.0 + F64(step) / 65536.0)
+  report = unpaired(sleep(), r => r.value, r => r.group, "a", "b", confidence: confidence)
+  percent = number_in(finding(report).difference_text(), ", ", "% CI")
+  expect percent < 100.0 and percent.is_near(100.0 * confidence, 1e-12)
+}
+
 // What README.md's table makes of a printed interval.
 fn verdict_by_eye(text: Str, margin: Margin?) -> Verdict {
   interval = text.cut_text("CI ").1 else panic("the text has no interval")

@@ -128,7 +128,9 @@ pub fn Comparison.difference_text(self) -> Text {
   lines: List<F64> = if @margin is some(margin) { [-margin, 0.0, margin] } else { [0.0] }
   low = rounded_to_scale(@interval.low, @standard_error, lines)
   high = rounded_to_scale(@interval.high, @standard_error, lines)
-  percent = (@confidence * 100.0).round_to(12)
+
+  // Twelve places hide the rounding in a confidence such as 1 - 0.07.
+  percent = rounded_to_scale(@confidence * 100.0, 1e-10, [100.0])
   adjustment: Text = if @family_size > 1 { ", adjusted for {@family_size} pairs" } else { "" }
   "{@first.name} - {@second.name} = {difference}, {percent}% CI [{low}, {high}]{adjustment}"
 }

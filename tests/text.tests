@@ -54,6 +54,12 @@ test worded {
   :out_of_range         => "the results would be too large or too small for floating point, so use other units"
 }
 
+test "pairs that one huge value makes constant aren't just said to be the same" {
+  records = rows("a", [1e20, 1.0, 2.0, 3.0]) + rows("b", [1e20, 50.0, 300.0, 7.0])
+  report = paired(records, row => row.value, row => row.group, row => row.key, "a", "b")
+  expect "{report}".contains("rounding") and "{report}".contains("largest value")
+}
+
 test "a confidence level is printed with all of its digits" {
   report = unpaired(sleep(), row => row.value, row => row.group, "a", "b", confidence: 0.999)
   expect "{report}".contains(" 99.9% CI ")

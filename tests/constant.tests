@@ -102,3 +102,19 @@ test "groups that each repeat one value never get a verdict" (
   expected: Explanation = if (a - b).is_finite() { :constant_differences } else { :out_of_range }
   expect why_not_paired(records) == expected
 }
+
+// Group b always varies, and a is spread over a few of its own last digits, or over many.
+test "values that do vary are only refused with the real reason" (start: i8, gap: u8, power: u8) {
+  (epsilons, variances) = (each(1.0, 9.0, 1000.0), each(Variances.all))
+  records = rows("a", jitter(1.0, epsilons, F64(2.0).powi(Int(power))))
+    + rows("b", [F64(start), F64(start) + 1.0 + F64(gap), F64(start)])
+  for refusal in [
+    why_not_unpaired(records, variances),
+    why_not_paired(records),
+    why_not_anova(records, variances),
+  ] {
+    why = refusal else continue
+    expect epsilons < 10.0
+    expect "{why}".contains("rounding") and "{why}".contains("largest value")
+  }
+}

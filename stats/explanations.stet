@@ -19,11 +19,12 @@ Explanation is Shown {
       :too_few_pairs(count) =>
         "found {count.with_noun("complete pair", "complete pairs")}, and a test needs at least 2"
       :constant_groups =>
-        "the values don't vary within any group, so there's no noise to judge a difference against"
-      :constant_group(group) =>
-        "{group} doesn't vary, and Welch's analysis of variance needs every group to"
+        "no group varies by more than rounding in the largest value, so the noise can't be measured"
+      :constant_group(group) => "{group} doesn't vary by more than rounding in its largest value, "
+        + "and Welch's analysis of variance needs every group to"
       :constant_differences =>
-        "every pair differs by the same amount, so there's no noise to judge it against"
+        "the pairs' differences don't vary by more than rounding in the largest value, "
+          + "so the noise can't be measured"
       :out_of_range =>
         "the results would be too large or too small for floating point, so use other units"
     }

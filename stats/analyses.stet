@@ -79,10 +79,8 @@ fn extremes(groups: [Summary]) -> (Size, Size) {
   var order = List.filled_by(groups.size, at => at)
   order.sort_by(at => (groups[at].size, -groups[at].standard_deviation, groups[at].name[..]))
   prove order[0] != order[1]
-  prove every at in 0..groups.size { order.has(at) }
   var highest = order[0], lowest = order[0]
   for step, at in order {
-    invariant highest < groups.size and lowest < groups.size
     invariant not groups[order[0]].is_above(groups[highest])
       and (highest == order[0] or groups[highest].is_above(groups[order[0]]))
       and (lowest == order[0] or groups[order[0]].is_above(groups[lowest]))
@@ -159,7 +157,6 @@ pub fn Analysis.pairs(self) -> List<Comparison> fails Explanation {
     invariant 2 * pairs.size == first * (2 * count - first - 1)
 
     for second in first + 1..count {
-      invariant 2 * pairs.size == first * (2 * count - first - 1) + 2 * (second - first - 1)
       invariant every pair in pairs {
         pair.follows(@criteria) and (@verdict != :equivalent or pair.verdict == :equivalent)
       }

@@ -1,16 +1,8 @@
 # Notes
 
 ## Open questions about the spec
-- **Which interval decides equivalence?** We use the one that's reported, 95% by default, so a reader can check the verdict by eye. The customary "two one-sided tests at 5%" use a 90% interval, which a caller gets with `confidence: 0.90`.
-- **What if an interval leaves out zero and also lies inside the margin?** We say equivalent, since the caller has stated that so small a difference doesn't matter. The p value still shows it.
-- **What is "the difference" among three or more groups?** We give the highest mean minus the lowest, and every other pair on request. Equivalence needs every pair's interval inside the margin.
-- **Should analysis of variance use the pairing key?** We take it to be one-way, on independent groups. There's no repeated-measures test.
 - **Are many small groups "too small to test" by Welch's analysis?** We run the textbook's test on any groups of two or more, and README.md warns that it calls 50 alike groups of 3 different 60% of the time. We could refuse such groups, or make Fisher's analysis the default.
-- **Should one clearly different pair make an analysis different?** We go by the F test alone. Two groups of 100 whose gap is [0.7, 1.7], beside 20 noisy groups of 2, are inconclusive. Going by the pairs would change that.
 - **Is one constant group "too constant"?** Only in Welch's analysis. An unpaired test takes [5, 5] to have no noise and can call it equivalent to another group, and Fisher's analysis judges a pair of constant groups by the spread of the rest. We could refuse both.
-- **Should means that nearly tie count as tied?** They only tie if they do as floats, so other units can round a tie apart, and `widest` is then another pair with another interval. The analysis's verdict stays the same. A tolerance would prevent that, but `widest` might then miss the highest mean by a rounding.
-- **Does a record with no value make its key ambiguous?** We say no, and pair the usable record that has the same key. If a repeated key means a mislabeled subject, excluding both is safer.
-- **Does equivalence have to be quick for thousands of groups?** We work out every pair's interval, which takes half a minute for 4,000. A bound could skip most pairs, but the proof that each is inside the margin couldn't follow it.
 
 ## Rules that must always hold
 1. Every record is counted as used or listed as excluded with a reason, and never both.
@@ -21,17 +13,22 @@
 6. A verdict never rests on a number that is infinite or NaN.
 
 ## Other rules
+- The reported interval, 95% by default, decides equivalence, even when it leaves out zero.
+- `anova` is one-way, on independent groups, and uses no pairing key. Its difference is the highest mean minus the lowest.
+- The F test alone decides whether an analysis that isn't equivalent is different, even if one pair clearly differs.
+- Equivalence needn't be quick for thousands of groups. Every pair's interval is worked out.
 - Every group needs two usable values, even where a pooled test could do with one. A paired test needs two pairs.
 - In `anova`, a group that's too small stops the whole analysis, even if all its values are missing. It's never dropped.
 - Values are constant if their standard deviation is at most ten machine epsilons of the largest value in the test. An unpaired test needs one group that isn't, and a paired test needs differences that aren't.
 - Welch's analysis of variance also needs each group to vary, judged by that group's own largest value.
 - Fisher's analysis needs one group that isn't constant. It judges every pair by the spread of all the groups, so a pair of constant groups in it still gets a verdict.
+- Means tie only when they tie as floats. Other units can round a tie apart and change `widest`, but not the analysis's verdict.
 - If means tie at either end, `widest` takes the smallest of the tied groups, then the one that varies most, then the first by name.
 - Results that floating point can't hold get the explanation `:out_of_range`. Comparing a group with itself gets `:too_few_groups`.
 - If only the interval of a pair other than `widest` overflows, an analysis keeps its verdict, which isn't equivalent, and `pairs()` fails with `:out_of_range`.
 - A record gets the first reason that applies: no group, another group, no value, not finite, no key, an ambiguous key, no partner.
 - If a key is on two usable records of one group, all the usable records with that key are excluded. A record with no value doesn't make its key ambiguous.
 - Records that pass screening count as used even when the outcome is an explanation.
-- Cohen's d is in units of the two groups' pooled standard deviation, or all the groups' in Fisher's analysis, or the differences' in a paired test. Hedges' g is d times 1 - 3 / (4 df - 1).
+- Cohen's d is in units of the two groups' pooled standard deviation, or all the groups' in Fisher's analysis, or the differences' in a paired test. Hedges' g is d times 1 - 3 / (4 df - 1), so it's always 0 for two pairs.
 - Omega squared is reported as it comes out, even below zero.
 - Only the printed text is rounded. Verdicts use the full numbers. An interval's end or a p value gets more digits if rounding would carry it onto or over zero, the margin or its level. So does a number that would round to infinity, or a confidence to 100%.

@@ -118,3 +118,16 @@ test "values that do vary are only refused with the real reason" (start: i8, gap
     expect "{why}".contains("rounding") and "{why}".contains("largest value")
   }
 }
+
+fn two_alike_readings() -> List<Row> {
+  rows("a", [5.0, 5.0]) + rows("b", [4.0, 5.0, 6.0, 5.0, 4.0, 6.0, 5.0, 5.0, 4.0, 6.0])
+}
+
+test "Welch's tests don't call two readings that round alike equivalent to another group" {
+  (first, second) = each(("a", "b"), ("b", "a"))
+  report = unpaired(two_alike_readings(), r => r.value, r => r.group, first, second, 1.0)
+  expect explanation(report) == :constant_group("a") and report.used == 12
+
+  analysis = anova(two_alike_readings(), r => r.value, r => r.group, 1.0)
+  expect explanation(analysis) == :constant_group("a") and analysis.used == 12
+}

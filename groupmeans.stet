@@ -18,6 +18,7 @@ import ./stats/pairing { is_screening_of, match_pairs, partners_agree, reasons_a
 import ./stats/reports { report }
 import ./stats/rules {
   Columns, anova_reason, exceeds_rounding, unpaired_reason, usable_values, varies,
+  varies_beyond_rounding,
 }
 import ./stats/screening { Roster, values_agree, values_by_group }
 import ./stats/summaries
@@ -81,6 +82,12 @@ pub fn unpaired<Record, Group: Key + Copy + Shown>(
       exceeds_rounding(found.first.standard_deviation, value)
         or exceeds_rounding(found.second.standard_deviation, value)
     }
+  }
+
+  // Welch's test needs each group to vary.
+  claim if result.outcome is :tested(found) and variances == :unequal {
+    varies_beyond_rounding(firsts, found.first.standard_deviation)
+      and varies_beyond_rounding(seconds, found.second.standard_deviation)
   }
 
   roster = Roster<Group>.new([first, second])

@@ -22,6 +22,11 @@ pub type Groups {
     }
   }
 
+  // Welch's tests measure each group's own noise, so a constant group would seem to have none.
+  claim if @variances == :unequal {
+    every group in @summaries { exceeds_rounding(group.standard_deviation, group.magnitude) }
+  }
+
 spec fn stands_out(summary: Summary, own: [F64], all: [List<F64>]) -> Bool {
   varies(own) and every group in all {
     every value in group { exceeds_rounding(summary.standard_deviation, value) }

@@ -103,6 +103,11 @@ pub spec fn exceeds_rounding(deviation: F64, value: F64) -> Bool {
   deviation > 2.220446049250313e-15 * value.abs()
 }
 
+// Whether values with this standard deviation vary by more than rounding does in any of them.
+pub spec fn varies_beyond_rounding(values: [F64], deviation: F64) -> Bool {
+  varies(values) and every value in values { exceeds_rounding(deviation, value) }
+}
+
 pub proof fn smaller_values_round_less(deviation: F64, magnitude: F64, value: F64) {
   require exceeds_rounding(deviation, magnitude), value.abs() <= magnitude
 

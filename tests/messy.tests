@@ -59,13 +59,15 @@ fn expect_summary(found: Summary, name: Str, values: [F64]) {
 
 fn is_flat(values: [F64]) -> Bool { values.all(value => value == values[0]) }
 
-fn obstacle(names: [Text], groups: [List<F64>]) -> Explanation? {
+fn obstacle(names: [Text], groups: [List<F64>], variances: Variances) -> Explanation? {
   if names.size < 2 { return :too_few_groups(names.size) }
   for at, values in groups {
     if values.size < 2 { return :too_few_values(names[at], values.size) }
   }
 
-  if groups.all(values => is_flat(values)) { :constant_groups } else { none }
+  if groups.all(values => is_flat(values)) { return :constant_groups }
+  if variances == :equal { return none }
+  if groups.find_where(is_flat) is some(at) { :constant_group(names[at]) } else { none }
 }
 
 test "an unpaired test uses just the usable records" (
@@ -79,7 +81,7 @@ test "an unpaired test uses just the usable records" (
   expect_listed(report, records.map(row => screened(row, ["a", "b"])))
 
   groups = [values_of(usable(records, "b")), values_of(usable(records, "a"))]
-  expect explanation(report) == obstacle(["b", "a"], groups)
+  expect explanation(report) == obstacle(["b", "a"], groups, variances)
 
   :tested(found) = report.outcome else return
   expect_summary(found.first, "b", groups[0])
@@ -116,12 +118,7 @@ test "an analysis uses just the usable records, of every group" (seed: u32, vari
   expect_listed(report, records.map(row => screened(row, names)))
 
   groups = names.map(name => values_of(usable(records, name)))
-  var expected = obstacle(names, groups)
-  if expected is none and variances == :unequal and groups.find_where(is_flat) is some(at) {
-    expected = :constant_group(names[at])
-  }
-
-  expect explanation(report) == expected
+  expect explanation(report) == obstacle(names, groups, variances)
 
   :tested(found) = report.outcome else return
   expect found.groups().size == names.size

@@ -2,7 +2,6 @@
 
 ## Open questions about the spec
 - **Are many small groups "too small to test" by Welch's analysis?** We run the textbook's test on any groups of two or more, and README.md warns that it calls 50 alike groups of 3 different 60% of the time. We could refuse such groups, or make Fisher's analysis the default.
-- **Is one constant group "too constant"?** Only in Welch's analysis. An unpaired test takes [5, 5] to have no noise and can call it equivalent to another group, and Fisher's analysis judges a pair of constant groups by the spread of the rest. We could refuse both.
 
 ## Rules that must always hold
 1. Every record is counted as used or listed as excluded with a reason, and never both.
@@ -11,6 +10,7 @@
 4. Groups too small or too constant to test get an explanation, and never a verdict.
 5. The p values and intervals are the textbook's, whatever the units or the order of my records.
 6. A verdict never rests on a number that is infinite or NaN.
+7. Neither of Welch's tests gives a verdict if any one group is constant.
 
 ## Other rules
 - The reported interval, 95% by default, decides equivalence, even when it leaves out zero.
@@ -20,7 +20,7 @@
 - Every group needs two usable values, even where a pooled test could do with one. A paired test needs two pairs.
 - In `anova`, a group that's too small stops the whole analysis, even if all its values are missing. It's never dropped.
 - Values are constant if their standard deviation is at most ten machine epsilons of the largest value in the test. An unpaired test needs one group that isn't, and a paired test needs differences that aren't.
-- Welch's analysis of variance also needs each group to vary, judged by that group's own largest value.
+- Welch's t test and Welch's analysis also need each group to vary, judged by that group's own largest value. `:constant_group` names the first that doesn't, unless `:constant_groups` applies. Student's test and the paired test accept a constant group.
 - Fisher's analysis needs one group that isn't constant. It judges every pair by the spread of all the groups, so a pair of constant groups in it still gets a verdict.
 - Means tie only when they tie as floats. Other units can round a tie apart and change `widest`, but not the analysis's verdict.
 - If means tie at either end, `widest` takes the smallest of the tied groups, then the one that varies most, then the first by name.

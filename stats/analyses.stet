@@ -7,7 +7,7 @@ import ./explanations { Explanation }
 import ./f_tests { FTest, f_test }
 import ./independent { Groups, Variances }
 import ./rounding { p_clause, rounded }
-import ./rules { exceeds_rounding, usable_values, varies }
+import ./rules { usable_values, varies }
 import ./summaries { Summary }
 import ./verdicts { Margin, Verdict, decide, verdict_text }
 
@@ -28,11 +28,6 @@ pub type Analysis {
   claim (@verdict == :different)
     == (@verdict != :equivalent and @f_test.p_value < 1.0 - @widest.confidence)
   claim @f_test.f.is_finite()
-
-  // Welch's analysis weights each group by its precision, so each has to vary.
-  claim if @tested.variances == :unequal {
-    every group in @tested.summaries { exceeds_rounding(group.standard_deviation, group.magnitude) }
-  }
 
   // The widest pair is two of the groups, and no group's mean is outside theirs.
   claim any i in 0..@tested.summaries.size {

@@ -5,7 +5,7 @@ pub type Explanation =
   | too_few_values(Text, Size)  // A group's name, and how many usable values it has.
   | too_few_pairs(Size)
   | constant_groups
-  | constant_group(Text)  // Its name. Only Welch's analysis of variance needs every group to vary.
+  | constant_group(Text)  // Its name. Only Welch's tests need every group to vary.
   | constant_differences
   | out_of_range
 
@@ -21,7 +21,7 @@ Explanation is Shown {
       :constant_groups =>
         "no group varies by more than rounding in the largest value, so the noise can't be measured"
       :constant_group(group) => "{group} doesn't vary by more than rounding in its largest value, "
-        + "and Welch's analysis of variance needs every group to"
+        + "and Welch's test needs every group to"
       :constant_differences =>
         "the pairs' differences don't vary by more than rounding in the largest value, "
           + "so the noise can't be measured"

@@ -4,7 +4,6 @@ import math { exact_sum }
 import ./distributions { f_tail }
 import ./explanations { Explanation }
 import ./independent { Groups }
-import ./rules { exceeds_rounding }
 import ./summaries { Summary }
 
 pub data FTest {
@@ -23,9 +22,6 @@ pub data FTest {
 // Welch's test, or Fisher's if the variances are equal. The effect sizes are the same for both.
 pub fn f_test(groups: Groups) -> FTest {
   claim if succeeds { result.f.is_finite() }
-  claim if succeeds and groups.variances == :unequal {
-    every group in groups.summaries { exceeds_rounding(group.standard_deviation, group.magnitude) }
-  }
 
   // Both sums of squares are in units of the pooled variance, so that neither can overflow.
   between = squares_between(
@@ -53,12 +49,6 @@ pub fn f_test(groups: Groups) -> FTest {
 
 // Returns Welch's (1951) statistic and its denominator's degrees of freedom.
 fn welch_f(groups: [Summary]) -> (F64, F64) {
-  // Each group is weighted by the inverse of its variance, so a constant one would be all that
-  // counts.
-  if groups.first_where(group => group.is_constant_beside(group.magnitude)) is some(constant) {
-    fail Explanation.constant_group(constant.name)
-  }
-
   errors = groups.map(group => group.standard_error())
   shares = precision_shares(errors)
   imbalance =

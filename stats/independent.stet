@@ -3,7 +3,7 @@
 import math
 import ./comparisons { Comparison, Criteria, Estimate, Spread, compare }
 import ./explanations { Explanation }
-import ./rules { exceeds_rounding, smaller_values_round_less, varies }
+import ./rules { exceeds_rounding, smaller_values_round_less, varies, varies_beyond_rounding }
 import ./summaries { Summary, summarize }
 
 // Whether the groups are assumed to vary equally. Welch's tests don't assume so.
@@ -51,6 +51,12 @@ pub fn Groups.new(names: [Text], values: [List<F64>], variances: Variances) -> G
     any at in 0..values.size { stands_out(result.summaries[at], values[at], values) }
   }
 
+  claim if succeeds and variances == :unequal {
+    every at, group in result.summaries {
+      varies_beyond_rounding(values[at], group.standard_deviation)
+    }
+  }
+
   if names.size < 2 { fail Explanation.too_few_groups(names.size) }
   var summaries = List<Summary>(), magnitude = 0.0
   for at, name in names {
@@ -68,6 +74,15 @@ pub fn Groups.new(names: [Text], values: [List<F64>], variances: Variances) -> G
     fail Explanation.constant_groups
   }
 
+  if variances == :unequal {
+    check_for_welch(summaries)
+    prove every at, group in summaries {
+      every value in values[at] { exceeds_rounding(group.standard_deviation, value) }
+    } by {
+      smaller_values_round_less(group.standard_deviation, group.magnitude, value)
+    }
+  }
+
   prove every at in 0..values.size {
     if not summaries[at].is_constant_beside(magnitude) {
       stands_out(summaries[at], values[at], values)
@@ -81,6 +96,12 @@ pub fn Groups.new(names: [Text], values: [List<F64>], variances: Variances) -> G
   }
 
   Groups { summaries, variances, pooled: pool(summaries) }
+}
+
+fn check_for_welch(groups: [Summary]) {
+  if groups.first_where(group => group.is_constant_beside(group.magnitude)) is some(constant) {
+    fail Explanation.constant_group(constant.name)
+  }
 }
 
 pub fn Groups.compare(self, first_at: Size, second_at: Size, criteria: Criteria) -> Comparison {

@@ -1,7 +1,7 @@
 // Where "too constant" ends: at a standard deviation of ten machine epsilons of the largest value.
 
 import groupmeans { Explanation, Variances, anova, paired, unpaired }
-import ./samples { Row, explanation, rows }
+import ./samples { Row, explanation, finding, rows }
 
 // Powers of two, so that scaling by them rounds nothing.
 const units = [1.0, -1.0, F64(1.0).ldexp(-600), F64(-1.0).ldexp(600)]
@@ -29,7 +29,18 @@ test "an unpaired test draws the line by the largest value of either group" {
   flat = rows(large, jitter(1.0, 0.0, unit))
   expect why_not_unpaired(flat + rows(small, jitter(0.0, 10.0, unit)), variances)
     == :constant_groups
-  expect why_not_unpaired(flat + rows(small, jitter(0.0, 10.001, unit)), variances) is none
+
+  why = why_not_unpaired(flat + rows(small, jitter(0.0, 10.001, unit)), variances)
+  expect if variances == :equal { why is none } else { why == :constant_group(large) }
+}
+
+test "Welch's t test needs each group to vary beside its own largest value" {
+  (steady, other) = each(("a", "b"), ("b", "a"))
+  (unit, scale) = (each(units), each(1e-3, 1e20))
+  varying = rows(other, [scale * unit, 2.0 * scale * unit])
+  expect why_not_unpaired(varying + rows(steady, jitter(1.0, 10.0, unit)), :unequal)
+    == :constant_group(steady)
+  expect why_not_unpaired(varying + rows(steady, jitter(1.0, 11.0, unit)), :unequal) is none
 }
 
 test "a paired test draws the line by the largest value of either group" {
@@ -130,4 +141,25 @@ test "Welch's tests don't call two readings that round alike equivalent to anoth
 
   analysis = anova(two_alike_readings(), r => r.value, r => r.group, 1.0)
   expect explanation(analysis) == :constant_group("a") and analysis.used == 12
+}
+
+test "Student's test accepts a constant group" {
+  records = two_alike_readings()
+  found = finding(unpaired(records, r => r.value, r => r.group, "a", "b", 1.0, variances: :equal))
+  expect found.verdict == :inconclusive and found.difference == 0.0
+  expect found.interval.low.is_near(-1.337, 5e-4) and found.interval.high.is_near(1.337, 5e-4)
+}
+
+test "a paired test accepts a constant group" {
+  records = rows("a", [5.0, 5.0, 5.0]) + rows("b", [1.0, 2.0, 3.0])
+  found = finding(paired(records, r => r.value, r => r.group, r => r.key, "a", "b"))
+  expect found.verdict == :different and found.difference == 3.0
+  expect found.interval.low.is_near(0.5159, 5e-5) and found.interval.high.is_near(5.484, 5e-4)
+}
+
+test "Welch's t test accepts a group that only looks constant beside the other" {
+  records = rows("a", [1e20, 2e20, 3e20]) + rows("b", [1.0, 2.0, 3.0])
+  found = finding(unpaired(records, r => r.value, r => r.group, "a", "b"))
+  expect found.verdict == :inconclusive and found.degrees_of_freedom == 2.0
+  expect found.t.is_near(3.464, 5e-4) and found.p_value.is_near(0.07418, 5e-6)
 }

@@ -53,7 +53,9 @@ test "unpaired tests agree with the plain formulas" (
   a = first.map(n => F64(n))
   b = second.map(n => F64(n))
   outcome = unpaired_outcome(rows("a", a) + rows("b", b), variances)
-  is_testable = min(a.size, b.size) >= 2 and plain_variance(a) + plain_variance(b) > 0.0
+  must_vary = if variances == :equal { 1 } else { 2 }
+  is_testable =
+    min(a.size, b.size) >= 2 and [a, b].count(values => plain_variance(values) > 0.0) >= must_vary
   expect (outcome is :tested(_)) == is_testable
 
   :tested(found) = outcome else return

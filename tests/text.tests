@@ -49,7 +49,7 @@ test worded {
   :too_few_groups(1)    => "found 1 group, and a test needs at least 2"
   :too_few_pairs(0)     => "found 0 complete pairs, and a test needs at least 2"
   :constant_groups      => "no group varies by more than rounding in the largest value, so the noise can't be measured"
-  :constant_group("b")  => "b doesn't vary by more than rounding in its largest value, and Welch's analysis of variance needs every group to"
+  :constant_group("b")  => "b doesn't vary by more than rounding in its largest value, and Welch's test needs every group to"
   :constant_differences => "the pairs' differences don't vary by more than rounding in the largest value, so the noise can't be measured"
   :out_of_range         => "the results would be too large or too small for floating point, so use other units"
 }

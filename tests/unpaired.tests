@@ -72,7 +72,9 @@ test "groups that are too constant get an explanation" {
   steady = rows("a", [0.3, F64(0.3).nextafter(1.0), 0.3])
   expect explanation(a_against_b(steady + rows("b", [0.0, 0.0]), variances)) == :constant_groups
   expect explanation(a_against_b(steady + rows("b", [1e-30, 2e-30]), variances)) == :constant_groups
-  expect explanation(a_against_b(steady + rows("b", [1.0, 2.0]), variances)) is none
+
+  why = explanation(a_against_b(steady + rows("b", [1.0, 2.0]), variances))
+  expect if variances == :equal { why is none } else { why == :constant_group("a") }
 }
 
 test "a group can't be compared with itself" {

@@ -17,8 +17,8 @@ import ./stats/paired { change, compare_pairs }
 import ./stats/pairing { is_screening_of, match_pairs, partners_agree, reasons_agree }
 import ./stats/reports { report }
 import ./stats/rules {
-  Columns, anova_reason, exceeds_rounding, unpaired_reason, usable_values, varies,
-  varies_beyond_rounding,
+  Columns, anova_reason, distinct, exceeds_rounding, is_past_welch_limit, unpaired_reason,
+  usable_values, varies, varies_beyond_rounding,
 }
 import ./stats/screening { Roster, values_agree, values_by_group }
 import ./stats/summaries
@@ -180,6 +180,7 @@ pub fn anova<Record, Group: Key + Copy + Shown>(
   spec named = records.filter_map(record => group_of(record))
   spec groups = records.map(record => group_of(record))
   spec measured = records.map(record => value_of(record))
+  spec sizes = distinct(named).map(group => usable_values(group, groups, measured).size)
 
   claim result.accounts_for(records.size)
   claim every at, record in records {
@@ -197,6 +198,12 @@ pub fn anova<Record, Group: Key + Copy + Shown>(
     found.variances() == variances
       and (every group in named { found.includes(usable_values(group, groups, measured)) })
       and any group in named { varies(usable_values(group, groups, measured)) }
+  }
+
+  // Welch's analysis gives no verdict on groups past its limit, and the limit refuses no others.
+  claim if result.outcome is :tested(_) { variances == :equal or not is_past_welch_limit(sizes) }
+  claim if result.outcome is :untestable(:groups_too_small(count)) {
+    variances == :unequal and is_past_welch_limit(sizes) and count == sizes.size
   }
 
   // A group with no usable values is enrolled too, or the rest could be called equivalent without

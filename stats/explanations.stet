@@ -8,6 +8,7 @@ pub type Explanation =
   | constant_group(Text)  // Its name. Only Welch's tests need every group to vary.
   | constant_differences
   | out_of_range
+  | groups_too_small(Size)  // How many groups there are. Only Welch's analysis has this limit.
 
 Explanation is Shown {
   fn text(self) -> Text {
@@ -27,6 +28,9 @@ Explanation is Shown {
           + "so the noise can't be measured"
       :out_of_range =>
         "the results would be too large or too small for floating point, so use other units"
+      :groups_too_small(count) =>
+        "Welch's analysis can't be trusted on {count} groups this small, so measure more values, "
+          + "compare fewer groups, or assume equal variances if that's fair"
     }
   }
 }

@@ -3,7 +3,9 @@
 import math
 import ./comparisons { Comparison, Criteria, Estimate, Spread, compare }
 import ./explanations { Explanation }
-import ./rules { exceeds_rounding, smaller_values_round_less, varies, varies_beyond_rounding }
+import ./rules {
+  exceeds_rounding, is_past_welch_limit, smaller_values_round_less, varies, varies_beyond_rounding,
+}
 import ./summaries { Summary, summarize }
 
 // Whether the groups are assumed to vary equally. Welch's tests don't assume so.
@@ -26,6 +28,8 @@ pub type Groups {
   claim if @variances == :unequal {
     every group in @summaries { exceeds_rounding(group.standard_deviation, group.magnitude) }
   }
+
+  claim if @variances == :unequal { not is_past_welch_limit(@summaries.map(group => group.size)) }
 
 spec fn stands_out(summary: Summary, own: [F64], all: [List<F64>]) -> Bool {
   varies(own) and every group in all {

@@ -92,6 +92,32 @@ pub spec fn usable_values<G: Exact + Equal>(wanted: G, groups: [G?], values: [F6
   }
 }
 
+// Each group once, in the order that they're first named.
+pub spec fn distinct<G: Exact + Equal>(named: [G]) -> [G] {
+  if named.size == 0 { return [] }
+  last = named.size - 1
+  earlier = distinct(named[..last])
+  if named[..last].has(named[last]) { earlier } else { earlier + [named[last]] }
+}
+
+pub spec data Fraction { numerator: Int, denominator: Int }
+
+// The sum of 1/n² over the sizes.
+pub spec fn inverse_squares(sizes: [Int]) -> Fraction {
+  n = sizes.last() else return Fraction { numerator: 0, denominator: 1 }
+  earlier = inverse_squares(sizes[..sizes.size - 1])
+  Fraction {
+    numerator: earlier.numerator * (n * n) + earlier.denominator,
+    denominator: earlier.denominator * (n * n),
+  }
+}
+
+// Whether there are seven or more groups, and 1/n² adds up to over one half.
+pub spec fn is_past_welch_limit(sizes: [Int]) -> Bool {
+  sum = inverse_squares(sizes)
+  sizes.size >= 7 and 2 * sum.numerator > sum.denominator
+}
+
 pub spec fn varies(values: [F64]) -> Bool {
   any value in values { value != values[0] }
 }

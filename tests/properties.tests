@@ -272,3 +272,21 @@ test "in 1,000 experiments on six groups, all 15 intervals hold as often as the 
   // Bonferroni's adjustment is a little cautious, so about 36 are expected, and not 50.
   expect 18 <= missed <= 54
 }
+
+// This asks about the harm, and knows nothing of the limit on small groups. 5% would be right, and
+// README.md owns up to about 10%. The bound is three standard deviations above that.
+test "alike groups of one size are seldom called different, however many and small they are" {
+  (count, size) = (each(6, 10, 18, 40), each(2, 3, 4, 6, 10))
+  var rng = random.new(1951), falsely_different = 0
+  for _ in 0..200 {
+    var records = List<Row>()
+    for at in 0..count {
+      records.append(rows("{at}", normal_values(edit rng, size, 50.0, 10.0)))
+    }
+
+    outcome = anova(records, row => row.value, row => row.group).outcome
+    if outcome is :tested(analysis) and analysis.verdict == :different { falsely_different += 1 }
+  }
+
+  expect falsely_different <= 32
+}

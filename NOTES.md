@@ -1,7 +1,7 @@
 # Notes
 
 ## Open questions about the spec
-- **Are many small groups "too small to test" by Welch's analysis?** We run the textbook's test on any groups of two or more, and README.md warns that it calls 50 alike groups of 3 different 60% of the time. We could refuse such groups, or make Fisher's analysis the default.
+None.
 
 ## Rules that must always hold
 1. Every record is counted as used or listed as excluded with a reason, and never both.
@@ -11,6 +11,7 @@
 5. The p values and intervals are the textbook's, whatever the units or the order of my records.
 6. A verdict never rests on a number that is infinite or NaN.
 7. Neither of Welch's tests gives a verdict if any one group is constant.
+8. Welch's analysis never gives a verdict on groups past its limit, and the limit refuses no others. Groups are past it if there are seven or more, and 1/n² adds up to over one half, where n is a group's number of usable values.
 
 ## Other rules
 - The reported interval, 95% by default, decides equivalence, even when it leaves out zero.
@@ -21,6 +22,7 @@
 - In `anova`, a group that's too small stops the whole analysis, even if all its values are missing. It's never dropped.
 - Values are constant if their standard deviation is at most ten machine epsilons of the largest value in the test. An unpaired test needs one group that isn't, and a paired test needs differences that aren't.
 - Welch's t test and Welch's analysis also need each group to vary, judged by that group's own largest value. `:constant_group` names the first that doesn't, unless `:constant_groups` applies. Student's test and the paired test accept a constant group.
+- `:groups_too_small` comes after the explanations for too few values and for constant groups. It comes before `:out_of_range`, unless a group's own standard deviation overflows.
 - Fisher's analysis needs one group that isn't constant. It judges every pair by the spread of all the groups, so a pair of constant groups in it still gets a verdict.
 - Means tie only when they tie as floats. Other units can round a tie apart and change `widest`, but not the analysis's verdict.
 - If means tie at either end, `widest` takes the smallest of the tied groups, then the one that varies most, then the first by name.

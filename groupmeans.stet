@@ -218,6 +218,7 @@ pub fn anova<Record, Group: Key + Copy + Shown>(
     values_agree(fates, at, group, groups, measured)
   }
 
+  prove values.map(group => group.size) == sizes
   found = analyze(Groups(names, values, variances), confidence, margin) catch why {
     return report(fates, :untestable(why))
   }

@@ -49,6 +49,8 @@ pub fn analyze(take groups: Groups, confidence: Confidence, margin: Margin?) -> 
       and result.widest.confidence == confidence
   }
 
+  claim succeeds or fails Explanation.out_of_range
+
   count = groups.summaries.size
   criteria = Criteria { confidence, margin, family_size: count * (count - 1) / 2 }
   overall = f_test(groups)

@@ -7,6 +7,7 @@ import ./rules {
   exceeds_rounding, is_past_welch_limit, smaller_values_round_less, varies, varies_beyond_rounding,
 }
 import ./summaries { Summary, summarize }
+import ./welch_limit { are_too_small }
 
 // Whether the groups are assumed to vary equally. Welch's tests don't assume so.
 pub type Variances = unequal | equal
@@ -61,6 +62,12 @@ pub fn Groups.new(names: [Text], values: [List<F64>], variances: Variances) -> G
     }
   }
 
+  claim if fails Explanation.groups_too_small(count) {
+    variances == :unequal
+      and is_past_welch_limit(values.map(group => group.size))
+      and count == values.size
+  }
+
   if names.size < 2 { fail Explanation.too_few_groups(names.size) }
   var summaries = List<Summary>(), magnitude = 0.0
   for at, name in names {
@@ -105,6 +112,10 @@ pub fn Groups.new(names: [Text], values: [List<F64>], variances: Variances) -> G
 fn check_for_welch(groups: [Summary]) {
   if groups.first_where(group => group.is_constant_beside(group.magnitude)) is some(constant) {
     fail Explanation.constant_group(constant.name)
+  }
+
+  if are_too_small(groups.map(group => group.size)) {
+    fail Explanation.groups_too_small(groups.size)
   }
 }
 

@@ -102,8 +102,12 @@ pub spec fn distinct<G: Exact + Equal>(named: [G]) -> [G] {
 
 pub spec data Fraction { numerator: Int, denominator: Int }
 
+pub spec fn Fraction.is_over_half(self) -> Bool { 2 * @numerator > @denominator }
+
 // The sum of 1/n² over the sizes.
 pub spec fn inverse_squares(sizes: [Int]) -> Fraction {
+  claim result.denominator >= 0
+
   n = sizes.last() else return Fraction { numerator: 0, denominator: 1 }
   earlier = inverse_squares(sizes[..sizes.size - 1])
   Fraction {
@@ -114,8 +118,7 @@ pub spec fn inverse_squares(sizes: [Int]) -> Fraction {
 
 // Whether there are seven or more groups, and 1/n² adds up to over one half.
 pub spec fn is_past_welch_limit(sizes: [Int]) -> Bool {
-  sum = inverse_squares(sizes)
-  sizes.size >= 7 and 2 * sum.numerator > sum.denominator
+  sizes.size >= 7 and inverse_squares(sizes).is_over_half()
 }
 
 pub spec fn varies(values: [F64]) -> Bool {

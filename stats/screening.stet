@@ -2,7 +2,7 @@
 
 part proofs/screening
 
-import ./rules { usable_values }
+import ./rules { distinct, usable_values }
 
 pub table Reason | description: Str {
   no_group       | "the group is missing"
@@ -33,6 +33,7 @@ pub spec fn Roster.groups<G: Key + Copy>(self) -> [G] { @positions.keys() }
 
 pub fn Roster.new<G: Key + Copy>(groups: [G]) -> Roster<G> {
   claim result.positions.size <= groups.size
+  claim identical(result.groups(), distinct(groups))
   claim every group: G { result.positions.has(group) == groups.has(group) }
   claim every group in groups { result.groups().has(group) }
   claim every group in result.groups() { groups.has(group) }
@@ -41,7 +42,8 @@ pub fn Roster.new<G: Key + Copy>(groups: [G]) -> Roster<G> {
   }
 
   var positions = Map<G, Size>()
-  for group in groups {
+  for done, group in groups {
+    invariant identical(positions.keys(), distinct(groups[..done]))
     invariant every at, entry in positions.entry_list() { entry.value == at }
 
     if not positions.has(group) { positions.put(group, positions.size) }

@@ -49,4 +49,11 @@ fn main() {
       and analysis.f_test.f == 0.0
       and analysis.verdict == :inconclusive,
   )
+
+  by_subject = groupmeans.anova(readings, r => r.value, r => r.subject)
+  check("anova of small groups", by_subject.outcome == :untestable(:groups_too_small(subjects)))
+
+  // Groups of 2, 6, 10 and so on, which give the sum of 1/n² a long denominator.
+  uneven = groupmeans.anova(readings, r => r.value, r => r.subject.isqrt())
+  check("anova of uneven groups", uneven.outcome is :tested(all) and all.groups().size == 708)
 }

@@ -117,7 +117,9 @@ test "of tied means, the widest pair has the smallest, then the noisiest, then t
     + rows("twin", [-1.0, 3.0])
     + rows("d", [-1.0, 3.0])
     + rows("e", [2.0, 4.0])
-  found = finding(analyzed(records))
+
+  // Each record is given twice, or the seven groups would be too small for Welch's analysis.
+  found = finding(analyzed(records + records))
   expect found.widest.first.name == "c" and found.widest.second.name == "d"
 }
 

@@ -3,9 +3,9 @@
 import groupmeans { Variances, anova }
 import /stats/distributions { f_tail }
 import ./plain { Request, agree, expect_plain, plain_f_test, plain_mean, plain_unpaired }
-import ./samples { Row, finding, rows }
+import ./samples { Row, explanation, finding, rows }
 
-// A group's first two values differ, so that every generated analysis can be tested.
+// A group's first two values differ, so that none is constant.
 data Sample { start: i8, gap: u8, others: List<i8> } where others.size <= 6
 data Samples { first: Sample, second: Sample, others: List<Sample> } where others.size <= 6
 
@@ -14,15 +14,32 @@ fn Sample.values(self) -> List<F64> {
   @others.map(n => F64(n)) + [start, start + 1.0 + F64(@gap)]
 }
 
+fn records_of(groups: [List<F64>]) -> List<Row> {
+  var records = List<Row>()
+  for at, values in groups { records.append(rows("{at}", values)) }
+  records
+}
+
+// Every size from 2 to 8 divides 840.
+fn are_too_small_for_welch(groups: [List<F64>]) -> Bool {
+  groups.size >= 7 and 2 * groups.sum(values => (840 / values.size).pow(2)) > 840 * 840
+}
+
 test "every number of an analysis agrees with the plain formulas" (
   samples: Samples,
   variances: Variances,
   request: Request,
 ) {
-  groups = (samples.others + [samples.first, samples.second]).map(sample => sample.values())
-  var records = List<Row>()
-  for at, values in groups { records.append(rows("{at}", values)) }
+  var groups = (samples.others + [samples.first, samples.second]).map(sample => sample.values())
+  if variances == :unequal and are_too_small_for_welch(groups) {
+    refused = anova(records_of(groups), row => row.value, row => row.group)
+    expect explanation(refused) == :groups_too_small(groups.size)
 
+    // With each value twice, they're inside the limit, and have numbers to check.
+    groups = groups.map(values => values + values)
+  }
+
+  records = records_of(groups)
   (margin, confidence) = (request.margin(), request.confidence())
   found = finding(anova(records, row => row.value, row => row.group, margin, confidence, variances))
 

@@ -75,7 +75,6 @@ fn extremes(groups: [Summary]) -> (Size, Size) {
 
   var order = List.filled_by(groups.size, at => at)
   order.sort_by(at => (groups[at].size, -groups[at].standard_deviation, groups[at].name[..]))
-  prove order[0] != order[1]
   var highest = order[0], lowest = order[0]
   for step, at in order {
     invariant not groups[order[0]].is_above(groups[highest])

@@ -16,6 +16,7 @@ pub fn are_too_small(sizes: [Size]) -> Bool {
   if sizes.size < 7 { return false }
   var numerator = Nat.zero(), denominator = Nat.from_u64(1)
   for at, size in sizes {
+    // The fraction is the sum over the groups so far, and is still inside the limit.
     invariant is_ratio(inverse_squares(sizes[..at]), numerator.value(), denominator.value())
     invariant not inverse_squares(sizes[..at]).is_over_half()
 

@@ -12,6 +12,8 @@ None.
 6. A verdict never rests on a number that is infinite or NaN.
 7. Neither of Welch's tests gives a verdict if any one group is constant.
 8. Welch's analysis never gives a verdict on groups past its limit, and the limit refuses no others. Groups are past it if there are seven or more, and 1/n² adds up to over one half, where n is a group's number of usable values.
+9. Every number that `repeated` finds comes from the same subjects, each with exactly one usable record in every group. No such subject is left out, and no other is used even in part.
+10. With two groups, `repeated` uses the same records as `paired`, and gives the same verdict, p and interval, apart from rounding.
 
 ## Other rules
 - The reported interval, 95% by default, decides equivalence, even when it leaves out zero.
@@ -24,11 +26,15 @@ None.
 - Welch's t test and Welch's analysis also need each group to vary, judged by that group's own largest value. `:constant_group` names the first that doesn't, unless `:constant_groups` applies. Student's test and the paired test accept a constant group.
 - `:groups_too_small` comes after the explanations for too few values and for constant groups. It comes before `:out_of_range`, unless a group's own standard deviation overflows.
 - Fisher's analysis needs one group that isn't constant. It judges every pair by the spread of all the groups, so a pair of constant groups in it still gets a verdict.
+- `repeated` drops no group either, so a group with no usable record leaves it no subjects.
+- `repeated` always applies the Greenhouse-Geisser correction. Each of its pairs is a paired t test by that pair's own differences, Bonferroni-adjusted for all the pairs. Its groups, pairs and `widest` have the order and the rule for ties that `anova`'s do.
+- `repeated` gives the first explanation that applies: `:too_few_groups`, `:too_few_subjects` for under two, and `:constant_pair` for the first pair whose differences are constant beside the largest value of its own two groups. `:out_of_range` may come before the third. A constant group alone is fine.
+- `repeated` prints every pair for up to five groups, and only the widest gap for more. A pair's verdict is printed as one word, since the first line gives the margin.
 - Means tie only when they tie as floats. Other units can round a tie apart and change `widest`, but not the analysis's verdict.
 - If means tie at either end, `widest` takes the smallest of the tied groups, then the one that varies most, then the first by name.
 - Results that floating point can't hold get the explanation `:out_of_range`. Comparing a group with itself gets `:too_few_groups`.
-- If only the interval of a pair other than `widest` overflows, an analysis keeps its verdict, which isn't equivalent, and `pairs()` fails with `:out_of_range`.
-- A record gets the first reason that applies: no group, another group, no value, not finite, no key, an ambiguous key, no partner.
+- If only the interval of a pair other than `widest` overflows, `anova` keeps its verdict, which isn't equivalent, and `pairs()` fails with `:out_of_range`. `repeated` prints its pairs, so it gives `:out_of_range` in place of a verdict, and its `pairs()` never fails.
+- A record gets the first reason that applies: no group, another group, no value, not finite, no key, an ambiguous key, and then no partner in `paired`, or an incomplete subject in `repeated`.
 - If a key is on two usable records of one group, all the usable records with that key are excluded. A record with no value doesn't make its key ambiguous.
 - Records that pass screening count as used even when the outcome is an explanation.
 - Cohen's d is in units of the two groups' pooled standard deviation, or all the groups' in Fisher's analysis, or the differences' in a paired test. Hedges' g is d times 1 - 3 / (4 df - 1), so it's always 0 for two pairs.

@@ -6,7 +6,7 @@ import ./explanations { Explanation }
 import ./pairing { Matching, Pair }
 import ./rules { exceeds_rounding, smaller_values_round_less }
 import ./screening { Fate }
-import ./summaries { summarize }
+import ./summaries { Summary, summarize }
 
 pub fn compare_pairs(names: [Text], matching: Matching, criteria: Criteria) -> Comparison {
   // Too few pairs, or ones that all differ by the same amount, never get a verdict.
@@ -33,12 +33,26 @@ pub fn compare_pairs(names: [Text], matching: Matching, criteria: Criteria) -> C
   seconds = pairs.map(pair => value_of(matching.fates[pair.second]))
   first = summarize(names[0], firsts)
   second = summarize(names[1], seconds)
-  rough = List.filled_by(pairs.size, at => firsts[at] - seconds[at])
+  magnitude = max(first.magnitude, second.magnitude)
+  deviation =
+    deviation_of_changes(firsts, seconds, magnitude) else fail Explanation.constant_differences
+
+  proof smaller_values_round_less(deviation, magnitude, first.magnitude)
+  proof smaller_values_round_less(deviation, magnitude, second.magnitude)
+  compare(first, second, paired_estimate(first, second, deviation), criteria)
+}
+
+// The standard deviation of each first value minus its second, or none if those changes are
+// constant. `magnitude` is the largest absolute value in either list.
+pub fn deviation_of_changes(firsts: [F64], seconds: [F64], magnitude: F64) -> F64? {
+  require firsts.size == seconds.size >= 2
+
+  rough = List.filled_by(firsts.size, at => firsts[at] - seconds[at])
 
   // Only the changes' spread is needed. Measuring them from near their own size keeps the digits
   // that a subtraction rounds away if one group's values are far larger than the other's.
   origin = nearest_zero(rough)
-  changes = summarize("changes", List.filled_by(pairs.size, at => math.exact_sum([
+  changes = summarize("changes", List.filled_by(firsts.size, at => math.exact_sum([
     firsts[at],
     -seconds[at],
     -origin,
@@ -47,28 +61,17 @@ pub fn compare_pairs(names: [Text], matching: Matching, criteria: Criteria) -> C
   // A change carries the rounding of the two values that it came from, however small it is itself.
   // That covers equal changes too, but a proof can't follow the sums.
   is_flat = rough.all(value => value == rough[0])
-  if is_flat or changes.is_constant_beside(max(first.magnitude, second.magnitude)) {
-    fail Explanation.constant_differences
-  }
+  if is_flat or changes.is_constant_beside(magnitude) { none } else { changes.standard_deviation }
+}
 
-  proof smaller_values_round_less(
-    changes.standard_deviation,
-    max(first.magnitude, second.magnitude),
-    first.magnitude,
-  )
-  proof smaller_values_round_less(
-    changes.standard_deviation,
-    max(first.magnitude, second.magnitude),
-    second.magnitude,
-  )
-  estimate = Estimate {
+// `deviation` is that of the changes between the two groups.
+pub fn paired_estimate(first: Summary, second: Summary, deviation: F64) -> Estimate {
+  Estimate {
     method: :paired,
     difference: first.minus(second),
-    error: Spread { value: changes.standard_error(), degrees: changes.degrees() },
-    deviation: Spread { value: changes.standard_deviation, degrees: changes.degrees() },
+    error: Spread { value: deviation / F64(first.size).sqrt(), degrees: first.degrees() },
+    deviation: Spread { value: deviation, degrees: first.degrees() },
   }
-
-  compare(first, second, estimate, criteria)
 }
 
 // The point of the values' range that's nearest zero. No value's distance from it can overflow.

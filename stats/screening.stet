@@ -4,14 +4,15 @@ part proofs/screening
 
 import ./rules { distinct, usable_values }
 
-pub table Reason | description: Str {
-  no_group       | "the group is missing"
-  other_group    | "the group isn't being compared"
-  no_value       | "the value is missing"
-  not_finite     | "the value is infinite or NaN"
-  no_key         | "the pairing key is missing"
-  no_partner     | "no usable record in the other group has the same key"
-  ambiguous_key  | "the key is on several usable records of one group"
+pub table Reason     | description: Str {
+  no_group           | "the group is missing"
+  other_group        | "the group isn't being compared"
+  no_value           | "the value is missing"
+  not_finite         | "the value is infinite or NaN"
+  no_key             | "the pairing key is missing"
+  no_partner         | "no usable record in the other group has the same key"
+  ambiguous_key      | "the key is on several usable records of one group"
+  incomplete_subject | "another group has no usable record with the same key"
 }
 
 // `index` is the record's position in the caller's list, from 0.

@@ -9,6 +9,8 @@ pub type Explanation =
   | constant_differences
   | out_of_range
   | groups_too_small(Size)  // How many groups there are. Only Welch's analysis has this limit.
+  | too_few_subjects(Size, Size)  // How many complete subjects there are, and how many groups.
+  | constant_pair(Text, Text)  // The names of two groups whose differences are constant.
 
 Explanation is Shown {
   fn text(self) -> Text {
@@ -31,6 +33,12 @@ Explanation is Shown {
       :groups_too_small(count) =>
         "Welch's analysis can't be trusted on {count} groups this small, so measure more values, "
           + "compare fewer groups, or assume equal variances if that's fair"
+      :too_few_subjects(count, groups) =>
+        "found {count.with_noun("subject", "subjects")} with one value in each of the "
+          + "{groups.with_noun("group", "groups")}, and a test needs at least 2"
+      :constant_pair(first, second) =>
+        "the differences between {first} and {second} don't vary by more than rounding in their "
+          + "largest value, so the noise can't be measured"
     }
   }
 }

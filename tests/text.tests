@@ -46,12 +46,15 @@ test "Fisher's analysis is named, and no margin is mentioned if there's none" {
 fn worded(why: Explanation) -> Text { "{why}" }
 
 test worded {
-  :too_few_groups(1)    => "found 1 group, and a test needs at least 2"
-  :too_few_pairs(0)     => "found 0 complete pairs, and a test needs at least 2"
-  :constant_groups      => "no group varies by more than rounding in the largest value, so the noise can't be measured"
-  :constant_group("b")  => "b doesn't vary by more than rounding in its largest value, and Welch's test needs every group to"
-  :constant_differences => "the pairs' differences don't vary by more than rounding in the largest value, so the noise can't be measured"
-  :out_of_range         => "the results would be too large or too small for floating point, so use other units"
+  :too_few_groups(1)       => "found 1 group, and a test needs at least 2"
+  :too_few_pairs(0)        => "found 0 complete pairs, and a test needs at least 2"
+  :constant_groups         => "no group varies by more than rounding in the largest value, so the noise can't be measured"
+  :constant_group("b")     => "b doesn't vary by more than rounding in its largest value, and Welch's test needs every group to"
+  :constant_differences    => "the pairs' differences don't vary by more than rounding in the largest value, so the noise can't be measured"
+  :out_of_range            => "the results would be too large or too small for floating point, so use other units"
+  :too_few_subjects(1, 4)  => "found 1 subject with one value in each of the 4 groups, and a test needs at least 2"
+  :too_few_subjects(0, 4)  => "found 0 subjects with one value in each of the 4 groups, and a test needs at least 2"
+  :constant_pair("b", "c") => "the differences between b and c don't vary by more than rounding in their largest value, so the noise can't be measured"
 }
 
 test "pairs that one huge value makes constant aren't just said to be the same" {

@@ -1,0 +1,58 @@
+// Groups that each have one value from every one of the same subjects.
+
+import ./comparisons { Comparison, Criteria, compare }
+import ./explanations { Explanation }
+import ./paired { deviation_of_changes, paired_estimate }
+import ./summaries { Summary, summarize }
+
+// Groups that have enough subjects, and whose differences vary enough, to test.
+pub type Conditions {
+  pub readonly summaries: List<Summary>,
+
+  // For each group, the standard deviation of its differences from each later one.
+  deviations: List<List<F64>>,
+}
+
+// Each group's values have to be in the same order of subjects.
+pub fn Conditions.new(names: [Text], values: [List<F64>]) -> Conditions {
+  require names.size == values.size
+
+  if names.size < 2 { fail Explanation.too_few_groups(names.size) }
+  if values[0].size < 2 {
+    fail Explanation.too_few_subjects(values[0].size, names.size)
+  }
+
+  var summaries = List<Summary>()
+  for at, name in names { summaries.push(summarize(name, values[at])) }
+
+  var deviations = List<List<F64>>()
+  for first in 0..names.size { deviations.push(deviations_from(first, summaries, values)) }
+
+  Conditions { summaries, deviations }
+}
+
+fn deviations_from(first: Size, groups: [Summary], values: [List<F64>]) -> List<F64> {
+  var deviations = List<F64>()
+  for second in first + 1..groups.size {
+    magnitude = max(groups[first].magnitude, groups[second].magnitude)
+    deviation = deviation_of_changes(values[first], values[second], magnitude)
+      else fail Explanation.constant_pair(groups[first].name, groups[second].name)
+
+    deviations.push(deviation)
+  }
+
+  deviations
+}
+
+pub fn Conditions.subject_count(self) -> Size { @summaries[0].size }
+
+// The standard deviation of the differences between two groups, in either order.
+pub fn Conditions.deviation(self, first: Size, second: Size) -> F64 {
+  if first == second { 0.0 } else { @deviations[min(first, second)][(first - second).abs() - 1] }
+}
+
+pub fn Conditions.compare(self, first_at: Size, second_at: Size, criteria: Criteria) -> Comparison {
+  first = @summaries[first_at]
+  second = @summaries[second_at]
+  compare(first, second, paired_estimate(first, second, @deviation(first_at, second_at)), criteria)
+}

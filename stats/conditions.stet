@@ -51,6 +51,15 @@ pub fn Conditions.deviation(self, first: Size, second: Size) -> F64 {
   if first == second { 0.0 } else { @deviations[min(first, second)][(first - second).abs() - 1] }
 }
 
+pub fn Conditions.largest_deviation(self) -> F64 {
+  var largest = 0.0
+  for row in @deviations {
+    for deviation in row { largest = max(largest, deviation) }
+  }
+
+  largest
+}
+
 pub fn Conditions.compare(self, first_at: Size, second_at: Size, criteria: Criteria) -> Comparison {
   first = @summaries[first_at]
   second = @summaries[second_at]

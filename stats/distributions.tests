@@ -46,6 +46,21 @@ test "F tails match the reference" {
   }
 }
 
+test "F tails match the reference where neither degree of freedom is whole" {
+  cases = [
+    (0.02, 1.0727, 4.2909, 0.9070143745157477),
+    (0.9, 1.5, 1.5, 0.5219689396732836),
+    (3.2, 2.1181, 10.59, 0.0798748692009779),
+    (40.0, 6.37, 630.63, 2.7602070465929347e-43),
+    (1.7, 8.99, 898991.01, 0.0831120764428529),
+    (1.1, 499.75, 499250.25, 0.06045120734555496),
+  ]
+
+  for (f, numerator, denominator, tail) in cases {
+    expect is_close(f_tail(f, numerator, denominator), tail)
+  }
+}
+
 test "critical values match the reference" {
   cases = [
     (0.05, 1.0, 12.706204736174705),

@@ -53,3 +53,46 @@ test "a very noisy group doesn't blur the precise ones" {
 test "a group whose error has lost digits to underflow stops Welch's test" {
   expect tested([[-3.0, -1.0], [0.0, 1e-320], [1.0, 3.0]], :unequal) fails :out_of_range
 }
+
+fn repeated(values: [List<F64>]) -> RepeatedFTest {
+  repeated_f_test(Conditions(List.filled_by(values.size, at => "group {at}"), values))
+}
+
+const visits: List<List<F64>> = [
+  [142.0, 155.0, 128.0, 167.0, 136.0, 149.0],
+  [139.0, 150.0, 129.0, 160.0, 135.0, 142.0],
+  [134.0, 146.0, 123.0, 153.0, 130.0, 140.0],
+]
+
+test "the repeated-measures test matches the reference, in any units" {
+  unit = each(1.0, 1e-300, -1e300)
+  found = repeated(visits.map(values => values.map(x => x * unit)))
+  expect is_close(found.f, 27.8045325779037) and is_close(found.p_value, 0.000638889938836936)
+  expect is_close(found.epsilon, 0.719509660134191)
+  expect is_close(found.numerator_degrees, 1.43901932026838)
+  expect is_close(found.denominator_degrees, 7.19509660134191)
+  expect is_close(found.eta_squared, 0.0908880451893694)
+  expect is_close(found.partial_eta_squared, 0.847582037996546)
+  expect is_close(found.omega_squared, 0.0743447105412031)
+}
+
+test "moving the subjects far apart doesn't blur the noise" {
+  found = repeated(visits.map(values => List.filled_by(6, at => values[at] + 1e13 * F64(at))))
+  expect is_close(found.f, 27.8045325779037) and is_close(found.epsilon, 0.719509660134191)
+  expect is_close(found.partial_eta_squared, 0.847582037996546)
+}
+
+test "epsilon is 1 if all pairs vary equally, and at its lowest for two subjects" {
+  k = each(2..12)
+  even = repeated(List.filled_by(k, group => List.filled_by(k, at => if at == group {
+    0.3
+  } else {
+    0.0
+  })))
+
+  expect is_close(even.epsilon, 1.0) and even.epsilon <= 1.0
+  expect even.f == 0.0 and even.p_value == 1.0 and even.omega_squared < 0.0
+
+  two = repeated(List.filled_by(k, group => [0.0, F64(group * group)]))
+  expect is_close(two.epsilon, 1.0 / F64(k - 1))
+}

@@ -10,17 +10,20 @@ pub module
 
 import ./stats/analyses { analyze, includes_every_group }
 import ./stats/comparisons { Criteria }
+import ./stats/conditions { Conditions }
 import ./stats/explanations
 import ./stats/f_tests
 import ./stats/independent { Groups }
 import ./stats/paired { change, compare_pairs }
 import ./stats/pairing { is_screening_of, match_pairs, partners_agree, reasons_agree }
+import ./stats/repeated_analyses { analyze_repeated }
 import ./stats/reports { report }
 import ./stats/rules {
   Columns, anova_reason, distinct, exceeds_rounding, is_past_welch_limit, unpaired_reason,
   usable_values, varies, varies_beyond_rounding,
 }
 import ./stats/screening { Roster, values_agree, values_by_group }
+import ./stats/subjects { match_subjects }
 import ./stats/summaries
 import ./stats/verdicts
 
@@ -37,6 +40,8 @@ pub type Explanation = explanations.Explanation
 pub type Comparison = comparisons.Comparison
 pub type Analysis = analyses.Analysis
 pub type FTest = f_tests.FTest
+pub type RepeatedAnalysis = repeated_analyses.RepeatedAnalysis
+pub type RepeatedFTest = f_tests.RepeatedFTest
 pub type Method = comparisons.Method
 pub type Summary = summaries.Summary
 pub type Interval = verdicts.Interval
@@ -225,4 +230,27 @@ pub fn anova<Record, Group: Key + Copy + Shown>(
 
   proof includes_every_group(found, roster.groups(), named, groups, measured)
   report(fates, :tested(found))
+}
+
+// Compares all the groups that the records name by repeated-measures analysis of variance. A key
+// stands for a subject, and only those with one usable record in every group are used. A margin
+// adds an equivalence test of every pair.
+pub fn repeated<Record, Group: Key + Copy + Shown, Subject: Key + Copy>(
+  records: [Record],
+  value_of: pure fn(Record) -> F64?,
+  group_of: pure fn(Record) -> Group?,
+  key_of: pure fn(Record) -> Subject?,
+  margin: Margin? = none,
+  confidence: Confidence = 0.95,
+) -> Report<RepeatedAnalysis> {
+  roster = Roster<Group>.new(records.filter_map(record => group_of(record)))
+  fates = records.map(record => roster.fate_of(group_of(record), value_of(record)))
+  keys = records.map(record => key_of(record))
+  names = roster.names()
+  matched = match_subjects(fates, keys, names.size)
+  found = analyze_repeated(Conditions(names, matched.values), confidence, margin) catch why {
+    return report(matched.fates, :untestable(why))
+  }
+
+  report(matched.fates, :tested(found))
 }

@@ -67,7 +67,7 @@ pub fn analyze(take groups: Groups, confidence: Confidence, margin: Margin?) -> 
 // The positions of the groups with the highest and the lowest mean. Of tied groups, it takes the
 // one whose mean is least sure: the smallest, and then the one that varies most. Names settle the
 // rest, so that the order of the records never does.
-fn extremes(groups: [Summary]) -> (Size, Size) {
+pub fn extremes(groups: [Summary]) -> (Size, Size) {
   require groups.size >= 2
 
   claim result.0 < groups.size and result.1 < groups.size and result.0 != result.1

@@ -22,6 +22,20 @@ pub fn plants() -> List<Row> {
     + rows("two", [6.31, 5.12, 5.54, 5.50, 5.37, 5.29, 4.92, 6.15, 5.80, 5.26])
 }
 
+// Six patients' blood pressure at three visits.
+pub fn visits() -> List<Row> {
+  rows("a", [142.0, 155.0, 128.0, 167.0, 136.0, 149.0])
+    + rows("b", [139.0, 150.0, 129.0, 160.0, 135.0, 142.0])
+    + rows("c", [134.0, 146.0, 123.0, 153.0, 130.0, 140.0])
+}
+
+// The same patients at three more.
+pub fn later_visits() -> List<Row> {
+  rows("d", [133.0, 147.0, 120.0, 150.0, 131.0, 137.0])
+    + rows("e", [130.0, 141.0, 122.0, 151.0, 125.0, 138.0])
+    + rows("f", [129.0, 143.0, 118.0, 146.0, 127.0, 133.0])
+}
+
 pub fn finding<Finding: Owned + Copy>(report: Report<Finding>) -> Finding {
   match report.outcome {
     :tested(found) => found

@@ -1,4 +1,4 @@
-// A bakery asks three questions about how high its loaves rise, in centimeters.
+// A bakery asks four questions about how high its loaves rise, in centimeters.
 
 import groupmeans
 
@@ -51,4 +51,9 @@ fn main() {
   if report.outcome is :tested(analysis) {
     for pair in analysis.pairs() { Console.print("{pair.verdict}: {pair.difference_text()}") }
   }
+
+  Console.print("\nAnd if we bake with all three flours on each day?")
+  daily = loaves + bake(:rye, [9.1, 10.0, 8.3, 9.5, 10.6, 8.2, 9.4])
+  all_by_day = groupmeans.repeated(daily, loaf => loaf.height, loaf => loaf.flour, loaf => loaf.day)
+  Console.print("{all_by_day}")
 }

@@ -5,8 +5,12 @@ import ./analyses { extremes }
 import ./comparisons { Comparison, Confidence, Criteria }
 import ./conditions { Conditions }
 import ./f_tests { RepeatedFTest, repeated_f_test }
+import ./rounding { p_clause, rounded }
 import ./summaries { Summary }
-import ./verdicts { Margin, Verdict, decide }
+import ./verdicts { Margin, Verdict, decide, verdict_text }
+
+// With more groups than this, only the widest gap is printed.
+const max_groups_with_printed_pairs = 5
 
 pub type RepeatedAnalysis {
   pub readonly verdict: Verdict,
@@ -66,4 +70,29 @@ pub fn RepeatedAnalysis.pairs(self) -> List<Comparison> {
   }
 
   pairs
+}
+
+pub RepeatedAnalysis is Shown {
+  fn text(self) -> Text {
+    var lines: List<Text> = [
+      "Repeated-measures analysis of variance: {verdict_text(@verdict, @widest.margin)}",
+    ]
+    for group in @groups() { lines.push("{group}") }
+
+    if @groups().size <= max_groups_with_printed_pairs {
+      for pair in @pairs() { lines.push("{pair.difference_text()}: {pair.verdict.name}") }
+    } else {
+      lines.push("widest gap: {@widest.difference_text()}")
+    }
+
+    overall = @f_test
+    degrees = "{rounded(overall.numerator_degrees)}, {rounded(overall.denominator_degrees)}"
+    p = p_clause(overall.p_value, 1.0 - @widest.confidence)
+    correction = "Greenhouse-Geisser epsilon = {rounded(overall.epsilon)}"
+    lines.push("F({degrees}) = {rounded(overall.f)}, {p}, {correction}")
+
+    (eta, partial) = (rounded(overall.eta_squared), rounded(overall.partial_eta_squared))
+    lines.push("eta² = {eta}, partial eta² = {partial}, omega² = {rounded(overall.omega_squared)}")
+    lines.join("\n  ")
+  }
 }

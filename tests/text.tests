@@ -1,5 +1,5 @@
-import groupmeans { Explanation, Margin, Verdict, anova, paired, unpaired }
-import ./samples { Row, finding, plants, rows, sleep }
+import groupmeans { Explanation, Margin, Verdict, anova, paired, repeated, unpaired }
+import ./samples { Row, finding, later_visits, plants, rows, sleep, visits }
 
 test "a comparison prints its verdict, its evidence and what became of the records" {
   records = sleep() + [Row { value: none, group: "a" }, Row { value: 1.0, group: "b", key: 99 }]
@@ -29,6 +29,42 @@ test "an analysis prints its groups and its widest gap" {
       eta² = 0.264, omega² = 0.204
       30 records used, 0 excluded
     """
+}
+
+fn repeated_text(records: [Row], margin: Margin? = none) -> Text {
+  "{repeated(records, row => row.value, row => row.group, row => row.key, margin)}"
+}
+
+test "a repeated-measures analysis prints each pair with its own verdict" {
+  expect repeated_text(visits()) == """
+    Repeated-measures analysis of variance: different
+      a: n = 6, mean 146.17, SD 13.9
+      b: n = 6, mean 142.5, SD 11.1
+      c: n = 6, mean 137.67, SD 10.9
+      a - b = 3.67, 95% CI [-1.05, 8.38], adjusted for 3 pairs: inconclusive
+      a - c = 8.5, 95% CI [3.96, 13.04], adjusted for 3 pairs: different
+      b - c = 4.833, 95% CI [2.348, 7.318], adjusted for 3 pairs: different
+      F(1.44, 7.2) = 27.8, p = 0.000639, Greenhouse-Geisser epsilon = 0.72
+      eta² = 0.0909, partial eta² = 0.848, omega² = 0.0743
+      18 records used, 0 excluded
+    """
+}
+
+test "five groups print every pair, and six only the widest gap" {
+  five = repeated_text(visits() + copy later_visits()[..12])
+  expect five.count("adjusted for 10 pairs: ") == 10 and not five.contains("widest")
+
+  six = repeated_text(visits() + later_visits())
+  expect six.lines().filter(line => line.contains(" CI "))
+    == ["  widest gap: a - f = 13.5, 95% CI [4.04, 22.96], adjusted for 15 pairs"]
+}
+
+test "the margin is printed once, and incomplete subjects are counted" {
+  text = repeated_text(visits() + [Row { value: 150.0, group: "a", key: 99 }], 10.0)
+  lines = text.lines()
+  expect lines[0].ends_with("variance: different (not shown to be within ±10)")
+  expect lines[4].ends_with("pairs: equivalent") and lines[5].ends_with("pairs: different")
+  expect lines[10] == "    1 because another group has no usable record with the same key"
 }
 
 test "an explanation is printed in place of the verdict" {

@@ -52,11 +52,8 @@ pub fn deviation_of_changes(firsts: [F64], seconds: [F64], magnitude: F64) -> F6
   // Only the changes' spread is needed. Measuring them from near their own size keeps the digits
   // that a subtraction rounds away if one group's values are far larger than the other's.
   origin = nearest_zero(rough)
-  changes = summarize("changes", List.filled_by(firsts.size, at => math.exact_sum([
-    firsts[at],
-    -seconds[at],
-    -origin,
-  ])))
+  shifted = List.filled_by(firsts.size, at => sum_of_three(firsts[at], -seconds[at], -origin))
+  changes = summarize("changes", shifted)
 
   // A change carries the rounding of the two values that it came from, however small it is itself.
   // That covers equal changes too, but a proof can't follow the sums.
@@ -72,6 +69,24 @@ pub fn paired_estimate(first: Summary, second: Summary, deviation: F64) -> Estim
     error: Spread { value: deviation / F64(first.size).sqrt(), degrees: first.degrees() },
     deviation: Spread { value: deviation, degrees: first.degrees() },
   }
+}
+
+// The same as `math.exact_sum`, but many times faster unless the sizes are extremely far apart. Ten
+// groups make 45 pairs, so this is most of the arithmetic in `repeated`.
+fn sum_of_three(a: F64, b: F64, c: F64) -> F64 {
+  (partial, first_error) = two_sum(a, b)
+  (rough, second_error) = two_sum(partial, c)
+  (error, lost) = two_sum(first_error, second_error)
+
+  // After an overflow, `lost` is NaN.
+  if lost == 0.0 { rough + error } else { math.exact_sum([a, b, c]) }
+}
+
+// Returns the rounded sum, and exactly what rounding took from it (Knuth's TwoSum).
+fn two_sum(a: F64, b: F64) -> (F64, F64) {
+  sum = a + b
+  from_b = sum - a
+  (sum, (a - (sum - from_b)) + (b - from_b))
 }
 
 // The point of the values' range that's nearest zero. No value's distance from it can overflow.

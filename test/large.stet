@@ -13,6 +13,8 @@ fn reading(subject: Int, side: Int) -> Reading {
   Reading { subject, side, value: 1e12 + F64(side + noise) }
 }
 
+fn visit_of(record: Reading) -> Int { record.subject % 5 * 2 + record.side }
+
 fn check(name: Str, is_right: Bool) {
   if not is_right { panic("a large run gave the wrong answer") }
   Console.print("{name}: ok")
@@ -56,4 +58,25 @@ fn main() {
   // Groups of 2, 6, 10 and so on, which give the sum of 1/n² a long denominator.
   uneven = groupmeans.anova(readings, r => r.value, r => r.subject.isqrt())
   check("anova of uneven groups", uneven.outcome is :tested(all) and all.groups().size == 708)
+
+  // Each of 100,000 subjects has ten visits, and the odd ones are higher by 1.
+  visits = groupmeans.repeated(
+    readings,
+    r => 1e12 + F64(r.side + (r.subject / 5 + 7 * visit_of(r)) % 100),
+    r => visit_of(r),
+    r => r.subject / 5,
+    margin: 2.0,
+  )
+  check(
+    "repeated",
+    visits.used == readings.size
+      and visits.outcome is :tested(course)
+      and course.pairs().size == 45
+      and course.widest.difference == 1.0
+      and course.verdict == :equivalent,
+  )
+
+  // A table of every group and key would have 250 billion cells.
+  sparse = groupmeans.repeated(readings, r => r.value, r => r.subject, r => r.subject + r.side)
+  check("repeated with no subjects", sparse.outcome == :untestable(:too_few_subjects(0, subjects)))
 }

@@ -1,10 +1,11 @@
-// All three tests against a slow reading of NOTES.md, on records with gaps and repeated keys.
+// All four tests against a slow reading of NOTES.md, on records with gaps and repeated keys.
 
 import groupmeans { Exclusion, Explanation, Reason, Report, Summary, Variances }
-import groupmeans { anova, paired, unpaired }
+import groupmeans { anova, paired, repeated, unpaired }
 import random
+import /stats/distributions { f_tail }
 import ./plain { Request, agree, expect_plain, plain_mean, plain_variance }
-import ./plain { plain_paired, plain_unpaired }
+import ./plain { plain_paired, plain_repeated, plain_unpaired }
 import ./samples { Row, explanation, finding, sleep }
 
 // From none to 30 records, which are usable often enough to reach a verdict. With so few values,
@@ -132,4 +133,100 @@ test "a record gets the first reason that applies, whatever mix of faults it has
   records = sleep() + [Row { value: each(values), group: each(groups), key: each(keys) }]
   report = paired(records, row => row.value, row => row.group, row => row.key, "a", "b")
   expect_listed(report, records.map(row => unmatched(row, records)))
+}
+
+// Up to eight subjects in up to six groups, in any order, with a few records lost and a few strays.
+fn messy_visits(seed: u32) -> List<Row> {
+  var rng = random.new(seed), records = copy messy_records(seed).first_items(rng.below(5))
+  (count, levels) = (rng.below(9), 2 + rng.below(12))
+  for group in ["a", "b", "c", "d", "e", "f"][..1 + rng.below(6)] {
+    shift = rng.below(4)
+    for key in 0..count {
+      if rng.below(20) > 0 {
+        records.push(Row { value: F64(shift + rng.below(levels)), group, key })
+      }
+    }
+  }
+
+  rng.shuffle(edit records)
+  records
+}
+
+fn incomplete(row: Row, records: [Row], names: [Text]) -> Reason? {
+  if screened(row, names) is some(reason) { return reason }
+  if row.key is none { return :no_key }
+  counts = names.map(group => usable(records, group).count(other => other.key == row.key))
+  if counts.any(count => count > 1) { return :ambiguous_key }
+  if counts.has(0) { :incomplete_subject } else { none }
+}
+
+data PlainPair { first: Text, second: Text, changes: List<F64> }
+
+fn plain_pairs(names: [Text], groups: [List<F64>]) -> List<PlainPair> {
+  var pairs = List<PlainPair>()
+  for i, first in names {
+    for j in i + 1..names.size {
+      changes = List.filled_by(groups[i].size, at => groups[i][at] - groups[j][at])
+      pairs.push(PlainPair { first, second: names[j], changes })
+    }
+  }
+
+  pairs
+}
+
+fn repeated_obstacle(names: [Text], groups: [List<F64>]) -> Explanation? {
+  if names.size < 2 { return :too_few_groups(names.size) }
+  if groups[0].size < 2 { return :too_few_subjects(groups[0].size, names.size) }
+  pairs = plain_pairs(names, groups)
+  flat = try pairs.first_where(pair => is_flat(pair.changes))
+  :constant_pair(flat.first, flat.second)
+}
+
+fn expect_plain_f_test(found: groupmeans.RepeatedFTest, groups: [List<F64>]) {
+  plain = plain_repeated(groups)
+  numerator = plain.epsilon * F64(groups.size - 1)
+  denominator = plain.epsilon * F64((groups.size - 1) * (groups[0].size - 1))
+  expect agree(found.f, plain.f) and agree(found.epsilon, plain.epsilon)
+  expect agree(found.numerator_degrees, numerator) and agree(found.denominator_degrees, denominator)
+  expect agree(found.p_value, f_tail(plain.f, numerator, denominator))
+  expect agree(found.eta_squared, plain.eta_squared)
+  expect agree(found.partial_eta_squared, plain.partial_eta_squared)
+  expect agree(found.omega_squared, plain.omega_squared)
+}
+
+test "a repeated-measures analysis uses just the complete subjects" (seed: u32, request: Request) {
+  records = messy_visits(seed)
+  (margin, confidence) = (request.margin(), request.confidence())
+  report = repeated(records, r => r.value, r => r.group, r => r.key, margin, confidence)
+  var names = List<Text>()
+  for name in records.filter_map(row => row.group) { names.push_unique(name) }
+  expect_listed(report, records.map(row => incomplete(row, records, names)))
+
+  kept = records.filter(row => incomplete(row, records, names) is none)
+  groups = names.map(name => values_of(usable(kept, name).sorted_by(row => row.key else 0)))
+  expect explanation(report) == repeated_obstacle(names, groups)
+
+  :tested(found) = report.outcome else return
+  expect found.groups().size == names.size
+  for at, summary in found.groups() { expect_summary(summary, names[at], groups[at]) }
+  expect_plain_f_test(found.f_test, groups)
+
+  (pairs, expected) = (found.pairs(), plain_pairs(names, groups))
+  expect pairs.size == expected.size
+  for at, pair in pairs {
+    expect pair.first.name == expected[at].first and pair.second.name == expected[at].second
+    expect_plain(pair, plain_paired(expected[at].changes), request, pairs.size)
+  }
+
+  ends = [found.widest.first, found.widest.second].filter_map(end => names.find(end.name))
+  widest = plain_pairs(ends.map(at => names[at]), ends.map(at => groups[at]))[0]
+  expect_plain(found.widest, plain_paired(widest.changes), request, pairs.size)
+  expect pairs.all(pair => pair.difference.abs() <= found.widest.difference)
+
+  if margin is some(limit) and pairs.all(p => -limit < p.interval.low and p.interval.high < limit) {
+    expect found.verdict == :equivalent
+  } else {
+    is_significant = found.f_test.p_value < 1.0 - confidence
+    expect found.verdict == if is_significant { :different } else { :inconclusive }
+  }
 }

@@ -90,6 +90,50 @@ pub fn plain_f_test(groups: [List<F64>], variances: Variances) -> PlainFTest {
 
 fn weight(values: [F64]) -> F64 { F64(values.size) / plain_variance(values) }
 
+pub data PlainRepeated {
+  f: F64,
+  epsilon: F64,
+  eta_squared: F64,
+  partial_eta_squared: F64,
+  omega_squared: F64,
+}
+
+// Each group has its values in the same order of subjects.
+pub fn plain_repeated(groups: [List<F64>]) -> PlainRepeated {
+  (k, n) = (F64(groups.size), F64(groups[0].size))
+  all = groups.flat_map(values => values)
+  grand_mean = plain_mean(all)
+  subject_means = List.filled_by(groups[0].size, at => plain_mean(groups.map(values => values[at])))
+  total = all.sum(value => (value - grand_mean).powi(2))
+  g = n * groups.sum(values => (plain_mean(values) - grand_mean).powi(2))
+  s = k * subject_means.sum(mean => (mean - grand_mean).powi(2))
+  e = total - g - s
+  m = e / ((k - 1.0) * (n - 1.0))
+  PlainRepeated {
+    f: g / (k - 1.0) / m,
+    epsilon: plain_epsilon(groups),
+    eta_squared: g / total,
+    partial_eta_squared: g / (g + e),
+    omega_squared: (g - (k - 1.0) * m) / (total + s / (n - 1.0)),
+  }
+}
+
+// Box's formula, on the groups' covariance matrix.
+fn plain_epsilon(groups: [List<F64>]) -> F64 {
+  k = F64(groups.size)
+  matrix = groups.map(a => groups.map(b => covariance(a, b)))
+  diagonal = plain_mean(groups.map(values => plain_variance(values)))
+  overall = plain_mean(matrix.flat_map(row => row))
+  cells = matrix.sum(row => row.sum(cell => cell * cell))
+  rows = matrix.sum(row => plain_mean(row).powi(2))
+  (k * (diagonal - overall)).powi(2) / (k - 1.0) / (cells - 2.0 * k * rows + (k * overall).powi(2))
+}
+
+fn covariance(a: [F64], b: [F64]) -> F64 {
+  products = List.filled_by(a.size, at => (a[at] - plain_mean(a)) * (b[at] - plain_mean(b)))
+  products.sum() / F64(a.size - 1)
+}
+
 // What a caller asks for, in steps that suit values which fit an i8.
 pub type Level = Int where 50 <= it <= 99
 pub data Request { percent: Level, margin_steps: u8? }

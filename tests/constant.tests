@@ -1,6 +1,6 @@
 // Where "too constant" ends: at a standard deviation of ten machine epsilons of the largest value.
 
-import groupmeans { Explanation, Variances, anova, paired, unpaired }
+import groupmeans { Explanation, Variances, anova, paired, repeated, unpaired }
 import ./samples { Row, explanation, finding, rows }
 
 // Powers of two, so that scaling by them rounds nothing.
@@ -49,6 +49,18 @@ test "a paired test draws the line by the largest value of either group" {
   flat = rows(large, jitter(1.0, 0.0, unit))
   expect why_not_paired(flat + rows(small, jitter(0.0, 10.0, unit))) == :constant_differences
   expect why_not_paired(flat + rows(small, jitter(0.0, 11.0, unit))) is none
+}
+
+test "a repeated-measures analysis draws the line for each pair by its own two groups" {
+  (large, small) = each(("a", "b"), ("b", "a"))
+  unit = each(units)
+  others = rows("huge", [1e20 * unit, 0.0, 3e20 * unit]) + rows(large, jitter(1.0, 0.0, unit))
+  for (epsilons, is_constant) in [(10.0, true), (11.0, false)] {
+    all = others + rows(small, jitter(0.0, epsilons, unit))
+    records = all.sorted_by(row => row.group != "a")
+    why = explanation(repeated(records, row => row.value, row => row.group, row => row.key))
+    expect if is_constant { why == :constant_pair("a", "b") } else { why is none }
+  }
 }
 
 test "the largest value counts wherever it stands, and however small its difference is" {

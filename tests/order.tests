@@ -1,6 +1,6 @@
 // Shuffling the records changes nothing that a caller acts on.
 
-import groupmeans { Margin, Variances, anova, paired, unpaired }
+import groupmeans { Margin, Variances, anova, paired, repeated, unpaired }
 import random
 import ./plain { agree }
 import ./samples { Row, explanation, rows }
@@ -37,6 +37,23 @@ test "the order of the records changes no outcome" (seed: u32, variances: Varian
   var shuffled = copy records
   rng.shuffle(edit shuffled)
   expect_alike(records, shuffled, Margin.of(F64(rng.below(40))), variances)
+}
+
+test "the order of the records changes no repeated-measures analysis" (seed: u32) {
+  var rng = random.new(seed), records = List<Row>()
+  for group in 0..2 + rng.below(5) {
+    records.append(rows("{group}", List.filled_by(5, _ => F64(rng.below(4)) / 10.0)))
+  }
+
+  margin = Margin.of(F64(rng.below(10)) / 10.0)
+  before = repeated(records, r => r.value, r => r.group, r => r.key, margin).outcome
+  rng.shuffle(edit records)
+  after = repeated(records, r => r.value, r => r.group, r => r.key, margin).outcome
+  expect (before is :tested(_)) == (after is :tested(_))
+  if before is :tested(a) and after is :tested(b) {
+    expect a.verdict == b.verdict and a.widest == b.widest
+    expect agree(a.f_test.f, b.f_test.f) and agree(a.f_test.p_value, b.f_test.p_value)
+  }
 }
 
 // The widest pair is steady, so it's the groups between them that decide. The last spread's

@@ -1,6 +1,6 @@
-// What has to hold of all three tests, on generated records.
+// What has to hold of all four tests, on generated records.
 
-import groupmeans { Comparison, Margin, Outcome, Variances, anova, paired, unpaired }
+import groupmeans { Comparison, Margin, Outcome, Variances, anova, paired, repeated, unpaired }
 import random
 import /stats/distributions { t_two_tails }
 import ./plain { agree, plain_mean, plain_variance }
@@ -42,6 +42,8 @@ fn p_values(records: [Row], variances: Variances) -> List<F64> {
   if paired_outcome(records) is :tested(test) { found.push(test.p_value) }
   report = anova(records, row => row.value, row => row.group, variances: variances)
   if report.outcome is :tested(analysis) { found.push(analysis.f_test.p_value) }
+  by_subject = repeated(records, row => row.value, row => row.group, row => row.key)
+  if by_subject.outcome is :tested(analysis) { found.push(analysis.f_test.p_value) }
   found
 }
 
@@ -159,10 +161,51 @@ fn expect_sound(found: Comparison) {
   expect found.equivalence_p_value is some(p) and 0.0 <= p <= 1.0
 }
 
+fn expect_sound_if_repeated(records: [Row], margin: Margin) {
+  report = repeated(records, row => row.value, row => row.group, row => row.key, margin)
+  :tested(found) = report.outcome else return
+  overall = found.f_test
+  shares = [overall.p_value, overall.epsilon, overall.eta_squared, overall.partial_eta_squared]
+  expect shares.all(share => 0.0 <= share <= 1.0) and overall.omega_squared.is_finite()
+  for pair in found.pairs() + [found.widest] { expect_sound(pair) }
+}
+
+// The records have groups a and b, and no others.
+fn expect_repeated_is_paired(records: [Row], margin: Margin?) {
+  general = repeated(records, row => row.value, row => row.group, row => row.key, margin)
+  two = paired(records, row => row.value, row => row.group, row => row.key, "a", "b", margin)
+  expect general.used == two.used
+  expect general.excluded.map(item => item.index) == two.excluded.map(item => item.index)
+  expect (general.outcome is :tested(_)) == (two.outcome is :tested(_))
+  if general.outcome is :tested(analysis) and two.outcome is :tested(pair) {
+    expect analysis.pairs() == [pair] and analysis.verdict == pair.verdict
+    expect agree(analysis.f_test.p_value, pair.p_value) and analysis.f_test.epsilon == 1.0
+  }
+}
+
+test "a repeated-measures analysis of two groups is the paired test" (
+  subjects: List<Subject>,
+  strays: List<(Bool, i8?, u8?)>,
+  margin: u8,
+) {
+  var records = [Row { value: none, group: "a" }, Row { value: none, group: "b" }]
+    + records_of(subjects).filter(row => row.group != "c")
+  for (is_first, value, key) in strays {
+    group = if is_first { "a" } else { "b" }
+    records.push(Row { value: value.map(n => F64(n)), group, key: key.map(n => Int(n)) })
+  }
+
+  expect_repeated_is_paired(records, Margin.of(F64(margin)))
+}
+
 fn expect_sound_or_explained(groups: [List<F64>], variances: Variances, margin: Margin) {
   records = rows("a", groups[0]) + rows("b", groups[1]) + rows("c", groups[2])
   if unpaired_outcome(records, variances, margin) is :tested(found) { expect_sound(found) }
   if paired_outcome(records, margin) is :tested(found) { expect_sound(found) }
+  expect_sound_if_repeated(records, margin)
+  if groups[0].size > 0 and groups[1].size > 0 {
+    expect_repeated_is_paired(rows("a", groups[0]) + rows("b", groups[1]), margin)
+  }
 
   report = anova(records, row => row.value, row => row.group, margin, variances: variances)
   :tested(analysis) = report.outcome else return
@@ -294,4 +337,23 @@ test "alike groups of one size are seldom called different, however many and sma
   }
 
   expect falsely_different <= 32
+}
+
+// Each patient drifts at random, so close visits are more alike, and the true means are equal.
+// Without the correction, about one experiment in seven would be called different.
+test "in 1,000 experiments on drifting patients, mistakes are about as rare as the confidence says" {
+  var rng = random.new(1959), falsely_different = 0, missed = 0
+  for _ in 0..1000 {
+    var records = List<Row>(), levels = normal_values(edit rng, 12, 140.0, 15.0)
+    for visit in 0..10 {
+      for at, step in normal_values(edit rng, 12, 0.0, 3.0) { levels[at] += step }
+      records.append(rows("{visit}", levels))
+    }
+
+    found = finding(repeated(records, row => row.value, row => row.group, row => row.key))
+    if found.verdict == :different { falsely_different += 1 }
+    if found.pairs().any(pair => pair.verdict == :different) { missed += 1 }
+  }
+
+  expect 29 <= falsely_different <= 71 and missed <= 50
 }

@@ -3,6 +3,7 @@
 import ./comparisons { Comparison, Criteria, compare }
 import ./explanations { Explanation }
 import ./paired { deviation_of_changes, paired_estimate }
+import ./rules { changes_vary, exceeds_rounding }
 import ./summaries { Summary, summarize }
 
 // Groups that have enough subjects, and whose differences vary enough, to test.
@@ -12,10 +13,29 @@ pub type Conditions {
   // For each group, the standard deviation of its differences from each later one.
   deviations: List<List<F64>>,
 }
+  claim @summaries.size >= 2 and @deviations.size == @summaries.size
+  claim every first, row in @deviations { exceed_rounding(row, first, @summaries) }
+
+// Whether `first` has a deviation for each later group, which is more than the rounding of either.
+spec fn exceed_rounding(deviations: [F64], first: Int, groups: [Summary]) -> Bool {
+  0 <= first and first + 1 + deviations.size == groups.size and every at, deviation in deviations {
+    exceeds_rounding(deviation, max(groups[first].magnitude, groups[first + 1 + at].magnitude))
+  }
+}
+
+// Whether these are the groups' values, and no two groups differ by the same amount throughout.
+pub spec fn Conditions.describes(self, values: [List<F64>]) -> Bool {
+  values.size == @summaries.size and every first, group in @summaries {
+    group.describes(values[first])
+      and every second in first + 1..values.size { changes_vary(values[first], values[second]) }
+  }
+}
 
 // Each group's values have to be in the same order of subjects.
 pub fn Conditions.new(names: [Text], values: [List<F64>]) -> Conditions {
   require names.size == values.size
+
+  claim if succeeds { result.describes(values) }
 
   if names.size < 2 { fail Explanation.too_few_groups(names.size) }
   if values[0].size < 2 {
@@ -32,6 +52,13 @@ pub fn Conditions.new(names: [Text], values: [List<F64>]) -> Conditions {
 }
 
 fn deviations_from(first: Size, groups: [Summary], values: [List<F64>]) -> List<F64> {
+  require first < groups.size == values.size
+
+  claim if succeeds {
+    exceed_rounding(result, first, groups)
+      and every second in first + 1..values.size { changes_vary(values[first], values[second]) }
+  }
+
   var deviations = List<F64>()
   for second in first + 1..groups.size {
     magnitude = max(groups[first].magnitude, groups[second].magnitude)
@@ -61,6 +88,12 @@ pub fn Conditions.largest_deviation(self) -> F64 {
 }
 
 pub fn Conditions.compare(self, first_at: Size, second_at: Size, criteria: Criteria) -> Comparison {
+  claim if succeeds {
+    result.follows(criteria)
+      and identical(result.first, @summaries[first_at])
+      and identical(result.second, @summaries[second_at])
+  }
+
   first = @summaries[first_at]
   second = @summaries[second_at]
   compare(first, second, paired_estimate(first, second, @deviation(first_at, second_at)), criteria)

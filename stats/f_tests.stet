@@ -83,6 +83,8 @@ pub data RepeatedFTest {
 // The noise is found from the pairs' differences. Subtracting the subjects' sum of squares from the
 // total would lose all its digits if the subjects are far apart.
 pub fn repeated_f_test(conditions: Conditions) -> RepeatedFTest {
+  claim if succeeds { result.f.is_finite() }
+
   groups = conditions.summaries
   (k, n) = (F64(groups.size), F64(conditions.subject_count()))
 

@@ -4,7 +4,7 @@ import math
 import ./comparisons { Comparison, Criteria, Estimate, Spread, compare }
 import ./explanations { Explanation }
 import ./pairing { Matching, Pair }
-import ./rules { exceeds_rounding, smaller_values_round_less }
+import ./rules { changes_vary, exceeds_rounding, smaller_values_round_less }
 import ./screening { Fate }
 import ./summaries { Summary, summarize }
 
@@ -46,6 +46,10 @@ pub fn compare_pairs(names: [Text], matching: Matching, criteria: Criteria) -> C
 // constant. `magnitude` is the largest absolute value in either list.
 pub fn deviation_of_changes(firsts: [F64], seconds: [F64], magnitude: F64) -> F64? {
   require firsts.size == seconds.size >= 2
+
+  claim if succeeds and result is some(deviation) {
+    changes_vary(firsts, seconds) and if magnitude >= 0.0 { exceeds_rounding(deviation, magnitude) }
+  }
 
   rough = List.filled_by(firsts.size, at => firsts[at] - seconds[at])
 

@@ -23,12 +23,35 @@ pub type RepeatedAnalysis {
   tested: Conditions,
   criteria: Criteria,
 }
+  claim (@verdict == :equivalent) == all_pairs_are_equivalent(@tested, @criteria)
+  claim @widest.follows(@criteria)
+  claim (@verdict == :different)
+    == (@verdict != :equivalent and @f_test.p_value < 1.0 - @widest.confidence)
+  claim @f_test.f.is_finite()
+
+  // The widest pair is two of the groups, and no group's mean is outside theirs.
+  claim any i in 0..@tested.summaries.size {
+    identical(@tested.summaries[i], @widest.first) and any j in 0..@tested.summaries.size {
+      j != i and identical(@tested.summaries[j], @widest.second)
+    }
+  }
+
+  claim every group in @tested.summaries { @widest.second.mean <= group.mean <= @widest.first.mean }
+
+  // The intervals allow for every pair that the groups make.
+  claim 2 * @criteria.family_size == @tested.summaries.size * (@tested.summaries.size - 1)
 
 pub fn analyze_repeated(
   take conditions: Conditions,
   confidence: Confidence,
   margin: Margin?,
 ) -> RepeatedAnalysis {
+  claim if succeeds {
+    identical(result.tested, conditions)
+      and result.widest.margin == margin
+      and result.widest.confidence == confidence
+  }
+
   count = conditions.summaries.size
   criteria = Criteria { confidence, margin, family_size: count * (count - 1) / 2 }
   is_within = are_all_equivalent(conditions, criteria)
@@ -39,8 +62,22 @@ pub fn analyze_repeated(
   RepeatedAnalysis { verdict, f_test: overall, widest, tested: conditions, criteria }
 }
 
+spec fn all_pairs_are_equivalent(conditions: Conditions, criteria: Criteria) -> Bool {
+  every first in 0..conditions.summaries.size {
+    every second in first + 1..conditions.summaries.size {
+      is_equivalent(conditions, first, second, criteria)
+    }
+  }
+}
+
+fn is_equivalent(conditions: Conditions, first: Size, second: Size, criteria: Criteria) -> Bool {
+  (conditions.compare(first, second, criteria).verdict == :equivalent) catch _ { false }
+}
+
 // This doesn't stop at the first pair that isn't, so that it fails if any pair is out of range.
 fn are_all_equivalent(conditions: Conditions, criteria: Criteria) -> Bool {
+  claim if succeeds { result == all_pairs_are_equivalent(conditions, criteria) }
+
   var is_within = true
   for first in 0..conditions.summaries.size {
     for second in first + 1..conditions.summaries.size {
@@ -57,10 +94,27 @@ pub fn RepeatedAnalysis.groups(self) -> [Summary] { @tested.summaries }
 // Every group against each later one, by a paired t test. The intervals and p values allow for how
 // many pairs there are (Bonferroni), so the confidence is that all the intervals hold at once.
 pub fn RepeatedAnalysis.pairs(self) -> List<Comparison> {
+  // Each interval allows for as many pairs as there are in the list.
+  claim result.size == @widest.family_size and every pair in result {
+    pair.family_size == result.size and pair.confidence == @widest.confidence
+  }
+
+  claim if @verdict == :equivalent {
+    every pair in result {
+      @widest.margin is some(margin) and -margin < pair.interval.low and pair.interval.high < margin
+    }
+  }
+
   var pairs = List<Comparison>()
   count = @tested.summaries.size
   for first in 0..count {
+    invariant 2 * pairs.size == first * (2 * count - first - 1)
+
     for second in first + 1..count {
+      invariant every earlier in pairs {
+        earlier.follows(@criteria) and (@verdict != :equivalent or earlier.verdict == :equivalent)
+      }
+
       pair = @tested.compare(first, second, @criteria) catch _ {
         panic("every pair was in range when the analysis was made")
       }

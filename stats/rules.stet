@@ -125,6 +125,12 @@ pub spec fn varies(values: [F64]) -> Bool {
   any value in values { value != values[0] }
 }
 
+// Whether the values line up in pairs that don't all differ by the same amount.
+pub spec fn changes_vary(firsts: [F64], seconds: [F64]) -> Bool {
+  firsts.size == seconds.size
+    and any at in 0..firsts.size { firsts[at] - seconds[at] != firsts[0] - seconds[0] }
+}
+
 // Whether a standard deviation is more than ten machine epsilons of `value`.
 pub spec fn exceeds_rounding(deviation: F64, value: F64) -> Bool {
   claim if result { deviation > 0.0 }

@@ -17,7 +17,13 @@ type Holder = only(Size) | several
 fn is_in(fate: Fate, group: Size) -> Bool { fate is :used(reading) and reading.group == group }
 
 // Whether the record at `at` is usable, is in `group` and has `key`.
-spec fn holds<K: Exact + Equal>(fates: [Fate], keys: [K?], at: Int, group: Int, key: K) -> Bool {
+pub spec fn holds<K: Exact + Equal>(
+  fates: [Fate],
+  keys: [K?],
+  at: Int,
+  group: Int,
+  key: K,
+) -> Bool {
   0 <= at < fates.size
     and at < keys.size
     and keys[at] == key
@@ -44,11 +50,11 @@ spec fn are_partners<K: Exact + Equal>(fates: [Fate], keys: [K?], first: Int, se
     and holds_alone(fates, keys, second, 1, key)
 }
 
-spec fn is_held<K: Exact + Equal>(fates: [Fate], keys: [K?], group: Int, key: K) -> Bool {
+pub spec fn is_held<K: Exact + Equal>(fates: [Fate], keys: [K?], group: Int, key: K) -> Bool {
   any at in 0..fates.size { holds(fates, keys, at, group, key) }
 }
 
-spec fn is_repeated<K: Exact + Equal>(fates: [Fate], keys: [K?], group: Int, key: K) -> Bool {
+pub spec fn is_repeated<K: Exact + Equal>(fates: [Fate], keys: [K?], group: Int, key: K) -> Bool {
   any i in 0..fates.size {
     any j in 0..i {
       holds(fates, keys, i, group, key) and holds(fates, keys, j, group, key)

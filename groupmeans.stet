@@ -19,11 +19,11 @@ import ./stats/pairing { is_screening_of, match_pairs, partners_agree, reasons_a
 import ./stats/repeated_analyses { analyze_repeated }
 import ./stats/reports { report }
 import ./stats/rules {
-  Columns, anova_reason, distinct, exceeds_rounding, is_past_welch_limit, unpaired_reason,
+  Columns, Study, anova_reason, distinct, exceeds_rounding, is_past_welch_limit, unpaired_reason,
   usable_values, varies, varies_beyond_rounding,
 }
 import ./stats/screening { Roster, values_agree, values_by_group }
-import ./stats/subjects { match_subjects }
+import ./stats/subjects { Subjects, match_subjects, screens, subjects_agree }
 import ./stats/summaries
 import ./stats/verdicts
 
@@ -243,14 +243,75 @@ pub fn repeated<Record, Group: Key + Copy + Shown, Subject: Key + Copy>(
   margin: Margin? = none,
   confidence: Confidence = 0.95,
 ) -> Report<RepeatedAnalysis> {
+  spec named = distinct(records.filter_map(record => group_of(record)))
+  spec study = Study {
+    groups: records.map(record => group_of(record)),
+    values: records.map(record => value_of(record)),
+    keys: records.map(record => key_of(record)),
+  }
+
+  claim result.accounts_for(records.size)
+  claim every at, record in records {
+    result.lists(at, study.reason(group_of(record), value_of(record), key_of(record)))
+  }
+
+  claim if result.outcome is :tested(found) {
+    found.widest.margin == margin
+      and found.widest.confidence == confidence
+      and found.groups().size == named.size >= 2
+      and every group in found.groups() {
+        group.size >= 2 and named.size * group.size == result.used
+      }
+  }
+
+  // A verdict rests on every complete subject's value in every group, and on no others.
+  claim if result.outcome is :tested(found) {
+    any used: Subjects<Subject> {
+      study.has_subjects(used.keys)
+        and used.values.size == named.size
+        and (every at, group in named { study.has_values(group, used.keys, used.values[at]) })
+        and found.rests_on(used.values)
+    }
+  }
+
   roster = Roster<Group>.new(records.filter_map(record => group_of(record)))
   fates = records.map(record => roster.fate_of(group_of(record), value_of(record)))
   keys = records.map(record => key_of(record))
   names = roster.names()
   matched = match_subjects(fates, keys, names.size)
+  prove identical(keys, study.keys)
+  prove identical(roster.groups(), named)
+  prove every at, fate in fates {
+    fate.reason() == anova_reason(study.groups[at], study.values[at])
+  }
+
+  prove every at, fate in fates {
+    if fate is :used(reading) { identical(study.values[at], some(reading.value)) }
+  }
+
+  prove every at, fate in fates {
+    if fate is :used(reading) {
+      reading.group < named.size and study.groups[at] == named[reading.group]
+    }
+  }
+
+  prove screens(fates, study, named)
+  prove every at, record in records {
+    matched.fates[at].reason() == study.reason(group_of(record), value_of(record), key_of(record))
+  } by {
+    if keys[at] is some(key) { subjects_agree(fates, study, named, key) }
+  }
+
   found = analyze_repeated(Conditions(names, matched.values), confidence, margin) catch why {
     return report(matched.fates, :untestable(why))
   }
 
+  prove every key: Subject { matched.keys.has(key) == study.is_complete(key) } by {
+    subjects_agree(fates, study, named, key)
+  }
+
+  prove study.has_subjects(matched.keys)
+  prove every at, group in named { study.has_values(group, matched.keys, matched.values[at]) }
+  prove found.rests_on(matched.values)
   report(matched.fates, :tested(found))
 }

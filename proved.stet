@@ -4,7 +4,9 @@
 // field of these records can be anything, or missing, so they stand for whatever a caller's
 // functions return.
 
-import ./groupmeans { Analysis, Comparison, Confidence, Margin, Report, Variances }
+import ./groupmeans {
+  Analysis, Comparison, Confidence, Margin, RepeatedAnalysis, Report, Variances,
+}
 
 pub data Record { value: F64?, group: Text?, key: Int? }
 
@@ -54,4 +56,12 @@ pub fn any_anova(
   variances: Variances,
 ) -> Report<Analysis> {
   groupmeans.anova(records, r => r.value, r => r.group, margin, confidence, variances)
+}
+
+pub fn any_repeated(
+  records: [Record],
+  margin: Margin?,
+  confidence: Confidence,
+) -> Report<RepeatedAnalysis> {
+  groupmeans.repeated(records, r => r.value, r => r.group, r => r.key, margin, confidence)
 }

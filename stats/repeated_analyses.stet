@@ -91,6 +91,11 @@ fn are_all_equivalent(conditions: Conditions, criteria: Criteria) -> Bool {
 // The groups, in the order of their first records.
 pub fn RepeatedAnalysis.groups(self) -> [Summary] { @tested.summaries }
 
+// Whether these are the values that were analyzed, and they're enough to test.
+pub spec fn RepeatedAnalysis.rests_on(self, values: [List<F64>]) -> Bool {
+  @tested.describes(values)
+}
+
 // Every group against each later one, by a paired t test. The intervals and p values allow for how
 // many pairs there are (Bonferroni), so the confidence is that all the intervals hold at once.
 pub fn RepeatedAnalysis.pairs(self) -> List<Comparison> {

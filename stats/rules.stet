@@ -80,6 +80,62 @@ pub spec fn Columns.has_varying_changes(self) -> Bool {
   }
 }
 
+// All the records of a repeated-measures analysis, by what the caller's functions say of each.
+pub spec data Study<G: Exact + Equal, K: Exact + Equal> {
+  groups: List<G?>,
+  values: List<F64?>,
+  keys: List<K?>,
+}
+
+// Whether the record at `at` is usable, and has `key`.
+pub spec fn Study.offers(self, at: Int, key: K) -> Bool {
+  0 <= at < min(@groups.size, min(@values.size, @keys.size))
+    and anova_reason(@groups[at], @values[at]) is none
+    and @keys[at] == key
+}
+
+// Whether `key` is on two usable records of one group.
+pub spec fn Study.is_ambiguous(self, key: K) -> Bool {
+  any i in 0..@groups.size {
+    any j in 0..i {
+      @offers(i, key) and @offers(j, key) and @groups[i] == @groups[j]
+    }
+  }
+}
+
+// Whether `key` is on exactly one usable record of every group that any record names.
+pub spec fn Study.is_complete(self, key: K) -> Bool {
+  not @is_ambiguous(key) and every group in @groups {
+    group is none or any at in 0..@groups.size { @offers(at, key) and @groups[at] == group }
+  }
+}
+
+// Why one of the records is excluded, if it is.
+pub spec fn Study.reason(self, group: G?, value: F64?, maybe_key: K?) -> Reason? {
+  if anova_reason(group, value) is some(reason) { return reason }
+  key = maybe_key else return :no_key
+  if @is_ambiguous(key) { return :ambiguous_key }
+  if @is_complete(key) { none } else { :incomplete_subject }
+}
+
+// Whether `subjects` has each complete subject once, and no others.
+pub spec fn Study.has_subjects(self, subjects: [K]) -> Bool {
+  subjects.all_distinct(key => key)
+    and (every key in subjects { @is_complete(key) })
+    and every maybe_key in @keys {
+      if maybe_key is some(key) and @is_complete(key) { subjects.has(key) }
+    }
+}
+
+// Whether `values` are those subjects' values in `group`, in the same order.
+pub spec fn Study.has_values(self, group: G, subjects: [K], values: [F64]) -> Bool {
+  values.size == subjects.size and every i, key in subjects {
+    any at in 0..@groups.size {
+      @offers(at, key) and @groups[at] == group and identical(@values[at], some(values[i]))
+    }
+  }
+}
+
 // The usable values of the group that's `wanted`, given each record's group and value.
 pub spec fn usable_values<G: Exact + Equal>(wanted: G, groups: [G?], values: [F64?]) -> [F64] {
   if groups.size == 0 or groups.size != values.size { return [] }

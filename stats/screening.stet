@@ -64,6 +64,10 @@ pub fn Roster.fate_of(self, group: G?, value: F64?) -> Fate {
     value == reading.value and group is some(g) and @positions.get(g) == reading.group
   }
 
+  claim if result is :used(reading) {
+    reading.group < @positions.size and group == @positions.entry_list()[reading.group].key
+  }
+
   known = group else return :excluded(:no_group)
   position = @positions.get(known) else return :excluded(:other_group)
   number = value else return :excluded(:no_value)

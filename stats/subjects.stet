@@ -4,6 +4,7 @@
 part proofs/subjects
 
 import ./pairing { holds, is_held, is_repeated }
+import ./rules { Study, anova_reason }
 import ./screening { Fate, Reason, count_used }
 
 // `values[group][at]` is a value of the subject `keys[at]`. `fates` has each record's, now that all

@@ -280,22 +280,23 @@ pub fn repeated<Record, Group: Key + Copy + Shown, Subject: Key + Copy>(
   names = roster.names()
   matched = match_subjects(fates, keys, names.size)
   prove identical(keys, study.keys)
-  prove identical(roster.groups(), named)
-  prove every at, fate in fates {
-    fate.reason() == anova_reason(study.groups[at], study.values[at])
-  }
+  prove screens(fates, study, named) by {
+    prove identical(roster.groups(), named)
+    prove every at, fate in fates {
+      fate.reason() == anova_reason(study.groups[at], study.values[at])
+    }
 
-  prove every at, fate in fates {
-    if fate is :used(reading) { identical(study.values[at], some(reading.value)) }
-  }
+    prove every at, fate in fates {
+      if fate is :used(reading) { identical(study.values[at], some(reading.value)) }
+    }
 
-  prove every at, fate in fates {
-    if fate is :used(reading) {
-      reading.group < named.size and study.groups[at] == named[reading.group]
+    prove every at, fate in fates {
+      if fate is :used(reading) {
+        reading.group < named.size and study.groups[at] == named[reading.group]
+      }
     }
   }
 
-  prove screens(fates, study, named)
   prove every at, record in records {
     matched.fates[at].reason() == study.reason(group_of(record), value_of(record), key_of(record))
   } by {

@@ -16,8 +16,10 @@ pub fn are_too_small(sizes: [Size]) -> Bool {
   if sizes.size < 7 { return false }
   var numerator = Nat.zero(), denominator = Nat.from_u64(1)
   for at, size in sizes {
-    // The fraction is the sum over the groups so far, and is still inside the limit.
+    // The fraction is the sum over the groups so far.
     invariant is_ratio(inverse_squares(sizes[..at]), numerator.value(), denominator.value())
+
+    // It's still inside the limit, or the loop would have returned.
     invariant not inverse_squares(sizes[..at]).is_over_half()
 
     n = Nat.from_u64(u64(size))

@@ -1,14 +1,14 @@
 // Rounds numbers for a reader.
 
-// Writes `number` to the place of the third significant digit of `scale`. Rounding by the standard
-// error, say, keeps 1000000.3 apart from 1000000.5, and works in any units.
+// Writes `number` to the place where `scale` has `precision` significant digits. Rounding by the
+// standard error, say, keeps 1000000.3 apart from 1000000.5, and works in any units.
 // It adds digits if rounding would carry the number onto or over one of `lines`, or to infinity.
-pub fn rounded_to_scale(number: F64, scale: F64, lines: [F64] = []) -> Text {
+pub fn rounded_to_scale(number: F64, scale: F64, lines: [F64] = [], precision: Int = 3) -> Text {
   (digits, exponent) = number.decimal_digits() else return "{number}"
   (scale_digits, scale_exponent) = scale.decimal_digits() else return "{number}"
   if scale == 0.0 { return "{number}" }
 
-  coarsest = scale_exponent + "{scale_digits.abs()}".size - 3
+  coarsest = scale_exponent + "{scale_digits.abs()}".size - precision
 
   // A float has at most 17 digits, so dropping more leaves zero, as dropping 18 does.
   for dropped in reverse 1..=min(coarsest - exponent, 18) {
@@ -24,6 +24,11 @@ pub fn rounded_to_scale(number: F64, scale: F64, lines: [F64] = []) -> Text {
 
 // Writes three significant digits, or more if that takes them all to reach the decimal point.
 pub fn rounded(number: F64) -> Text { rounded_to_scale(number, min(number.abs(), 100.0)) }
+
+// Writes four significant digits, or more to stay on the same side of each of `lines`.
+pub fn four_digits(number: F64, lines: [F64] = []) -> Text {
+  rounded_to_scale(number, number, lines, precision: 4)
+}
 
 // Writes "p = 0.0159", on the right side of the `level` that it's judged by. A p that has
 // underflowed isn't passed off as zero.

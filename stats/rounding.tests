@@ -9,6 +9,14 @@ expect rounded_to_scale(1.796e308, 1e308) == "1.796e+308"
 expect rounded(-0.83218) == "-0.832"
 expect rounded(9.9996) == "10"
 expect rounded(123456.7) == "123457"
+expect four_digits(0.951432) == "0.9514"
+expect four_digits(1.09966) == "1.1"
+expect four_digits(9.9996) == "10"
+expect four_digits(123456.7) == "123500"
+expect four_digits(1.23456e-200) == "1.235e-200"
+expect four_digits(1.09966, [1.1]) == "1.0997"
+expect four_digits(1.0000123, [1.0]) == "1.00001"
+expect four_digits(0.909087, [1.0 / 1.1]) == "0.90909"
 expect p_clause(0.0159099, 0.05) == "p = 0.0159"
 expect p_clause(0.0, 0.05) == "p < 1e-100"
 

@@ -3,12 +3,14 @@
 part proofs/screening
 
 import ./rules { distinct, usable_values }
+import ./scales { Scale }
 
 pub table Reason     | description: Str {
   no_group           | "the group is missing"
   other_group        | "the group isn't being compared"
   no_value           | "the value is missing"
   not_finite         | "the value is infinite or NaN"
+  not_positive       | "the value is zero or negative"
   no_key             | "the pairing key is missing"
   no_partner         | "no usable record in the other group has the same key"
   ambiguous_key      | "the key is on several usable records of one group"
@@ -18,7 +20,7 @@ pub table Reason     | description: Str {
 // `index` is the record's position in the caller's list, from 0.
 pub data Exclusion { index: Size, reason: Reason }
 
-// `group` is a position in a Roster.
+// `group` is a position in a Roster. By ratio, `value` is the logarithm of the record's.
 pub data Reading { group: Size, value: F64 }
 pub type Fate = used(Reading) | excluded(Reason)
 
@@ -57,7 +59,7 @@ pub fn Roster.names<G: Key + Shown + Copy>(self) -> List<Text> {
   @positions.keys().map(group => "{group}")
 }
 
-pub fn Roster.fate_of(self, group: G?, value: F64?) -> Fate {
+pub fn Roster.fate_of(self, group: G?, value: F64?, scale: Scale = :difference) -> Fate {
   claim (result is :used(_))
     == (group is some(g) and @positions.has(g) and value is some(v) and v.is_finite())
   claim if result is :used(reading) {
@@ -72,7 +74,8 @@ pub fn Roster.fate_of(self, group: G?, value: F64?) -> Fate {
   position = @positions.get(known) else return :excluded(:other_group)
   number = value else return :excluded(:no_value)
   if not number.is_finite() { return :excluded(:not_finite) }
-  :used(Reading { group: position, value: number })
+  if scale == :ratio and number <= 0.0 { return :excluded(:not_positive) }
+  :used(Reading { group: position, value: scale.transform(number) })
 }
 
 pub fn count_used(fates: [Fate]) -> Size { fates.count(fate => fate is :used(_)) }

@@ -2,13 +2,17 @@
 
 import math
 import ./explanations { Explanation }
-import ./rounding { rounded, rounded_to_scale }
+import ./rounding { four_digits, rounded, rounded_to_scale }
 import ./rules { exceeds_rounding, varies }
+import ./scales { Scale }
 
 // One value says nothing about how much a group varies, so it has no Summary.
 pub type Summary {
   pub readonly name: Text,
   pub readonly size: Size,
+
+  // By ratio, the mean and the standard deviation are those of the values' logarithms.
+  scale: Scale,
   pub readonly mean: F64,
   pub readonly standard_deviation: F64,
 
@@ -16,7 +20,8 @@ pub type Summary {
   // more than the standard error, and would pass for a real difference.
   mean_remainder: F64,
 
-  // The largest absolute value, which says how coarsely the values are rounded.
+  // The largest absolute value, which says how coarsely the values are rounded. By ratio, it's at
+  // least 1.
   internal readonly magnitude: F64,
 }
   claim @size >= 2
@@ -30,12 +35,13 @@ pub spec fn Summary.describes(self, values: [F64]) -> Bool {
     and (@standard_deviation == 0.0 or varies(values))
 }
 
-// The sums are exact, so the order of the values can't change any digit.
-internal fn summarize(name: Str, values: [F64]) -> Summary {
+// The sums are exact, so the order of the values can't change any digit. By ratio, `values` are
+// already logarithms.
+internal fn summarize(name: Str, values: [F64], scale: Scale = :difference) -> Summary {
   claim if succeeds { result.describes(values) and result.name == name }
 
   if values.size < 2 { fail Explanation.too_few_values(name, values.size) }
-  var magnitude = 0.0
+  var magnitude = scale.least_magnitude()
   for at, value in values {
     invariant magnitude.is_nan() or every earlier in values[..at] { earlier.abs() <= magnitude }
 
@@ -60,7 +66,7 @@ internal fn summarize(name: Str, values: [F64]) -> Summary {
     fail Explanation.out_of_range
   }
 
-  Summary { name, size: values.size, mean, standard_deviation, mean_remainder, magnitude }
+  Summary { name, size: values.size, scale, mean, standard_deviation, mean_remainder, magnitude }
 }
 
 // Returns the rounded mean, and what the true mean exceeds it by.
@@ -103,7 +109,13 @@ internal fn Summary.is_constant_beside(self, magnitude: F64) -> Bool {
 
 pub Summary is Shown {
   fn text(self) -> Text {
-    mean = rounded_to_scale(@mean, @standard_error())
-    "{@name}: n = {@size}, mean {mean}, SD {rounded(@standard_deviation)}"
+    measures: Text = match @scale {
+      :difference =>
+        "mean {rounded_to_scale(@mean, @standard_error())}, SD {rounded(@standard_deviation)}"
+      :ratio => "geometric mean {four_digits(@mean.exp())}, "
+        + "geometric SD {four_digits(@standard_deviation.exp())}"
+    }
+
+    "{@name}: n = {@size}, {measures}"
   }
 }

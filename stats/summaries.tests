@@ -34,3 +34,15 @@ test "what can't be summarized is explained" {
   expect summarize("a", [F64.max_value(), -F64.max_value()]) fails :out_of_range
   expect summarize("a", [1.0, F64.infinity()]) fails :out_of_range
 }
+
+fn of_logarithms(values: [F64]) -> Summary { summarize("a", values.map(x => x.ln()), :ratio) }
+
+expect "{of_logarithms([10.0, 100.0, 1000.0])}" == "a: n = 3, geometric mean 100, geometric SD 10"
+
+test "rounding noise counts as constant even where the logarithms are near zero" {
+  noisy = of_logarithms([F64(1.0).nextafter(2.0), 1.0, 1.0])
+  expect noisy.standard_deviation > 0.0 and noisy.is_constant_beside(noisy.magnitude)
+
+  varying = of_logarithms([1.0, 1.0000000000001])
+  expect not varying.is_constant_beside(varying.magnitude)
+}

@@ -26,6 +26,9 @@ import ./stats/screening { Roster, values_agree, values_by_group }
 import ./stats/subjects { Subjects, match_subjects, screens, subjects_agree }
 import ./stats/summaries
 import ./stats/verdicts
+import ./stats/scales
+
+pub type Scale = scales.Scale
 
 pub type Confidence = comparisons.Confidence
 pub type Margin = verdicts.Margin

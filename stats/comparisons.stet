@@ -3,7 +3,8 @@
 
 import ./distributions { t_critical, t_two_tails, t_upper_tail }
 import ./explanations { Explanation }
-import ./rounding { p_clause, rounded, rounded_to_scale }
+import ./rounding { four_digits, p_clause, rounded, rounded_to_scale }
+import ./scales { Scale }
 import ./summaries { Summary }
 import ./verdicts { Interval, Margin, Verdict, verdict_text }
 
@@ -13,7 +14,12 @@ pub type Confidence = F64 where 0.5 <= it < 1.0
 
 // `family_size` is how many intervals have to hold at once. They share the risk equally
 // (Bonferroni).
-pub data Criteria { confidence: Confidence, margin: Margin?, family_size: Int = 1 }
+pub data Criteria {
+  confidence: Confidence,
+  margin: Margin?,
+  family_size: Int = 1,
+  scale: Scale = :difference,
+}
 
 pub table Method | title: Str {
   welch          | "Welch's t test"
@@ -29,12 +35,20 @@ pub data Estimate { method: Method, difference: F64, error: Spread, deviation: S
 
 pub type Comparison {
   pub readonly method: Method,
+
+  // By ratio, all the numbers but the ratio, its interval and the margin are of the logarithms.
+  pub readonly scale: Scale,
   pub readonly first: Summary,
   pub readonly second: Summary,
 
   // The first group's mean minus the second's.
   pub readonly difference: F64,
   pub readonly interval: Interval,
+
+  // The first group's geometric mean over the second's, if the comparison is by ratio.
+  pub readonly ratio: F64?,
+  pub readonly ratio_interval: Interval?,
+
   pub readonly confidence: Confidence,
   pub readonly margin: Margin?,
   pub readonly verdict: Verdict,
@@ -57,20 +71,40 @@ pub type Comparison {
   // Cohen's d, corrected for its upward bias in small groups.
   pub readonly hedges_g: F64,
 }
+  claim (@ratio is not none) == (@scale == :ratio)
+  claim (@ratio_interval is not none) == (@scale == :ratio)
   claim (@verdict == :equivalent)
-    == (@margin is some(margin) and -margin < @interval.low and @interval.high < margin)
+    == (@margin is some(margin) and match @ratio_interval {
+      some(ends) => 1.0 / margin < ends.low and ends.high < margin
+      none => -margin < @interval.low and @interval.high < margin
+    })
   claim (@verdict == :inconclusive)
-    == (@verdict != :equivalent and @interval.low <= 0.0 <= @interval.high)
+    == (@verdict != :equivalent and match @ratio_interval {
+      some(ends) => ends.low <= 1.0 <= ends.high
+      none => @interval.low <= 0.0 <= @interval.high
+    })
   claim @interval.low <= @difference <= @interval.high
   claim @interval.low.is_finite() and @interval.high.is_finite()
+  claim if @ratio is some(ratio) and @ratio_interval is some(ends) {
+    ratio == @difference.exp()
+      and ends.low == @interval.low.exp()
+      and ends.high == @interval.high.exp()
+      and 0.0 < ends.low <= ratio <= ends.high <= F64.max_value()
+  }
 
   // What a caller relies on when they treat equivalent groups as interchangeable.
-  claim if @verdict == :equivalent { @margin is some(margin) and @difference.abs() < margin }
+  claim if @verdict == :equivalent {
+    @margin is some(margin) and match @ratio {
+      some(ratio) => 1.0 / margin < ratio < margin
+      none => @difference.abs() < margin
+    }
+  }
 
 internal spec fn Comparison.follows(self, criteria: Criteria) -> Bool {
   @margin == criteria.margin
     and @confidence == criteria.confidence
     and @family_size == criteria.family_size
+    and @scale == criteria.scale
 }
 
 pub fn compare(
@@ -95,51 +129,88 @@ pub fn compare(
   if not (low.is_finite() and high.is_finite()) { fail Explanation.out_of_range }
 
   interval = Interval { low, high }
+  scale = criteria.scale
+  var ratio: F64? = none, ratio_interval: Interval? = none
+  if scale == :ratio {
+    check_ratios(first, second, difference, interval)
+    ratio = difference.exp()
+    ratio_interval = Interval { low: low.exp(), high: high.exp() }
+  }
+
+  // The ratio's own interval decides, since its logarithms could round to the other side of a
+  // limit.
+  verdict = (ratio_interval else interval).verdict(criteria.margin, scale)
   t = difference / error.value
   cohens_d = difference / estimate.deviation.value
   Comparison {
     method: estimate.method,
+    scale,
     first,
     second,
     difference,
     interval,
+    ratio,
+    ratio_interval,
     confidence: criteria.confidence,
     margin: criteria.margin,
-    verdict: interval.verdict(criteria.margin),
+    verdict,
     family_size: criteria.family_size,
     standard_error: error.value,
     t,
     degrees_of_freedom: error.degrees,
     p_value: min(1.0, family_size * t_two_tails(t, error.degrees)),
-    equivalence_p_value: criteria.margin.map(
-      margin => min(
-        1.0,
-        family_size * t_upper_tail((margin - difference.abs()) / error.value, error.degrees),
-      )
-    ),
+    equivalence_p_value: criteria.margin
+      .map(margin => scale.transform(margin))
+      .map(
+        limit => min(
+          1.0,
+          family_size * t_upper_tail((limit - difference.abs()) / error.value, error.degrees),
+        )
+      ),
     cohens_d,
     hedges_g: cohens_d * (1.0 - 3.0 / (4.0 * estimate.deviation.degrees - 1.0)),
   }
 }
 
-// Such as "a - b = -1.58, 95% CI [-2.46, -0.7]".
+// Fails unless floating point can hold what these logarithms stand for. It has to hold their
+// reciprocals too, or swapping the groups could gain or lose a verdict.
+fn check_ratios(first: Summary, second: Summary, difference: F64, interval: Interval) {
+  powers = [-interval.low, interval.high, first.standard_deviation, second.standard_deviation]
+  is_ordered = 0.0 < interval.low.exp() <= difference.exp() <= interval.high.exp()
+  if not (is_ordered and powers.all(power => power.exp().is_finite())) {
+    fail Explanation.out_of_range
+  }
+}
+
+// Writes the difference or the ratio, or an end of its interval.
+fn Comparison.number_text(self, number: F64, lines: [F64] = []) -> Text {
+  match @scale {
+    :difference => rounded_to_scale(number, @standard_error, lines)
+    :ratio => four_digits(number, lines)
+  }
+}
+
+// Such as "a - b = -1.58, 95% CI [-2.46, -0.7]", or "a / b = 7.614, 95% CI [2.292, 25.29]".
 pub fn Comparison.difference_text(self) -> Text {
-  difference = rounded_to_scale(@difference, @standard_error)
-  lines: List<F64> = if @margin is some(margin) { [-margin, 0.0, margin] } else { [0.0] }
-  low = rounded_to_scale(@interval.low, @standard_error, lines)
-  high = rounded_to_scale(@interval.high, @standard_error, lines)
+  operator = if @scale == :ratio { "/" } else { "-" }
+  estimate = "{@first.name} {operator} {@second.name} = {@number_text(@ratio else @difference)}"
+
+  var lines: List<F64> = [@scale.parity()]
+  if @margin is some(margin) { lines.extend([@scale.lower_limit(margin), margin]) }
+  ends = @ratio_interval else @interval
+  (low, high) = (@number_text(ends.low, lines), @number_text(ends.high, lines))
 
   // Twelve places hide the rounding in a confidence such as 1 - 0.07.
   percent = rounded_to_scale(@confidence * 100.0, 1e-10, [100.0])
   adjustment: Text = if @family_size > 1 { ", adjusted for {@family_size} pairs" } else { "" }
-  "{@first.name} - {@second.name} = {difference}, {percent}% CI [{low}, {high}]{adjustment}"
+  "{estimate}, {percent}% CI [{low}, {high}]{adjustment}"
 }
 
 pub Comparison is Shown {
   fn text(self) -> Text {
     level = 1.0 - @confidence
     var lines: List<Text> = [
-      "{@method.title}: {verdict_text(@verdict, @margin)}",
+      "{@method.title}: {verdict_text(@verdict, @margin, @scale)}",
       "{@first}",
       "{@second}",
       @difference_text(),

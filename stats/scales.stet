@@ -18,3 +18,19 @@ internal fn Scale.least_magnitude(self) -> F64 {
     :ratio => 1.0
   }
 }
+
+// The difference or the ratio of groups that are alike.
+internal fn Scale.parity(self) -> F64 {
+  match self {
+    :difference => 0.0
+    :ratio => 1.0
+  }
+}
+
+// A margin reaches from this up to itself.
+internal fn Scale.lower_limit(self, margin: F64) -> F64 {
+  match self {
+    :difference => -margin
+    :ratio => 1.0 / margin
+  }
+}

@@ -1,19 +1,23 @@
 // The rule that turns an interval into a verdict.
 
-// The largest difference that doesn't matter, in the values' own units.
+import ./scales { Scale }
+
+// The largest difference that doesn't matter, in the values' own units. By ratio, it's a factor.
 pub type Margin = F64 where 0.0 < it <= F64.max_value()
 
 pub type Verdict = different | equivalent | inconclusive
 
 pub data Interval { low: F64, high: F64 } where low <= high
 
-// Whether the whole interval is between -margin and margin. One that touches the margin isn't.
-pub fn Interval.is_inside(self, margin: Margin) -> Bool {
+// Whether the whole interval is between the margin's limits. One that touches a limit isn't.
+pub fn Interval.is_inside(self, margin: Margin, scale: Scale = :difference) -> Bool {
   claim result == every x: F64 {
-    if @low <= x <= @high { x.abs() < margin }
+    if @low <= x <= @high {
+      if scale == :ratio { 1.0 / margin < x < margin } else { x.abs() < margin }
+    }
   }
 
-  -margin < @low and @high < margin
+  scale.lower_limit(margin) < @low and @high < margin
 }
 
 // Equivalence comes first, because a difference that's surely within the margin doesn't matter to
@@ -24,24 +28,35 @@ pub table decide(is_equivalent: Bool, is_significant: Bool) -> Verdict {
   false | false => :inconclusive
 }
 
-pub fn Interval.verdict(self, margin: Margin?) -> Verdict {
-  claim (result == :equivalent) == (margin is some(m) and -m < @low and @high < m)
-  claim (result == :inconclusive) == (result != :equivalent and @low <= 0.0 <= @high)
+pub fn Interval.verdict(self, margin: Margin?, scale: Scale = :difference) -> Verdict {
+  spec alike = if scale == :ratio { 1.0 } else { 0.0 }
+
+  claim (result == :equivalent)
+    == (margin is some(m) and (if scale == :ratio { 1.0 / m } else { -m }) < @low and @high < m)
+  claim (result == :inconclusive) == (result != :equivalent and @low <= alike <= @high)
 
   // Groups aren't called different while no difference at all is still plausible.
   claim if result == :different {
     every x: F64 {
-      if @low <= x <= @high { x != 0.0 }
+      if @low <= x <= @high { x != alike }
     }
   }
 
-  decide(margin is some(m) and @is_inside(m), @low > 0.0 or @high < 0.0)
+  decide(
+    margin is some(m) and @is_inside(m, scale),
+    @low > scale.parity() or @high < scale.parity(),
+  )
 }
 
-pub fn verdict_text(verdict: Verdict, margin: Margin?) -> Text {
+pub fn verdict_text(verdict: Verdict, margin: Margin?, scale: Scale = :difference) -> Text {
   limit = margin else return verdict.name
+  reach: Text = match scale {
+    :difference => "±{limit}"
+    :ratio => "a factor of {limit}"
+  }
+
   match verdict {
-    :equivalent => "equivalent within ±{limit}"
-    :different | :inconclusive => "{verdict.name} (not shown to be within ±{limit})"
+    :equivalent => "equivalent within {reach}"
+    :different | :inconclusive => "{verdict.name} (not shown to be within {reach})"
   }
 }

@@ -22,16 +22,15 @@ import ./stats/rules {
   Columns, Study, anova_reason, distinct, exceeds_rounding, is_past_welch_limit, unpaired_reason,
   usable_values, varies, varies_beyond_rounding,
 }
+import ./stats/scales
 import ./stats/screening { Roster, values_agree, values_by_group }
 import ./stats/subjects { Subjects, match_subjects, screens, subjects_agree }
 import ./stats/summaries
-import ./stats/verdicts
-import ./stats/scales
-
-pub type Scale = scales.Scale
+import ./stats/verdicts { is_margin_in_range }
 
 pub type Confidence = comparisons.Confidence
 pub type Margin = verdicts.Margin
+pub type Scale = scales.Scale
 pub type Variances = independent.Variances
 
 pub type Report<Finding: Owned> = reports.Report<Finding>
@@ -52,6 +51,7 @@ pub type Verdict = verdicts.Verdict
 
 // Compares two groups of unrelated records by Welch's t test, or by Student's if the variances are
 // `:equal`. The difference is `first`'s mean minus `second`'s. A margin adds an equivalence test.
+// By `:ratio`, it compares the positive values' logarithms, and a margin is a factor over 1.
 pub fn unpaired<Record, Group: Key + Copy + Shown>(
   records: [Record],
   value_of: pure fn(Record) -> F64?,
@@ -61,7 +61,10 @@ pub fn unpaired<Record, Group: Key + Copy + Shown>(
   margin: Margin? = none,
   confidence: Confidence = 0.95,
   variances: Variances = :unequal,
+  scale: Scale = :difference,
 ) -> Report<Comparison> {
+  require is_margin_in_range(margin, scale)
+
   spec groups = records.map(record => group_of(record))
   spec measured = records.map(record => value_of(record))
   spec firsts = usable_values(first, groups, measured)
@@ -99,11 +102,11 @@ pub fn unpaired<Record, Group: Key + Copy + Shown>(
   }
 
   roster = Roster<Group>.new([first, second])
-  fates = records.map(record => roster.fate_of(group_of(record), value_of(record)))
+  fates = records.map(record => roster.fate_of(group_of(record), value_of(record), scale))
   names = roster.names()
   values = values_by_group(fates, names.size)
-  found = Groups(names, values, variances)
-      .compare(0, 1, Criteria { confidence, margin }) catch why {
+  found = Groups(names, values, variances, scale)
+      .compare(0, 1, Criteria { confidence, margin, scale }) catch why {
     return report(fates, :untestable(why))
   }
 
@@ -115,6 +118,7 @@ pub fn unpaired<Record, Group: Key + Copy + Shown>(
 
 // Compares two groups by a paired t test, on records that are matched by their keys. The difference
 // is `first`'s mean minus `second`'s. A margin adds an equivalence test.
+// By `:ratio`, it compares the positive values' logarithms, and a margin is a factor over 1.
 pub fn paired<Record, Group: Key + Copy + Shown, PairKey: Key + Copy>(
   records: [Record],
   value_of: pure fn(Record) -> F64?,
@@ -124,7 +128,10 @@ pub fn paired<Record, Group: Key + Copy + Shown, PairKey: Key + Copy>(
   second: Group,
   margin: Margin? = none,
   confidence: Confidence = 0.95,
+  scale: Scale = :difference,
 ) -> Report<Comparison> {
+  require is_margin_in_range(margin, scale)
+
   spec columns = Columns {
     groups: records.map(record => group_of(record)),
     values: records.map(record => value_of(record)),
@@ -149,7 +156,7 @@ pub fn paired<Record, Group: Key + Copy + Shown, PairKey: Key + Copy>(
   claim if result.outcome is :tested(_) { columns.has_varying_changes() }
 
   roster = Roster<Group>.new([first, second])
-  fates = records.map(record => roster.fate_of(group_of(record), value_of(record)))
+  fates = records.map(record => roster.fate_of(group_of(record), value_of(record), scale))
   keys = records.map(record => key_of(record))
   matching = match_pairs(fates, keys)
   prove identical(keys, columns.keys)
@@ -161,7 +168,8 @@ pub fn paired<Record, Group: Key + Copy + Shown, PairKey: Key + Copy>(
     reasons_agree(fates, columns, at)
   }
 
-  found = compare_pairs(roster.names(), matching, Criteria { confidence, margin }) catch why {
+  criteria = Criteria { confidence, margin, scale }
+  found = compare_pairs(roster.names(), matching, criteria) catch why {
     return report(matching.fates, :untestable(why))
   }
 

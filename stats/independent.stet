@@ -6,6 +6,7 @@ import ./explanations { Explanation }
 import ./rules {
   exceeds_rounding, is_past_welch_limit, smaller_values_round_less, varies, varies_beyond_rounding,
 }
+import ./scales { Scale }
 import ./summaries { Summary, summarize }
 import ./welch_limit { are_too_small }
 
@@ -38,7 +39,12 @@ spec fn stands_out(summary: Summary, own: [F64], all: [List<F64>]) -> Bool {
   }
 }
 
-pub fn Groups.new(names: [Text], values: [List<F64>], variances: Variances) -> Groups {
+pub fn Groups.new(
+  names: [Text],
+  values: [List<F64>],
+  variances: Variances,
+  scale: Scale = :difference,
+) -> Groups {
   require names.size == values.size
 
   claim if succeeds {
@@ -76,7 +82,7 @@ pub fn Groups.new(names: [Text], values: [List<F64>], variances: Variances) -> G
       group.describes(values[i]) and group.name == names[i] and group.magnitude <= magnitude
     }
 
-    summary = summarize(name, values[at])
+    summary = summarize(name, values[at], scale)
     magnitude = max(magnitude, summary.magnitude)
     summaries.push(summary)
   }

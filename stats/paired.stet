@@ -31,8 +31,8 @@ pub fn compare_pairs(names: [Text], matching: Matching, criteria: Criteria) -> C
 
   firsts = pairs.map(pair => value_of(matching.fates[pair.first]))
   seconds = pairs.map(pair => value_of(matching.fates[pair.second]))
-  first = summarize(names[0], firsts)
-  second = summarize(names[1], seconds)
+  first = summarize(names[0], firsts, criteria.scale)
+  second = summarize(names[1], seconds, criteria.scale)
   magnitude = max(first.magnitude, second.magnitude)
   deviation =
     deviation_of_changes(firsts, seconds, magnitude) else fail Explanation.constant_differences

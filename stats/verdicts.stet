@@ -5,6 +5,11 @@ import ./scales { Scale }
 // The largest difference that doesn't matter, in the values' own units. By ratio, it's a factor.
 pub type Margin = F64 where 0.0 < it <= F64.max_value()
 
+// A factor of 1 or less leaves no ratio between its limits.
+pub fn is_margin_in_range(margin: Margin?, scale: Scale) -> Bool {
+  not (scale == :ratio and margin is some(factor) and factor <= 1.0)
+}
+
 pub type Verdict = different | equivalent | inconclusive
 
 pub data Interval { low: F64, high: F64 } where low <= high

@@ -1,6 +1,6 @@
 // All four tests against a slow reading of NOTES.md, on records with gaps and repeated keys.
 
-import groupmeans { Exclusion, Explanation, Reason, Report, Summary, Variances }
+import groupmeans { Exclusion, Explanation, Reason, Report, Scale, Summary, Variances }
 import groupmeans { anova, paired, repeated, unpaired }
 import random
 import /stats/distributions { f_tail }
@@ -10,35 +10,47 @@ import ./samples { Row, explanation, finding, sleep }
 
 // From none to 30 records, which are usable often enough to reach a verdict. With so few values,
 // groups are often constant too.
-fn messy_records(seed: u32) -> List<Row> {
+fn messy_records(seed: u32, scale: Scale = :difference) -> List<Row> {
   var rng = random.new(seed)
   groups: List<Text?> = ["a", "b", "a", "b", "a", "b", "c", none]
-  faults: List<F64?> = [none, F64.nan(), F64.infinity(), -F64.infinity()]
+  var faults: List<F64?> = [none, F64.nan(), F64.infinity(), -F64.infinity()]
+  if scale == :ratio { faults.extend([0.0, -0.0, -3.0]) }
+  lowest = if scale == :ratio { 1 } else { -2 }
   (count, levels) = (rng.below(31), 1 + rng.below(6))
   List.filled_by(count, _ => Row {
-    value: if rng.below(8) == 0 { faults[rng.below(4)] } else { F64(rng.below(levels) - 2) },
+    value: if rng.below(8) == 0 {
+      faults[rng.below(faults.size)]
+    } else {
+      F64(lowest + rng.below(levels))
+    },
     group: groups[rng.below(groups.size)],
     key: if rng.below(12) == 0 { none } else { rng.below(1 + count / 3) },
   })
 }
 
-fn screened(row: Row, compared: [Text]) -> Reason? {
+fn screened(row: Row, compared: [Text], scale: Scale = :difference) -> Reason? {
   group = row.group else return :no_group
   if not compared.has(group) { return :other_group }
   value = row.value else return :no_value
-  if value.is_nan() or value.abs() == F64.infinity() { :not_finite } else { none }
+  if value.is_nan() or value.abs() == F64.infinity() { return :not_finite }
+  if scale == :ratio and not (value > 0.0) { :not_positive } else { none }
 }
 
-fn usable(records: [Row], group: Text) -> List<Row> {
-  records.filter(row => screened(row, [group]) is none)
+fn usable(records: [Row], group: Text, scale: Scale = :difference) -> List<Row> {
+  records.filter(row => screened(row, [group], scale) is none)
 }
 
 fn values_of(records: [Row]) -> List<F64> { records.filter_map(row => row.value) }
 
-fn unmatched(row: Row, records: [Row]) -> Reason? {
-  if screened(row, ["a", "b"]) is some(reason) { return reason }
+fn on_scale(values: [F64], scale: Scale) -> List<F64> {
+  values.map(value => if scale == :ratio { value.ln() } else { value })
+}
+
+fn unmatched(row: Row, records: [Row], scale: Scale) -> Reason? {
+  if screened(row, ["a", "b"], scale) is some(reason) { return reason }
   if row.key is none { return :no_key }
-  counts = ["a", "b"].map(group => usable(records, group).count(other => other.key == row.key))
+  counts =
+    ["a", "b"].map(group => usable(records, group, scale).count(other => other.key == row.key))
   if counts.any(count => count > 1) { return :ambiguous_key }
   if counts.has(0) { :no_partner } else { none }
 }
@@ -76,38 +88,47 @@ test "an unpaired test uses just the usable records" (
   variances: Variances,
   request: Request,
 ) {
-  records = messy_records(seed)
-  (margin, confidence) = (request.margin(), request.confidence())
-  report = unpaired(records, r => r.value, r => r.group, "b", "a", margin, confidence, variances)
-  expect_listed(report, records.map(row => screened(row, ["a", "b"])))
+  scale = each(Scale.all)
+  records = messy_records(seed, scale)
+  (margin, level) = (request.margin(scale), request.confidence())
+  report = unpaired(records, r => r.value, r => r.group, "b", "a", margin, level, variances, scale)
+  expect_listed(report, records.map(row => screened(row, ["a", "b"], scale)))
 
-  groups = [values_of(usable(records, "b")), values_of(usable(records, "a"))]
+  groups = ["b", "a"].map(group => on_scale(values_of(usable(records, group, scale)), scale))
   expect explanation(report) == obstacle(["b", "a"], groups, variances)
 
   :tested(found) = report.outcome else return
   expect_summary(found.first, "b", groups[0])
   expect_summary(found.second, "a", groups[1])
-  expect_plain(found, plain_unpaired(groups, 0, 1, variances), request)
+  expect_plain(found, plain_unpaired(groups, 0, 1, variances), request, scale: scale)
 }
 
 test "a paired test uses just the records with one partner" (seed: u32, request: Request) {
-  records = messy_records(seed)
-  (margin, confidence) = (request.margin(), request.confidence())
-  report = paired(records, r => r.value, r => r.group, r => r.key, "b", "a", margin, confidence)
-  expect_listed(report, records.map(row => unmatched(row, records)))
+  scale = each(Scale.all)
+  records = messy_records(seed, scale)
+  (margin, level) = (request.margin(scale), request.confidence())
+  report = paired(records, r => r.value, r => r.group, r => r.key, "b", "a", margin, level, scale)
+  expect_listed(report, records.map(row => unmatched(row, records, scale)))
 
-  matched = records.filter(row => unmatched(row, records) is none).sorted_by(row => row.key else 0)
+  matched =
+    records.filter(row => unmatched(row, records, scale) is none).sorted_by(row => row.key else 0)
   (firsts, seconds) = (values_of(usable(matched, "b")), values_of(usable(matched, "a")))
-  changes = List.filled_by(firsts.size, at => firsts[at] - seconds[at])
+
+  // Dividing first gives pairs with the same ratio exactly the same change.
+  changes = List.filled_by(firsts.size, at => match scale {
+    :difference => firsts[at] - seconds[at]
+    :ratio => (firsts[at] / seconds[at]).ln()
+  })
+
   if changes.size < 2 {
     expect explanation(report) == :too_few_pairs(changes.size)
   } else if is_flat(changes) {
     expect explanation(report) == :constant_differences
   } else {
     found = finding(report)
-    expect_summary(found.first, "b", firsts)
-    expect_summary(found.second, "a", seconds)
-    expect_plain(found, plain_paired(changes), request)
+    expect_summary(found.first, "b", on_scale(firsts, scale))
+    expect_summary(found.second, "a", on_scale(seconds, scale))
+    expect_plain(found, plain_paired(changes), request, scale: scale)
   }
 }
 
@@ -128,11 +149,12 @@ test "an analysis uses just the usable records, of every group" (seed: u32, vari
 
 test "a record gets the first reason that applies, whatever mix of faults it has" {
   groups: List<Text?> = [none, "c", "a", "b"]
-  values: List<F64?> = [none, F64.nan(), -F64.infinity(), 1.0]
+  values: List<F64?> = [none, F64.nan(), -F64.infinity(), -1.0, 0.0, 1.0]
   keys: List<Int?> = [none, 0, 99]
   records = sleep() + [Row { value: each(values), group: each(groups), key: each(keys) }]
-  report = paired(records, row => row.value, row => row.group, row => row.key, "a", "b")
-  expect_listed(report, records.map(row => unmatched(row, records)))
+  scale = each(Scale.all)
+  report = paired(records, r => r.value, r => r.group, r => r.key, "a", "b", scale: scale)
+  expect_listed(report, records.map(row => unmatched(row, records, scale)))
 }
 
 // Up to eight subjects in up to six groups, in any order, with a few records lost and a few strays.

@@ -1,7 +1,7 @@
 // The textbook's formulas, written plainly for small numbers. They share only the t and F
 // distributions with the package, and those have their own reference values.
 
-import groupmeans { Comparison, Margin, Variances }
+import groupmeans { Comparison, Margin, Scale, Variances }
 import /stats/distributions { t_two_tails, t_upper_tail }
 
 pub fn agree(actual: F64, expected: F64) -> Bool {
@@ -139,11 +139,21 @@ pub type Level = Int where 50 <= it <= 99
 pub data Request { percent: Level, margin_steps: u8? }
 
 pub fn Request.confidence(self) -> F64 { F64(@percent) / 100.0 }
-pub fn Request.margin(self) -> Margin? { Margin.of(4.0 * F64(try @margin_steps)) }
+
+pub fn Request.margin(self, scale: Scale = :difference) -> Margin? {
+  steps = F64(try @margin_steps)
+  Margin.of(if scale == :ratio { 1.125 + steps / 8.0 } else { 4.0 * steps })
+}
 
 // Checks every number of a comparison that's one of `family_size`.
-pub fn expect_plain(found: Comparison, plain: PlainTest, request: Request, family_size: Int = 1) {
-  expect found.confidence == request.confidence() and found.margin == request.margin()
+pub fn expect_plain(
+  found: Comparison,
+  plain: PlainTest,
+  request: Request,
+  family_size: Int = 1,
+  scale: Scale = :difference,
+) {
+  expect found.confidence == request.confidence() and found.margin == request.margin(scale)
   expect found.family_size == family_size
   expect agree(found.difference, plain.difference) and agree(found.standard_error, plain.error)
   expect agree(found.degrees_of_freedom, plain.degrees)
@@ -160,7 +170,8 @@ pub fn expect_plain(found: Comparison, plain: PlainTest, request: Request, famil
     expect agree(family * tails, 1.0 - request.confidence())
   }
 
-  if request.margin() is some(margin) {
+  if request.margin(scale) is some(given) {
+    margin = if scale == :ratio { given.ln() } else { given }
     above = t_upper_tail((plain.difference + margin) / plain.error, plain.degrees)
     below = t_upper_tail((margin - plain.difference) / plain.error, plain.degrees)
     expect found.equivalence_p_value is some(p) and agree(p, min(1.0, family * max(above, below)))
@@ -171,4 +182,22 @@ pub fn expect_plain(found: Comparison, plain: PlainTest, request: Request, famil
   d = plain.difference / plain.unit
   expect agree(found.cohens_d, d)
   expect agree(found.hedges_g, d * (1.0 - 3.0 / (4.0 * plain.unit_degrees - 1.0)))
+
+  match scale {
+    :difference => expect found.ratio is none and found.ratio_interval is none
+    :ratio => expect_plain_ratio(found)
+  }
+}
+
+// Checks what a comparison by ratio makes of its logarithms.
+fn expect_plain_ratio(found: Comparison) {
+  expect found.ratio is some(ratio) and agree(ratio.ln(), found.difference)
+
+  ends = found.ratio_interval else panic("a comparison by ratio has the ratio's interval")
+  expect agree(ends.low.ln(), found.interval.low) and agree(ends.high.ln(), found.interval.high)
+  if found.margin is some(factor) and 1.0 / factor < ends.low and ends.high < factor {
+    expect found.verdict == :equivalent
+  } else {
+    expect found.verdict == if ends.low <= 1.0 <= ends.high { :inconclusive } else { :different }
+  }
 }

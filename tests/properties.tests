@@ -4,7 +4,7 @@ import groupmeans { Comparison, Margin, Outcome, Variances, anova, paired, repea
 import random
 import /stats/distributions { t_two_tails }
 import ./plain { agree, plain_mean, plain_variance }
-import ./samples { Row, finding, rows }
+import ./samples { Row, finding, normal_values, rows }
 
 // One subject's value in each of three groups.
 data Subject { a: i8, b: i8, c: i8 }
@@ -270,13 +270,6 @@ test "the ends of confidence give sound intervals, however many groups share it"
   t = (widest.interval.high - widest.difference) / widest.standard_error
   tails = t_two_tails(t, widest.degrees_of_freedom) * F64(count * (count - 1) / 2)
   expect agree(tails / (1.0 - confidence), 1.0)
-}
-
-fn normal_values(edit rng: random.Rng, count: Int, mean: F64, deviation: F64) -> List<F64> {
-  List.filled_by(count, _ => {
-    radius = (-2.0 * (1.0 - rng.float()).ln()).sqrt()
-    mean + deviation * radius * F64(360.0 * rng.float()).to_radians().cos()
-  })
 }
 
 // This needs no formula to be right, so it would catch one that the plain versions share. Each

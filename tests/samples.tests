@@ -1,6 +1,7 @@
 // Records for the tests, and short ways to read a report.
 
 import groupmeans { Explanation, Report }
+import random
 
 pub data Row { value: F64?, group: Text?, key: Int? = none }
 
@@ -34,6 +35,13 @@ pub fn later_visits() -> List<Row> {
   rows("d", [133.0, 147.0, 120.0, 150.0, 131.0, 137.0])
     + rows("e", [130.0, 141.0, 122.0, 151.0, 125.0, 138.0])
     + rows("f", [129.0, 143.0, 118.0, 146.0, 127.0, 133.0])
+}
+
+pub fn normal_values(edit rng: random.Rng, count: Int, mean: F64, deviation: F64) -> List<F64> {
+  List.filled_by(count, _ => {
+    radius = (-2.0 * (1.0 - rng.float()).ln()).sqrt()
+    mean + deviation * radius * F64(360.0 * rng.float()).to_radians().cos()
+  })
 }
 
 pub fn finding<Finding: Owned + Copy>(report: Report<Finding>) -> Finding {

@@ -20,6 +20,36 @@ fn check(name: Str, is_right: Bool) {
   Console.print("{name}: ok")
 }
 
+// Side 1 is higher by a factor of 1.1, with the same noise as above.
+fn dose_of(record: Reading) -> F64 {
+  F64(1 + (record.subject + record.side * 7) % 100) * if record.side == 1 { 1.1 } else { 1.0 }
+}
+
+fn has_dose_ratio(report: groupmeans.Report<groupmeans.Comparison>) -> Bool {
+  report.used == 2 * subjects
+    and report.outcome is :tested(found)
+    and found.ratio is some(ratio)
+    and ratio.is_near(1.1, 1e-14)
+    and found.verdict == :equivalent
+}
+
+fn check_ratios(readings: [Reading]) {
+  unpaired = groupmeans.unpaired(readings, r => dose_of(r), r => r.side, 1, 0, 1.25, scale: :ratio)
+  check("unpaired by ratio", has_dose_ratio(unpaired))
+
+  paired = groupmeans.paired(
+    readings,
+    r => dose_of(r),
+    r => r.side,
+    r => r.subject,
+    1,
+    0,
+    1.25,
+    scale: :ratio,
+  )
+  check("paired by ratio", has_dose_ratio(paired))
+}
+
 fn main() {
   readings = List.filled_by(2 * subjects, at => reading(at / 2, at % 2))
 
@@ -40,6 +70,8 @@ fn main() {
       and matched.difference == 1.0
       and matched.verdict == :equivalent,
   )
+
+  check_ratios(readings)
 
   // These 5,000 groups all have the same values.
   anova = groupmeans.anova(readings, r => r.value, r => r.subject / 100)

@@ -67,17 +67,18 @@ pub fn unpaired<Record, Group: Key + Copy + Shown>(
 
   spec groups = records.map(record => group_of(record))
   spec measured = records.map(record => value_of(record))
-  spec firsts = usable_values(first, groups, measured)
-  spec seconds = usable_values(second, groups, measured)
+  spec firsts = usable_values(first, groups, measured, scale)
+  spec seconds = usable_values(second, groups, measured, scale)
 
   claim result.accounts_for(records.size)
   claim every at, record in records {
-    result.lists(at, unpaired_reason(group_of(record), value_of(record), first, second))
+    result.lists(at, unpaired_reason(group_of(record), value_of(record), first, second, scale))
   }
 
   claim if result.outcome is :tested(found) {
     found.margin == margin
       and found.confidence == confidence
+      and found.scale == scale
       and found.first.size + found.second.size == result.used
   }
 
@@ -111,8 +112,8 @@ pub fn unpaired<Record, Group: Key + Copy + Shown>(
   }
 
   prove first != second
-  prove identical(values[0], firsts) by { values_agree(fates, 0, first, groups, measured) }
-  prove identical(values[1], seconds) by { values_agree(fates, 1, second, groups, measured) }
+  prove identical(values[0], firsts) by { values_agree(fates, 0, first, groups, measured, scale) }
+  prove identical(values[1], seconds) by { values_agree(fates, 1, second, groups, measured, scale) }
   report(fates, :tested(found))
 }
 
@@ -138,6 +139,7 @@ pub fn paired<Record, Group: Key + Copy + Shown, PairKey: Key + Copy>(
     keys: records.map(record => key_of(record)),
     first,
     second,
+    scale,
   }
 
   claim result.accounts_for(records.size)
@@ -148,6 +150,7 @@ pub fn paired<Record, Group: Key + Copy + Shown, PairKey: Key + Copy>(
   claim if result.outcome is :tested(found) {
     found.margin == margin
       and found.confidence == confidence
+      and found.scale == scale
       and found.first.size == found.second.size
       and found.first.size + found.second.size == result.used
   }
@@ -196,7 +199,8 @@ pub fn anova<Record, Group: Key + Copy + Shown>(
   spec named = records.filter_map(record => group_of(record))
   spec groups = records.map(record => group_of(record))
   spec measured = records.map(record => value_of(record))
-  spec sizes = distinct(named).map(group => usable_values(group, groups, measured).size)
+  spec sizes =
+    distinct(named).map(group => usable_values(group, groups, measured, :difference).size)
 
   claim result.accounts_for(records.size)
   claim every at, record in records {
@@ -212,8 +216,10 @@ pub fn anova<Record, Group: Key + Copy + Shown>(
   // No group is dropped, and there's no verdict if one is too small or all are constant.
   claim if result.outcome is :tested(found) {
     found.variances() == variances
-      and (every group in named { found.includes(usable_values(group, groups, measured)) })
-      and any group in named { varies(usable_values(group, groups, measured)) }
+      and (every group in named {
+        found.includes(usable_values(group, groups, measured, :difference))
+      })
+      and any group in named { varies(usable_values(group, groups, measured, :difference)) }
   }
 
   // Welch's analysis gives no verdict on groups past its limit, and the limit refuses no others.
@@ -229,9 +235,9 @@ pub fn anova<Record, Group: Key + Copy + Shown>(
   names = roster.names()
   values = values_by_group(fates, names.size)
   prove every at, group in roster.groups() {
-    identical(values[at], usable_values(group, groups, measured))
+    identical(values[at], usable_values(group, groups, measured, :difference))
   } by {
-    values_agree(fates, at, group, groups, measured)
+    values_agree(fates, at, group, groups, measured, :difference)
   }
 
   prove values.map(group => group.size) == sizes

@@ -5,7 +5,7 @@
 // functions return.
 
 import ./groupmeans {
-  Analysis, Comparison, Confidence, Margin, RepeatedAnalysis, Report, Variances,
+  Analysis, Comparison, Confidence, Margin, RepeatedAnalysis, Report, Scale, Variances,
 }
 
 pub data Record { value: F64?, group: Text?, key: Int? }
@@ -17,6 +17,7 @@ pub fn any_unpaired(
   margin: Margin?,
   confidence: Confidence,
   variances: Variances,
+  scale: Scale,
 ) -> Report<Comparison> {
   groupmeans.unpaired(
     records,
@@ -27,6 +28,7 @@ pub fn any_unpaired(
     margin,
     confidence,
     variances,
+    scale,
   )
 }
 
@@ -36,6 +38,7 @@ pub fn any_paired(
   second: Text,
   margin: Margin?,
   confidence: Confidence,
+  scale: Scale,
 ) -> Report<Comparison> {
   groupmeans.paired(
     records,
@@ -46,6 +49,7 @@ pub fn any_paired(
     second,
     margin,
     confidence,
+    scale,
   )
 }
 

@@ -2,7 +2,7 @@
 
 part proofs/pairing
 
-import ./rules { Columns, unpaired_reason }
+import ./rules { Columns, on_scale, unpaired_reason }
 import ./screening { Fate, Reason, count_used }
 
 // The positions of a record in group 0 and of its partner in group 1.

@@ -24,7 +24,7 @@ pub type RepeatedAnalysis {
   criteria: Criteria,
 }
   claim (@verdict == :equivalent) == all_pairs_are_equivalent(@tested, @criteria)
-  claim @widest.follows(@criteria)
+  claim @widest.follows(@criteria) and @criteria.scale == :difference
   claim (@verdict == :different)
     == (@verdict != :equivalent and @f_test.p_value < 1.0 - @widest.confidence)
   claim @f_test.f.is_finite()

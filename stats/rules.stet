@@ -1,7 +1,16 @@
 // The rules of NOTES.md in terms of the caller's own records, for the public calls' claims. None of
 // this runs, and it calls none of the code that it judges.
 
+import ./scales { Scale }
 import ./screening { Reason }
+
+// Whether a finite value can be compared on this scale.
+pub spec fn fits_scale(value: F64, scale: Scale) -> Bool { scale == :difference or value > 0.0 }
+
+// What a test compares in place of a usable value.
+pub spec fn on_scale(value: F64, scale: Scale) -> F64 {
+  if scale == :ratio { value.ln() } else { value }
+}
 
 // Why a record is excluded from an analysis of variance, if it is.
 pub spec fn anova_reason<G: Exact + Equal>(group: G?, value: F64?) -> Reason? {
@@ -16,9 +25,11 @@ pub spec fn unpaired_reason<G: Exact + Equal>(
   value: F64?,
   first: G,
   second: G,
+  scale: Scale,
 ) -> Reason? {
   if group is some(known) and known != first and known != second { return :other_group }
-  anova_reason(group, value)
+  if anova_reason(group, value) is some(reason) { return reason }
+  if value is some(number) and not fits_scale(number, scale) { :not_positive } else { none }
 }
 
 // All the records of a paired test, by what the caller's functions say of each.
@@ -28,12 +39,13 @@ pub spec data Columns<G: Exact + Equal, K: Exact + Equal> {
   keys: List<K?>,
   first: G,
   second: G,
+  scale: Scale,
 }
 
 // Whether the record at `at` is usable, and has `key`.
 pub spec fn Columns.offers(self, at: Int, key: K) -> Bool {
   0 <= at < min(@groups.size, min(@values.size, @keys.size))
-    and unpaired_reason(@groups[at], @values[at], @first, @second) is none
+    and unpaired_reason(@groups[at], @values[at], @first, @second, @scale) is none
     and @keys[at] == key
 }
 
@@ -53,18 +65,18 @@ pub spec fn Columns.has_partner(self, group: G?, key: K) -> Bool {
 
 // Why one of the records is excluded from a paired test, if it is.
 pub spec fn Columns.paired_reason(self, group: G?, value: F64?, maybe_key: K?) -> Reason? {
-  if unpaired_reason(group, value, @first, @second) is some(reason) { return reason }
+  if unpaired_reason(group, value, @first, @second, @scale) is some(reason) { return reason }
   key = maybe_key else return :no_key
   if @is_ambiguous(key) { return :ambiguous_key }
   if @has_partner(group, key) { none } else { :no_partner }
 }
 
-// The first record's value minus the second's, if the two are a pair.
+// The first record's value minus the second's, or by ratio their logarithms, if the two are a pair.
 pub spec fn Columns.change(self, first: Int, second: Int) -> F64? {
   key = try try @keys.get(first)
   if not (@offers(first, key) and @offers(second, key)) or @is_ambiguous(key) { return none }
   if @groups[first] != @first or @groups[second] != @second or @first == @second { return none }
-  (try @values[first]) - (try @values[second])
+  on_scale(try @values[first], @scale) - on_scale(try @values[second], @scale)
 }
 
 // Whether there are two pairs that don't differ by the same amount.
@@ -136,13 +148,22 @@ pub spec fn Study.has_values(self, group: G, subjects: [K], values: [F64]) -> Bo
   }
 }
 
-// The usable values of the group that's `wanted`, given each record's group and value.
-pub spec fn usable_values<G: Exact + Equal>(wanted: G, groups: [G?], values: [F64?]) -> [F64] {
+// The usable values of the group that's `wanted`, given each record's group and value. By ratio,
+// it gives their logarithms.
+pub spec fn usable_values<G: Exact + Equal>(
+  wanted: G,
+  groups: [G?],
+  values: [F64?],
+  scale: Scale,
+) -> [F64] {
   if groups.size == 0 or groups.size != values.size { return [] }
   last = groups.size - 1
-  earlier = usable_values(wanted, groups[..last], values[..last])
-  if groups[last] == wanted and values[last] is some(value) and value.is_finite() {
-    earlier + [value]
+  earlier = usable_values(wanted, groups[..last], values[..last], scale)
+  if groups[last] == wanted
+      and values[last] is some(value)
+      and value.is_finite()
+      and fits_scale(value, scale) {
+    earlier + [on_scale(value, scale)]
   } else {
     earlier
   }

@@ -2,7 +2,7 @@
 
 part proofs/screening
 
-import ./rules { distinct, usable_values }
+import ./rules { distinct, fits_scale, on_scale, usable_values }
 import ./scales { Scale }
 
 pub table Reason     | description: Str {
@@ -61,9 +61,16 @@ pub fn Roster.names<G: Key + Shown + Copy>(self) -> List<Text> {
 
 pub fn Roster.fate_of(self, group: G?, value: F64?, scale: Scale = :difference) -> Fate {
   claim (result is :used(_))
-    == (group is some(g) and @positions.has(g) and value is some(v) and v.is_finite())
+    == (group is some(g)
+      and @positions.has(g)
+      and value is some(v)
+      and v.is_finite()
+      and fits_scale(v, scale))
   claim if result is :used(reading) {
-    value == reading.value and group is some(g) and @positions.get(g) == reading.group
+    value is some(v)
+      and identical(reading.value, on_scale(v, scale))
+      and group is some(g)
+      and @positions.get(g) == reading.group
   }
 
   claim if result is :used(reading) {

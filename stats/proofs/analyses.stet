@@ -13,8 +13,10 @@ pub proof fn includes_every_group<G: Exact + Equal>(
   require enrolled.size == analysis.groups().size
   require every group in named { enrolled.has(group) }
   require every at, group in enrolled {
-    analysis.groups()[at].describes(usable_values(group, groups, values))
+    analysis.groups()[at].describes(usable_values(group, groups, values, :difference))
   }
 
-  claim every group in named { analysis.includes(usable_values(group, groups, values)) }
+  claim every group in named {
+    analysis.includes(usable_values(group, groups, values, :difference))
+  }
 }

@@ -21,10 +21,16 @@ pub spec fn is_screening_of<G: Exact + Equal, K: Exact + Equal>(
 ) -> Bool {
   fates.size == columns.groups.size == columns.values.size == columns.keys.size
     and every at, fate in fates {
-      fate.reason()
-          == unpaired_reason(columns.groups[at], columns.values[at], columns.first, columns.second)
+      fate.reason() == unpaired_reason(
+        columns.groups[at],
+        columns.values[at],
+        columns.first,
+        columns.second,
+        columns.scale,
+      )
         and if fate is :used(reading) {
-          identical(columns.values[at], some(reading.value))
+          columns.values[at] is some(value)
+            and identical(reading.value, on_scale(value, columns.scale))
             and reading.group == if columns.groups[at] == columns.first { 0 } else { 1 }
         } else {
           true

@@ -9,14 +9,20 @@ pub spec fn gathers<G: Exact + Equal>(
   wanted: G,
   groups: [G?],
   values: [F64?],
+  scale: Scale,
 ) -> Bool {
   fates.size == groups.size == values.size and every at, fate in fates {
     if fate is :used(reading) and reading.group == position {
       groups[at] == wanted
-        and identical(values[at], some(reading.value))
-        and reading.value.is_finite()
+        and values[at] is some(value)
+        and value.is_finite()
+        and fits_scale(value, scale)
+        and identical(reading.value, on_scale(value, scale))
     } else {
-      not (groups[at] == wanted and values[at] is some(value) and value.is_finite())
+      not (groups[at] == wanted
+        and values[at] is some(value)
+        and value.is_finite()
+        and fits_scale(value, scale))
     }
   }
 }
@@ -27,14 +33,15 @@ pub proof fn values_agree<G: Exact + Equal>(
   wanted: G,
   groups: [G?],
   values: [F64?],
+  scale: Scale,
 ) {
-  require gathers(fates, position, wanted, groups, values)
+  require gathers(fates, position, wanted, groups, values, scale)
   decreases fates.size
 
-  claim identical(values_in(fates, position), usable_values(wanted, groups, values))
+  claim identical(values_in(fates, position), usable_values(wanted, groups, values, scale))
 
   if fates.size > 0 {
     last = fates.size - 1
-    values_agree(fates[..last], position, wanted, groups[..last], values[..last])
+    values_agree(fates[..last], position, wanted, groups[..last], values[..last], scale)
   }
 }

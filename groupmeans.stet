@@ -19,8 +19,9 @@ import ./stats/pairing { is_screening_of, match_pairs, partners_agree, reasons_a
 import ./stats/repeated_analyses { analyze_repeated }
 import ./stats/reports { report }
 import ./stats/rules {
-  Columns, Study, anova_reason, distinct, exceeds_rounding, is_past_welch_limit, unpaired_reason,
-  usable_values, varies, varies_beyond_rounding,
+  Columns, Study, anova_reason, distinct, exceeds_rounding, explains_zero_limit, finite_values,
+  is_past_welch_limit, is_past_zero_limit, unpaired_reason, usable_values, varies,
+  varies_beyond_rounding,
 }
 import ./stats/scales
 import ./stats/screening { Roster, values_agree, values_by_group }
@@ -69,6 +70,8 @@ pub fn unpaired<Record, Group: Key + Copy + Shown>(
   spec measured = records.map(record => value_of(record))
   spec firsts = usable_values(first, groups, measured, scale)
   spec seconds = usable_values(second, groups, measured, scale)
+  spec finite_firsts = finite_values(first, groups, measured)
+  spec finite_seconds = finite_values(second, groups, measured)
 
   claim result.accounts_for(records.size)
   claim every at, record in records {
@@ -100,6 +103,16 @@ pub fn unpaired<Record, Group: Key + Copy + Shown>(
   claim if result.outcome is :tested(found) and variances == :unequal {
     varies_beyond_rounding(firsts, found.first.standard_deviation)
       and varies_beyond_rounding(seconds, found.second.standard_deviation)
+  }
+
+  // There's no verdict by ratio if over a third of a group is zero or less, and that limit refuses
+  // no others.
+  claim if result.outcome is :tested(_) {
+    not is_past_zero_limit(finite_firsts, scale) and not is_past_zero_limit(finite_seconds, scale)
+  }
+
+  claim if result.outcome is :untestable(:too_many_not_positive(_, count, total)) {
+    explains_zero_limit(count, total, finite_firsts, finite_seconds, scale)
   }
 
   roster = Roster<Group>.new([first, second])
@@ -142,6 +155,9 @@ pub fn paired<Record, Group: Key + Copy + Shown, PairKey: Key + Copy>(
     scale,
   }
 
+  spec finite_firsts = finite_values(first, columns.groups, columns.values)
+  spec finite_seconds = finite_values(second, columns.groups, columns.values)
+
   claim result.accounts_for(records.size)
   claim every at, record in records {
     result.lists(at, columns.paired_reason(group_of(record), value_of(record), key_of(record)))
@@ -157,6 +173,16 @@ pub fn paired<Record, Group: Key + Copy + Shown, PairKey: Key + Copy>(
 
   // Too few pairs, or ones that all differ by the same amount, never get a verdict.
   claim if result.outcome is :tested(_) { columns.has_varying_changes() }
+
+  // There's no verdict by ratio if over a third of a group is zero or less, and that limit refuses
+  // no others.
+  claim if result.outcome is :tested(_) {
+    not is_past_zero_limit(finite_firsts, scale) and not is_past_zero_limit(finite_seconds, scale)
+  }
+
+  claim if result.outcome is :untestable(:too_many_not_positive(_, count, total)) {
+    explains_zero_limit(count, total, finite_firsts, finite_seconds, scale)
+  }
 
   roster = Roster<Group>.new([first, second])
   fates = records.map(record => roster.fate_of(group_of(record), value_of(record), scale))

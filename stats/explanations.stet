@@ -12,6 +12,9 @@ pub type Explanation =
   | too_few_subjects(Size, Size)  // How many complete subjects there are, and how many groups.
   | constant_pair(Text, Text)  // The names of two groups whose differences are constant.
 
+  // Only by ratio: a group's name, how many of its finite values are zero or less, and of how many.
+  | too_many_not_positive(Text, Size, Size)
+
 Explanation is Shown {
   fn text(self) -> Text {
     match self {
@@ -39,6 +42,9 @@ Explanation is Shown {
       :constant_pair(first, second) =>
         "the differences between {first} and {second} don't vary by more than rounding in their "
           + "largest value, so the noise can't be measured"
+      :too_many_not_positive(group, count, total) =>
+        "{group} has {count.with_commas()} of its {total.with_commas()} values at zero or below, "
+          + "and a test by ratio allows at most a third"
     }
   }
 }

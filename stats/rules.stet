@@ -169,6 +169,30 @@ pub spec fn usable_values<G: Exact + Equal>(
   }
 }
 
+// The finite values of the group that's `wanted`, whatever their signs and keys.
+pub spec fn finite_values<G: Exact + Equal>(wanted: G, groups: [G?], values: [F64?]) -> [F64] {
+  usable_values(wanted, groups, values, :difference)
+}
+
+pub spec fn count_not_positive(values: [F64]) -> Int { values.count(value => value <= 0.0) }
+
+// Whether a group is compared by ratio, and over a third of its finite values are zero or negative.
+pub spec fn is_past_zero_limit(finite: [F64], scale: Scale) -> Bool {
+  scale == :ratio and 3 * count_not_positive(finite) > finite.size
+}
+
+// Whether a group is past that limit, and `count` and `total` are those of the first that is.
+pub spec fn explains_zero_limit(
+  count: Int,
+  total: Int,
+  firsts: [F64],
+  seconds: [F64],
+  scale: Scale,
+) -> Bool {
+  finite = if is_past_zero_limit(firsts, scale) { firsts } else { seconds }
+  is_past_zero_limit(finite, scale) and count == count_not_positive(finite) and total == finite.size
+}
+
 // Each group once, in the order that they're first named.
 pub spec fn distinct<G: Exact + Equal>(named: [G]) -> [G] {
   if named.size == 0 { return [] }

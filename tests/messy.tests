@@ -72,12 +72,30 @@ fn expect_summary(found: Summary, name: Str, values: [F64]) {
 
 fn is_flat(values: [F64]) -> Bool { values.all(value => value == values[0]) }
 
-fn obstacle(names: [Text], groups: [List<F64>], variances: Variances) -> Explanation? {
+// The first of b and a that has over a third of its finite values at zero or below, by ratio.
+fn too_many_zeros(records: [Row], scale: Scale) -> Explanation? {
+  if scale == :difference { return none }
+  for name in ["b", "a"] {
+    finite = values_of(usable(records, name))
+    count = finite.count(value => value <= 0.0)
+    if count > finite.size / 3 { return :too_many_not_positive(name, count, finite.size) }
+  }
+
+  none
+}
+
+fn obstacle(
+  names: [Text],
+  groups: [List<F64>],
+  variances: Variances,
+  zeros: Explanation? = none,
+) -> Explanation? {
   if names.size < 2 { return :too_few_groups(names.size) }
   for at, values in groups {
     if values.size < 2 { return :too_few_values(names[at], values.size) }
   }
 
+  if zeros is not none { return zeros }
   if groups.all(values => is_flat(values)) { return :constant_groups }
   if variances == :equal { return none }
   if groups.find_where(is_flat) is some(at) { :constant_group(names[at]) } else { none }
@@ -95,7 +113,8 @@ test "an unpaired test uses just the usable records" (
   expect_listed(report, records.map(row => screened(row, ["a", "b"], scale)))
 
   groups = ["b", "a"].map(group => on_scale(values_of(usable(records, group, scale)), scale))
-  expect explanation(report) == obstacle(["b", "a"], groups, variances)
+  expect explanation(report)
+    == obstacle(["b", "a"], groups, variances, too_many_zeros(records, scale))
 
   :tested(found) = report.outcome else return
   expect_summary(found.first, "b", groups[0])
@@ -122,6 +141,8 @@ test "a paired test uses just the records with one partner" (seed: u32, request:
 
   if changes.size < 2 {
     expect explanation(report) == :too_few_pairs(changes.size)
+  } else if too_many_zeros(records, scale) is some(why) {
+    expect explanation(report) == why
   } else if is_flat(changes) {
     expect explanation(report) == :constant_differences
   } else {

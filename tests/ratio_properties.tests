@@ -1,25 +1,10 @@
 // What has to hold of every comparison by ratio.
 
-import groupmeans { Comparison, Margin, Outcome, Report, paired, unpaired }
+import groupmeans { Comparison, Margin }
 import random
 import /stats/comparisons { Method }
 import ./plain { Request, agree }
-import ./samples { Row, explanation, finding, normal_values, rows }
-
-fn by_ratio(
-  method: Method,
-  records: [Row],
-  margin: Margin? = none,
-  first: Text = "a",
-  second: Text = "b",
-) -> Report<Comparison> {
-  if method == :paired {
-    paired(records, r => r.value, r => r.group, r => r.key, first, second, margin, scale: :ratio)
-  } else {
-    variances: groupmeans.Variances = if method == :welch { :unequal } else { :equal }
-    unpaired(records, r => r.value, r => r.group, first, second, margin, 0.95, variances, :ratio)
-  }
-}
+import ./samples { Row, by_ratio, explanation, finding, normal_values, rows }
 
 fn records_of(subjects: [(u8, u8)], unit: F64 = 1.0) -> List<Row> {
   rows("a", subjects.map(subject => F64(subject.0) * unit))

@@ -1,7 +1,8 @@
-// Records for the tests, and short ways to read a report.
+// Records for the tests, and short ways to get and read a report.
 
-import groupmeans { Explanation, Report }
+import groupmeans { Comparison, Explanation, Margin, Report, paired, unpaired }
 import random
+import /stats/comparisons { Method }
 
 pub data Row { value: F64?, group: Text?, key: Int? = none }
 
@@ -42,6 +43,21 @@ pub fn normal_values(edit rng: random.Rng, count: Int, mean: F64, deviation: F64
     radius = (-2.0 * (1.0 - rng.float()).ln()).sqrt()
     mean + deviation * radius * F64(360.0 * rng.float()).to_radians().cos()
   })
+}
+
+pub fn by_ratio(
+  method: Method,
+  records: [Row],
+  margin: Margin? = none,
+  first: Text = "a",
+  second: Text = "b",
+) -> Report<Comparison> {
+  if method == :paired {
+    paired(records, r => r.value, r => r.group, r => r.key, first, second, margin, scale: :ratio)
+  } else {
+    variances: groupmeans.Variances = if method == :welch { :unequal } else { :equal }
+    unpaired(records, r => r.value, r => r.group, first, second, margin, 0.95, variances, :ratio)
+  }
 }
 
 pub fn finding<Finding: Owned + Copy>(report: Report<Finding>) -> Finding {

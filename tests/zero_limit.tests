@@ -1,7 +1,10 @@
 // The limit on comparing by ratio: at most a third of a group's finite values may be zero or less.
 
 import groupmeans { paired, unpaired }
-import ./samples { Row, rows }
+import random
+import /stats/comparisons { Method }
+import ./plain { Request }
+import ./samples { Row, by_ratio, explanation, rows }
 
 fn beside_nine(a: [F64]) -> List<Row> {
   rows("a", a) + rows("b", [97.0, 99.0, 100.0, 101.0, 103.0, 98.0, 102.0, 100.0, 100.0])
@@ -29,4 +32,45 @@ test "a paired test of it gets the same explanation, and still drops the zeros' 
         6 because the value is zero or negative
         6 because no usable record in the other group has the same key
     """
+}
+
+// A group with `count` values of zero or less, twice as many positive ones and `spare` more, and a
+// few that aren't finite. Only three of the positive values surely have a key of their own.
+fn group_near_the_limit(edit rng: random.Rng, group: Str, count: Int, spare: Int) -> List<Row> {
+  lows = [0.0, -0.0, -5e-324, -7.0]
+  faults: List<F64?> = [none, F64.nan(), F64.infinity(), -F64.infinity()]
+  keys: List<Int?> = [none, 3, 4, 5, 6, 7]
+
+  var values: List<F64?> = List.filled_by(2 * count + spare, _ => some(1.0 + rng.float()))
+  for _ in 0..count { values.push(lows[rng.below(lows.size)]) }
+  for _ in 0..rng.below(4) { values.push(faults[rng.below(faults.size)]) }
+  List.filled_by(values.size, at => Row {
+    value: values[at],
+    group,
+    key: if at < 3 { at } else { keys[rng.below(keys.size)] },
+  })
+}
+
+test "one value decides at the limit, whatever the test, the keys and the order" (
+  seed: u32,
+  method: Method,
+  request: Request,
+) {
+  var rng = random.new(seed)
+  (count_a, count_b) = (2 + rng.below(20), 2 + rng.below(20))
+  (spare_a, spare_b) = (each(-1, 0, 1), each(-1, 0, 1))
+  var records = group_near_the_limit(edit rng, "a", count_a, spare_a)
+    + group_near_the_limit(edit rng, "b", count_b, spare_b)
+    + rows("c", [0.0; 5])
+    + [Row { value: 0.0, group: none }]
+  rng.shuffle(edit records)
+
+  why = explanation(by_ratio(method, records, request.margin(:ratio)))
+  if spare_a == -1 {
+    expect why == :too_many_not_positive("a", count_a, 3 * count_a - 1)
+  } else if spare_b == -1 {
+    expect why == :too_many_not_positive("b", count_b, 3 * count_b - 1)
+  } else {
+    expect why is none
+  }
 }

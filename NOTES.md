@@ -16,6 +16,7 @@ None.
 10. With two groups, `repeated` uses the same records as `paired`, and gives the same verdict, p and interval, apart from rounding.
 11. Swapping the groups gives the reciprocal ratio and the same verdict and p, apart from rounding.
 12. A call without `scale` compares by difference. It has no ratio, and excludes no value for its sign.
+13. By ratio, there's no verdict if over a third of either group's finite values are zero or negative, and this limit refuses no others. Every finite value counts, whatever its key.
 
 ## Other rules
 - The reported interval, 95% by default, decides equivalence, even when it leaves out zero.
@@ -28,6 +29,7 @@ None.
 - By ratio, the rules about constant values apply to the logarithms, and their largest counts as at least 1. A logarithm near 0 still carries its value's rounding, so rules 4 and 5 would otherwise fail for values near 1.
 - Welch's t test and Welch's analysis also need each group to vary, judged by that group's own largest value. `:constant_group` names the first that doesn't, unless `:constant_groups` applies. Student's test and the paired test accept a constant group.
 - `:groups_too_small` comes after the explanations for too few values and for constant groups. It comes before `:out_of_range`, unless a group's own standard deviation overflows.
+- `:too_many_not_positive` comes after the explanations for too few groups, values or pairs, and before the others. If both groups are over the limit, it names the call's first.
 - Fisher's analysis needs one group that isn't constant. It judges every pair by the spread of all the groups, so a pair of constant groups in it still gets a verdict.
 - `repeated` drops no group either, so a group with no usable record leaves it no subjects.
 - `repeated` always applies the Greenhouse-Geisser correction. Each of its pairs is a paired t test by that pair's own differences, Bonferroni-adjusted for all the pairs. Its groups, pairs and `widest` have the order and the rule for ties that `anova`'s do.

@@ -28,6 +28,7 @@ import ./stats/screening { Roster, values_agree, values_by_group }
 import ./stats/subjects { Subjects, match_subjects, screens, subjects_agree }
 import ./stats/summaries
 import ./stats/verdicts { is_margin_in_range }
+import ./stats/zero_limit { tally_groups }
 
 pub type Confidence = comparisons.Confidence
 pub type Margin = verdicts.Margin
@@ -119,7 +120,8 @@ pub fn unpaired<Record, Group: Key + Copy + Shown>(
   fates = records.map(record => roster.fate_of(group_of(record), value_of(record), scale))
   names = roster.names()
   values = values_by_group(fates, names.size)
-  found = Groups(names, values, variances, scale)
+  tallies = tally_groups(records, fates, group_of, first, scale)
+  found = Groups(names, values, variances, scale, tallies)
       .compare(0, 1, Criteria { confidence, margin, scale }) catch why {
     return report(fates, :untestable(why))
   }
@@ -198,7 +200,8 @@ pub fn paired<Record, Group: Key + Copy + Shown, PairKey: Key + Copy>(
   }
 
   criteria = Criteria { confidence, margin, scale }
-  found = compare_pairs(roster.names(), matching, criteria) catch why {
+  tallies = tally_groups(records, fates, group_of, first, scale)
+  found = compare_pairs(roster.names(), matching, tallies, criteria) catch why {
     return report(matching.fates, :untestable(why))
   }
 

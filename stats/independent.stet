@@ -9,6 +9,7 @@ import ./rules {
 import ./scales { Scale }
 import ./summaries { Summary, summarize }
 import ./welch_limit { are_too_small }
+import ./zero_limit { Tally, check_zero_limit }
 
 // Whether the groups are assumed to vary equally. Welch's tests don't assume so.
 pub type Variances = unequal | equal
@@ -44,6 +45,7 @@ pub fn Groups.new(
   values: [List<F64>],
   variances: Variances,
   scale: Scale = :difference,
+  tallies: [Tally] = [],
 ) -> Groups {
   require names.size == values.size
 
@@ -87,6 +89,7 @@ pub fn Groups.new(
     summaries.push(summary)
   }
 
+  check_zero_limit(names, tallies)
   if summaries.all(group => group.is_constant_beside(magnitude)) {
     fail Explanation.constant_groups
   }

@@ -7,8 +7,14 @@ import ./pairing { Matching, Pair }
 import ./rules { changes_vary, exceeds_rounding, smaller_values_round_less }
 import ./screening { Fate }
 import ./summaries { Summary, summarize }
+import ./zero_limit { Tally, check_zero_limit }
 
-pub fn compare_pairs(names: [Text], matching: Matching, criteria: Criteria) -> Comparison {
+pub fn compare_pairs(
+  names: [Text],
+  matching: Matching,
+  tallies: [Tally],
+  criteria: Criteria,
+) -> Comparison {
   // Too few pairs, or ones that all differ by the same amount, never get a verdict.
   claim if succeeds {
     matching.pairs.size >= 2 and any pair in matching.pairs {
@@ -28,6 +34,7 @@ pub fn compare_pairs(names: [Text], matching: Matching, criteria: Criteria) -> C
   if names.size < 2 { fail Explanation.too_few_groups(names.size) }
   pairs = matching.pairs
   if pairs.size < 2 { fail Explanation.too_few_pairs(pairs.size) }
+  check_zero_limit(names, tallies)
 
   firsts = pairs.map(pair => value_of(matching.fates[pair.first]))
   seconds = pairs.map(pair => value_of(matching.fates[pair.second]))

@@ -1,10 +1,10 @@
 // The limit on comparing by ratio: at most a third of a group's finite values may be zero or less.
 
-import groupmeans { paired, unpaired }
+import groupmeans { Explanation, Margin, paired, unpaired }
 import random
 import /stats/comparisons { Method }
 import ./plain { Request }
-import ./samples { Row, by_ratio, explanation, rows }
+import ./samples { Row, by_ratio, explanation, finding, rows }
 
 fn beside_nine(a: [F64]) -> List<Row> {
   rows("a", a) + rows("b", [97.0, 99.0, 100.0, 101.0, 103.0, 98.0, 102.0, 100.0, 100.0])
@@ -32,6 +32,56 @@ test "a paired test of it gets the same explanation, and still drops the zeros' 
         6 because the value is zero or negative
         6 because no usable record in the other group has the same key
     """
+}
+
+test "the group is named by any test, with or without a margin, and in either place" {
+  (first, second) = each(("a", "b"), ("b", "a"))
+  report = by_ratio(each(Method.all), mostly_zeros(), each(none, Margin.of(1.25)), first, second)
+  expect explanation(report) == :too_many_not_positive("a", 6, 9)
+}
+
+test "a comparison by difference has no limit" {
+  found = finding(unpaired(mostly_zeros(), r => r.value, r => r.group, "a", "b"))
+  expect found.verdict == :different and found.p_value.is_near(0.0039471, 5e-8)
+}
+
+test "exactly a third is tested, and only finite values count" {
+  var records = beside_nine([0.0, 0.0, -1.0, 98.0, 100.0, 102.0, 99.0, 101.0, 104.0])
+  found = finding(by_ratio(:welch, records, 1.25))
+  expect found.verdict == :equivalent
+  expect found.difference_text() == "a / b = 1.007, 95% CI [0.9828, 1.031]"
+
+  records[8].value = each(none, some(F64.infinity()))
+  expect explanation(by_ratio(:welch, records, 1.25)) == :too_many_not_positive("a", 3, 8)
+}
+
+test "if both groups are over, the first is named" {
+  records = rows("a", [0.0, 0.0, 1.0, 2.0]) + rows("b", [0.0, 0.0, 3.0, 5.0, -1.0])
+  method = each(Method.all)
+  expect explanation(by_ratio(method, records)) == :too_many_not_positive("a", 2, 4)
+  expect explanation(by_ratio(method, records, none, "b", "a")) == :too_many_not_positive("b", 3, 5)
+}
+
+test "too few groups, values or pairs are explained before the limit" {
+  expect explanation(by_ratio(each(Method.all), mostly_zeros(), none, "a", "a"))
+    == :too_few_groups(1)
+
+  lone = rows("a", [0.0, -1.0, 3.0]) + rows("b", [2.0, 4.0, 5.0])
+  expect explanation(by_ratio(:welch, lone)) == :too_few_values("a", 1)
+  expect explanation(by_ratio(:paired, lone)) == :too_few_pairs(1)
+
+  beside_lone = rows("a", [0.0, 0.0, 5.0, 6.0]) + rows("b", [2.0])
+  expect explanation(by_ratio(:welch, beside_lone)) == :too_few_values("b", 1)
+}
+
+test "the limit is explained before constant values and overflow" {
+  flat = rows("a", [0.0, 0.0, 5.0, 5.0])
+  expected: Explanation = :too_many_not_positive("a", 2, 4)
+  expect explanation(by_ratio(:welch, flat + rows("b", [2.0, 4.0, 5.0]))) == expected
+
+  method = each(Method.all)
+  expect explanation(by_ratio(method, flat + rows("b", [2.0; 4]))) == expected
+  expect explanation(by_ratio(method, flat + rows("b", [1.0, 1.0, 1e-300, 1e300]))) == expected
 }
 
 // A group with `count` values of zero or less, twice as many positive ones and `spare` more, and a

@@ -70,3 +70,9 @@ pub fn finding<Finding: Owned + Copy>(report: Report<Finding>) -> Finding {
 pub fn explanation<Finding: Owned>(report: Report<Finding>) -> Explanation? {
   if report.outcome is :untestable(why) { why } else { none }
 }
+
+// Reads the number that stands between the first `before` and the next `after`.
+pub fn number_in(text: Str, before: Str, after: Str) -> F64 {
+  rest = text.cut_text(before).1 else panic("the text has no {before}")
+  rest.cut_text(after).0.to_float() else panic("no number follows {before}")
+}

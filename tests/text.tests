@@ -1,5 +1,5 @@
 import groupmeans { Explanation, Margin, Verdict, anova, paired, repeated, unpaired }
-import ./samples { Row, finding, later_visits, plants, rows, sleep, visits }
+import ./samples { Row, finding, later_visits, number_in, plants, rows, sleep, visits }
 
 test "a comparison prints its verdict, its evidence and what became of the records" {
   records = sleep() + [Row { value: none, group: "a" }, Row { value: 1.0, group: "b", key: 99 }]
@@ -125,12 +125,6 @@ test "the printed interval and p of different groups are clear of 0 and 0.05" {
   text = shifted_text(2.3061, none)
   expect text.contains("different") and text.contains("CI [0.0001, 4.61]")
   expect text.contains("p = 0.04999")
-}
-
-// Reads the number that stands between the first `before` and the next `after`.
-fn number_in(text: Str, before: Str, after: Str) -> F64 {
-  rest = text.cut_text(before).1 else panic("the text has no {before}")
-  rest.cut_text(after).0.to_float() else panic("no number follows {before}")
 }
 
 test "the printed confidence is the one that was given, and is under 100%" (step: u16) {

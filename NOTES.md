@@ -17,6 +17,7 @@ None.
 11. Swapping the groups gives the reciprocal ratio and the same verdict and p, apart from rounding.
 12. A call without `scale` compares by difference. It has no ratio, and excludes no value for its sign.
 13. By ratio, there's no verdict if over a third of either group's finite values are zero or negative, and this limit refuses no others. Every finite value counts, whatever its key.
+14. A printed ratio lies within its printed interval, and that interval bears out the verdict.
 
 ## Other rules
 - The reported interval, 95% by default, decides equivalence, even when it leaves out zero.
@@ -46,4 +47,4 @@ None.
 - Cohen's d is in units of the two groups' pooled standard deviation, or all the groups' in Fisher's analysis, or the differences' in a paired test. Hedges' g is d times 1 - 3 / (4 df - 1), so it's always 0 for two pairs.
 - Omega squared is reported as it comes out, even below zero.
 - Only the printed text is rounded. Verdicts use the full numbers. An interval's end or a p value gets more digits if rounding would carry it onto or over zero, the margin or its level. So does a number that would round to infinity, or a confidence to 100%.
-- By ratio, a comparison's `margin` is the factor that I gave, and prints in full. Geometric means and SDs, the ratio and its interval print to four significant digits, so 123456 is 123500. An end gets more if rounding would carry it onto or over 1, the margin or 1 / margin. A group printed alone, and `difference_text()`, read as they do in the report.
+- By ratio, a comparison's `margin` is the factor that I gave, and prints in full. The ratio and both ends print to the same number of significant digits: the fewest, from four up, at which neither end rounds onto or over 1, the margin or 1 / margin. An end that's exactly on one of those stays on it. A group's geometric mean and SD share their own number of digits: the fewest, from four up, at which an SD over 1 doesn't round to 1. So 123456 is usually 123500, and trailing zeros are dropped. If one number would round to infinity, the others on its line get more digits with it. A group printed alone, and `difference_text()`, read as they do in the report.

@@ -3,7 +3,7 @@
 
 import ./distributions { t_critical, t_two_tails, t_upper_tail }
 import ./explanations { Explanation }
-import ./rounding { four_digits, p_clause, rounded, rounded_to_scale }
+import ./rounding { p_clause, rounded, rounded_alike, rounded_to_scale }
 import ./scales { Scale }
 import ./summaries { Summary }
 import ./verdicts { Interval, Margin, Verdict, verdict_text }
@@ -182,28 +182,31 @@ fn check_ratios(first: Summary, second: Summary, difference: F64, interval: Inte
   }
 }
 
-// Writes the difference or the ratio, or an end of its interval.
-fn Comparison.number_text(self, number: F64, lines: [F64] = []) -> Text {
-  match @scale {
-    :difference => rounded_to_scale(number, @standard_error, lines)
-    :ratio => four_digits(number, lines)
+// Writes the difference or the ratio, and then the two ends of its interval.
+fn Comparison.number_texts(self) -> List<Text> {
+  var lines: List<F64> = [@scale.parity()]
+  if @margin is some(margin) { lines.extend([@scale.lower_limit(margin), margin]) }
+  if @ratio is some(ratio) and @ratio_interval is some(ends) {
+    return rounded_alike(ratio, [ends.low, ends.high], lines)
   }
+
+  [
+    rounded_to_scale(@difference, @standard_error),
+    rounded_to_scale(@interval.low, @standard_error, lines),
+    rounded_to_scale(@interval.high, @standard_error, lines),
+  ]
 }
 
 // Such as "a - b = -1.58, 95% CI [-2.46, -0.7]", or "a / b = 7.614, 95% CI [2.292, 25.29]".
 pub fn Comparison.difference_text(self) -> Text {
   operator = if @scale == :ratio { "/" } else { "-" }
-  estimate = "{@first.name} {operator} {@second.name} = {@number_text(@ratio else @difference)}"
-
-  var lines: List<F64> = [@scale.parity()]
-  if @margin is some(margin) { lines.extend([@scale.lower_limit(margin), margin]) }
-  ends = @ratio_interval else @interval
-  (low, high) = (@number_text(ends.low, lines), @number_text(ends.high, lines))
+  numbers = @number_texts()
+  estimate = "{@first.name} {operator} {@second.name} = {numbers[0]}"
 
   // Twelve places hide the rounding in a confidence such as 1 - 0.07.
   percent = rounded_to_scale(@confidence * 100.0, 1e-10, [100.0])
   adjustment: Text = if @family_size > 1 { ", adjusted for {@family_size} pairs" } else { "" }
-  "{estimate}, {percent}% CI [{low}, {high}]{adjustment}"
+  "{estimate}, {percent}% CI [{numbers[1]}, {numbers[2]}]{adjustment}"
 }
 
 pub Comparison is Shown {

@@ -1,33 +1,58 @@
 // Rounds numbers for a reader.
 
-// Writes `number` to the place where `scale` has `precision` significant digits. Rounding by the
+// Writes `number` to the place where `scale` has three significant digits. Rounding by the
 // standard error, say, keeps 1000000.3 apart from 1000000.5, and works in any units.
 // It adds digits if rounding would carry the number onto or over one of `lines`, or to infinity.
-pub fn rounded_to_scale(number: F64, scale: F64, lines: [F64] = [], precision: Int = 3) -> Text {
+pub fn rounded_to_scale(number: F64, scale: F64, lines: [F64] = []) -> Text {
   (digits, exponent) = number.decimal_digits() else return "{number}"
   (scale_digits, scale_exponent) = scale.decimal_digits() else return "{number}"
   if scale == 0.0 { return "{number}" }
 
-  coarsest = scale_exponent + "{scale_digits.abs()}".size - precision
+  coarsest = scale_exponent + "{scale_digits.abs()}".size - 3
 
   // A float has at most 17 digits, so dropping more leaves zero, as dropping 18 does.
   for dropped in reverse 1..=min(coarsest - exponent, 18) {
-    unit = Int(10).pow(dropped)
-    near = F64.from_decimal(digits.sign() * ((digits.abs() + unit / 2) / unit), exponent + dropped)
-    keeps_sides =
-      lines.all(line => (near < line) == (number < line) and (near > line) == (number > line))
-    if keeps_sides and near.is_finite() { return "{near}" }
+    near = drop_digits(digits, exponent, dropped)
+    if keeps_sides(number, near, lines) and near.is_finite() { return "{near}" }
   }
 
   "{number}"
 }
 
+// Rounds off the last of a number's `decimal_digits`.
+fn drop_digits(digits: Int, exponent: Int, dropped: Int) -> F64 {
+  unit = Int(10).pow(dropped)
+  F64.from_decimal(digits.sign() * ((digits.abs() + unit / 2) / unit), exponent + dropped)
+}
+
+fn keeps_sides(number: F64, near: F64, lines: [F64]) -> Bool {
+  lines.all(line => (near < line) == (number < line) and (near > line) == (number > line))
+}
+
 // Writes three significant digits, or more if that takes them all to reach the decimal point.
 pub fn rounded(number: F64) -> Text { rounded_to_scale(number, min(number.abs(), 100.0)) }
 
-// Writes four significant digits, or more to stay on the same side of each of `lines`.
-pub fn four_digits(number: F64, lines: [F64] = []) -> Text {
-  rounded_to_scale(number, number, lines, precision: 4)
+// Writes `center` and then each of `judged`, all to the same number of significant digits, which
+// keeps them in order. That's the fewest, from four up, that carry none of `judged` onto or over
+// one of `lines`, and no number to infinity.
+pub fn rounded_alike(center: F64, judged: [F64], lines: [F64]) -> List<Text> {
+  var numbers: List<F64> = [center]
+  numbers.extend(judged)
+  for precision in 4..17 {
+    near = numbers.map(number => to_significant(number, precision))
+    is_faithful =
+      judged.all(number => keeps_sides(number, to_significant(number, precision), lines))
+    if is_faithful and near.all(number => number.is_finite()) {
+      return near.map(number => "{number}")
+    }
+  }
+
+  numbers.map(number => "{number}")
+}
+
+fn to_significant(number: F64, precision: Int) -> F64 {
+  (digits, exponent) = number.decimal_digits() else return number
+  drop_digits(digits, exponent, max("{digits.abs()}".size - precision, 0))
 }
 
 // Writes "p = 0.0159", on the right side of the `level` that it's judged by. A p that has

@@ -9,14 +9,20 @@ expect rounded_to_scale(1.796e308, 1e308) == "1.796e+308"
 expect rounded(-0.83218) == "-0.832"
 expect rounded(9.9996) == "10"
 expect rounded(123456.7) == "123457"
-expect four_digits(0.951432) == "0.9514"
-expect four_digits(1.09966) == "1.1"
-expect four_digits(9.9996) == "10"
-expect four_digits(123456.7) == "123500"
-expect four_digits(1.23456e-200) == "1.235e-200"
-expect four_digits(1.09966, [1.1]) == "1.0997"
-expect four_digits(1.0000123, [1.0]) == "1.00001"
-expect four_digits(0.909087, [1.0 / 1.1]) == "0.90909"
+expect rounded_alike(0.951432, [1.09966, 9.9996], []) == ["0.9514", "1.1", "10"]
+expect rounded_alike(123456.7, [1.23456e-200], []) == ["123500", "1.235e-200"]
+expect rounded_alike(0.951432, [1.09966], [1.1]) == ["0.95143", "1.0997"]
+expect rounded_alike(2.0, [1.0000123], [1.0]) == ["2", "1.00001"]
+expect rounded_alike(2.0, [0.909087], [1.0 / 1.1]) == ["2", "0.90909"]
+expect rounded_alike(1.0000123, [2.0], [1.0]) == ["1", "2"]
+expect rounded_alike(123.456, [1.0], [1.0]) == ["123.5", "1"]
+expect rounded_alike(0.1, [F64(1.0).nextafter(2.0)], [1.0]) == ["0.1", "1.0000000000000002"]
+expect rounded_alike(1.79761e308, [1.23456], []) == ["1.7976e+308", "1.2346"]
+
+// The first end needs five digits, and those would put the second on its line.
+expect rounded_alike(1.1111111, [1.00012, 1.234512], [1.0, 1.2345])
+  == ["1.11111", "1.00012", "1.23451"]
+
 expect p_clause(0.0159099, 0.05) == "p = 0.0159"
 expect p_clause(0.0, 0.05) == "p < 1e-100"
 

@@ -2,7 +2,7 @@
 
 import math
 import ./explanations { Explanation }
-import ./rounding { four_digits, rounded, rounded_to_scale }
+import ./rounding { rounded, rounded_alike, rounded_to_scale }
 import ./rules { exceeds_rounding, varies }
 import ./scales { Scale }
 
@@ -112,8 +112,10 @@ pub Summary is Shown {
     measures: Text = match @scale {
       :difference =>
         "mean {rounded_to_scale(@mean, @standard_error())}, SD {rounded(@standard_deviation)}"
-      :ratio => "geometric mean {four_digits(@mean.exp())}, "
-        + "geometric SD {four_digits(@standard_deviation.exp())}"
+      :ratio => {
+        numbers = rounded_alike(@mean.exp(), [@standard_deviation.exp()], [1.0])
+        "geometric mean {numbers[0]}, geometric SD {numbers[1]}"
+      }
     }
 
     "{@name}: n = {@size}, {measures}"

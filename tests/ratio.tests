@@ -63,9 +63,10 @@ test "a comparison by ratio prints in the values' own units" {
     """
 }
 
-test "an end that would round onto the margin gets another digit" {
+test "if an end would round onto the margin, the ratio and both ends get another digit" {
   found = finding(paired_ratio(doses(), 1.1, 0.90))
-  expect found.verdict == :equivalent and "{found}".contains("[0.9514, 1.0997]")
+  expect found.verdict == :equivalent
+  expect found.difference_text() == "a / b = 1.0229, 90% CI [0.95143, 1.0997]"
 }
 
 test "a factor that doesn't hold the interval is printed too" {

@@ -134,6 +134,19 @@ test "a group with one positive value is too small" {
   expect "{report}".ends_with("2 because the value is zero or negative")
 }
 
+test "pairs that share one factor are said to have constant ratios" {
+  records = rows("a", [40.0, 80.0, 160.0, 320.0]) + rows("b", [10.0, 20.0, 40.0, 80.0])
+  report = paired_ratio(records)
+  expect "{report}".lines()[0]
+    == "No verdict: the pairs' ratios don't vary by more than rounding, so the noise can't be measured"
+}
+
+test "a ratio that overflows isn't blamed on the units" {
+  report = paired_ratio(rows("a", [10.0, 2000.0]) + rows("b", [50.0, 6.0]), confidence: 0.999)
+  expect "{report}".lines()[0]
+    == "No verdict: the results would be too large or too small for floating point, in any units"
+}
+
 test "a factor of 1 or less is a panic, even with nothing to test" {
   margin = each(0.8, 1.0)
   records = copy doses().first_items(each(16, 0))

@@ -20,7 +20,7 @@ import ./stats/repeated_analyses { analyze_repeated }
 import ./stats/reports { report }
 import ./stats/rules {
   Columns, Study, anova_reason, distinct, exceeds_rounding, explains_zero_limit, finite_values,
-  is_past_welch_limit, is_past_zero_limit, unpaired_reason, usable_values, varies,
+  is_past_welch_limit, is_past_zero_limit, suits_scale, unpaired_reason, usable_values, varies,
   varies_beyond_rounding,
 }
 import ./stats/scales
@@ -116,6 +116,8 @@ pub fn unpaired<Record, Group: Key + Copy + Shown>(
     explains_zero_limit(count, total, finite_firsts, finite_seconds, scale)
   }
 
+  claim if result.outcome is :untestable(why) { suits_scale(why, scale) }
+
   roster = Roster<Group>.new([first, second])
   fates = records.map(record => roster.fate_of(group_of(record), value_of(record), scale))
   names = roster.names()
@@ -185,6 +187,8 @@ pub fn paired<Record, Group: Key + Copy + Shown, PairKey: Key + Copy>(
   claim if result.outcome is :untestable(:too_many_not_positive(_, count, total)) {
     explains_zero_limit(count, total, finite_firsts, finite_seconds, scale)
   }
+
+  claim if result.outcome is :untestable(why) { suits_scale(why, scale) }
 
   roster = Roster<Group>.new([first, second])
   fates = records.map(record => roster.fate_of(group_of(record), value_of(record), scale))

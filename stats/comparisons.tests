@@ -59,7 +59,7 @@ test "by ratio, the p values agree with the verdict" (difference: i8, margin: u8
 test "a ratio gets no verdict if floating point can't hold its interval either way up" {
   sign = each(1.0, -1.0)
   expect compared(sign * 707.5, 1.0, scale: :ratio).verdict == :different
-  expect compared(sign * each(707.6, 720.0, 800.0), 1.0, scale: :ratio) fails :out_of_range
+  expect compared(sign * each(707.6, 720.0, 800.0), 1.0, scale: :ratio) fails :ratio_out_of_range
 }
 
 test "a confidence level is at least a half and less than 1" {

@@ -14,6 +14,8 @@ pub type Explanation =
 
   // Only by ratio: a group's name, how many of its finite values are zero or less, and of how many.
   | too_many_not_positive(Text, Size, Size)
+  | constant_ratios     // By ratio, in place of `constant_differences`.
+  | ratio_out_of_range  // By ratio, in place of `out_of_range`.
 
 Explanation is Shown {
   fn text(self) -> Text {
@@ -45,6 +47,10 @@ Explanation is Shown {
       :too_many_not_positive(group, count, total) =>
         "{group} has {count.with_commas()} of its {total.with_commas()} values at zero or below, "
           + "and a test by ratio allows at most a third"
+      :constant_ratios =>
+        "the pairs' ratios don't vary by more than rounding, so the noise can't be measured"
+      :ratio_out_of_range =>
+        "the results would be too large or too small for floating point, in any units"
     }
   }
 }

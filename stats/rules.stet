@@ -1,6 +1,7 @@
 // The rules of NOTES.md in terms of the caller's own records, for the public calls' claims. None of
 // this runs, and it calls none of the code that it judges.
 
+import ./explanations { Explanation }
 import ./scales { Scale }
 import ./screening { Reason }
 
@@ -10,6 +11,16 @@ pub spec fn fits_scale(value: F64, scale: Scale) -> Bool { scale == :difference 
 // What a test compares in place of a usable value.
 pub spec fn on_scale(value: F64, scale: Scale) -> F64 {
   if scale == :ratio { value.ln() } else { value }
+}
+
+// Whether an explanation's words can be true of a comparison on this scale.
+pub spec fn suits_scale(why: Explanation, scale: Scale) -> Bool {
+  match why {
+    :too_few_groups(_) | :too_few_values(_, _) | :too_few_pairs(_) | :too_few_subjects(_, _) => true
+    :constant_groups | :constant_group(_) | :groups_too_small(_) => true
+    :constant_differences | :constant_pair(_, _) | :out_of_range => scale == :difference
+    :constant_ratios | :ratio_out_of_range | :too_many_not_positive(_, _, _) => scale == :ratio
+  }
 }
 
 // Why a record is excluded from an analysis of variance, if it is.

@@ -144,7 +144,8 @@ test "a paired test uses just the records with one partner" (seed: u32, request:
   } else if too_many_zeros(records, scale) is some(why) {
     expect explanation(report) == why
   } else if is_flat(changes) {
-    expect explanation(report) == :constant_differences
+    expected: Explanation = if scale == :ratio { :constant_ratios } else { :constant_differences }
+    expect explanation(report) == expected
   } else {
     found = finding(report)
     expect_summary(found.first, "b", on_scale(firsts, scale))

@@ -137,12 +137,14 @@ test "a group with one positive value is too small" {
 test "pairs that share one factor are said to have constant ratios" {
   records = rows("a", [40.0, 80.0, 160.0, 320.0]) + rows("b", [10.0, 20.0, 40.0, 80.0])
   report = paired_ratio(records)
+  expect explanation(report) == :constant_ratios
   expect "{report}".lines()[0]
     == "No verdict: the pairs' ratios don't vary by more than rounding, so the noise can't be measured"
 }
 
 test "a ratio that overflows isn't blamed on the units" {
   report = paired_ratio(rows("a", [10.0, 2000.0]) + rows("b", [50.0, 6.0]), confidence: 0.999)
+  expect explanation(report) == :ratio_out_of_range
   expect "{report}".lines()[0]
     == "No verdict: the results would be too large or too small for floating point, in any units"
 }

@@ -63,12 +63,15 @@ test "pairs that all differ by one factor get no verdict" {
   (unit, factor) = (each(1.0, 1e-200, 1e200), each(1.0001, 1.1, 3.0, 1e50))
   values = [1.0001, 0.9998, 1.0003, 0.9999].map(value => value * unit)
   records = rows("a", values.map(value => value * factor)) + rows("b", values)
-  expect explanation(by_ratio(:paired, records)) == :constant_differences
+  expect explanation(by_ratio(:paired, records)) == :constant_ratios
 }
 
 fn expect_sound_or_explained(method: Method, records: [Row], margin: Margin?) {
   expect_reciprocal_if_swapped(method, records, margin)
-  :tested(found) = by_ratio(method, records, margin).outcome else return
+  report = by_ratio(method, records, margin)
+  expect not "{report}".contains("differences") and not "{report}".contains("other units")
+
+  :tested(found) = report.outcome else return
   expect ratios(found).all(ratio => 0.0 < ratio <= F64.max_value())
   expect [found.t, found.cohens_d, found.hedges_g].all(number => number.is_finite())
   expect 0.0 <= found.p_value <= 1.0 and 0.0 <= (found.equivalence_p_value else 0.0) <= 1.0

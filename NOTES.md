@@ -39,7 +39,7 @@ None.
 - Means tie only when they tie as floats. Other units can round a tie apart and change `widest`, but not the analysis's verdict.
 - If means tie at either end, `widest` takes the smallest of the tied groups, then the one that varies most, then the first by name.
 - Results that floating point can't hold get the explanation `:out_of_range`. Comparing a group with itself gets `:too_few_groups`.
-- By ratio, it's also `:out_of_range` if a geometric SD overflows, or an end of the ratio's interval does with the groups in either order.
+- By ratio, `:constant_ratios` and `:ratio_out_of_range` take the place of `:constant_differences` and `:out_of_range`. You also get `:ratio_out_of_range` if a geometric SD overflows, or an end of the ratio's interval does with the groups in either order.
 - If only the interval of a pair other than `widest` overflows, `anova` keeps its verdict, which isn't equivalent, and `pairs()` fails with `:out_of_range`. `repeated` prints its pairs, so it gives `:out_of_range` in place of a verdict, and its `pairs()` never fails.
 - A record gets the first reason that applies: no group, another group, no value, not finite, not positive (by ratio only), no key, an ambiguous key, and then no partner in `paired`, or an incomplete subject in `repeated`.
 - If a key is on two usable records of one group, all the usable records with that key are excluded. A record with no usable value doesn't make its key ambiguous.

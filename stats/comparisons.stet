@@ -2,7 +2,7 @@
 // interval that a caller sees is made here.
 
 import ./distributions { t_critical, t_two_tails, t_upper_tail }
-import ./explanations { Explanation }
+import ./explanations { Explanation, past_floats }
 import ./rounding { p_clause, rounded, rounded_alike, rounded_to_scale }
 import ./scales { Scale }
 import ./summaries { Summary }
@@ -119,17 +119,17 @@ pub fn compare(
 
   difference = estimate.difference
   error = estimate.error
+  scale = criteria.scale
 
   // A smaller error has lost digits to underflow.
-  if not (F64.smallest_normal() <= error.value <= F64.max_value()) { fail Explanation.out_of_range }
+  if not (F64.smallest_normal() <= error.value <= F64.max_value()) { fail past_floats(scale) }
   family_size = F64(criteria.family_size)
   reach = t_critical((1.0 - criteria.confidence) / family_size, error.degrees) * error.value
   low = difference - reach
   high = difference + reach
-  if not (low.is_finite() and high.is_finite()) { fail Explanation.out_of_range }
+  if not (low.is_finite() and high.is_finite()) { fail past_floats(scale) }
 
   interval = Interval { low, high }
-  scale = criteria.scale
   var ratio: F64? = none, ratio_interval: Interval? = none
   if scale == :ratio {
     check_ratios(first, second, difference, interval)
@@ -178,7 +178,7 @@ fn check_ratios(first: Summary, second: Summary, difference: F64, interval: Inte
   powers = [-interval.low, interval.high, first.standard_deviation, second.standard_deviation]
   is_ordered = 0.0 < interval.low.exp() <= difference.exp() <= interval.high.exp()
   if not (is_ordered and powers.all(power => power.exp().is_finite())) {
-    fail Explanation.out_of_range
+    fail Explanation.ratio_out_of_range
   }
 }
 

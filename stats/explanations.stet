@@ -1,5 +1,7 @@
 // Why there's no verdict. The tests fail with one of these, and a report holds it.
 
+import ./scales { Scale }
+
 pub type Explanation =
   | too_few_groups(Size)        // How many distinct groups there are.
   | too_few_values(Text, Size)  // A group's name, and how many usable values it has.
@@ -16,6 +18,16 @@ pub type Explanation =
   | too_many_not_positive(Text, Size, Size)
   | constant_ratios     // By ratio, in place of `constant_differences`.
   | ratio_out_of_range  // By ratio, in place of `out_of_range`.
+
+pub table constant_changes(scale: Scale) -> Explanation {
+  :difference => :constant_differences
+  :ratio      => :constant_ratios
+}
+
+pub table past_floats(scale: Scale) -> Explanation {
+  :difference => :out_of_range
+  :ratio      => :ratio_out_of_range
+}
 
 Explanation is Shown {
   fn text(self) -> Text {

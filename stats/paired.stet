@@ -2,7 +2,7 @@
 
 import math
 import ./comparisons { Comparison, Criteria, Estimate, Spread, compare }
-import ./explanations { Explanation }
+import ./explanations { Explanation, constant_changes }
 import ./pairing { Matching, Pair }
 import ./rules { changes_vary, exceeds_rounding, smaller_values_round_less }
 import ./screening { Fate }
@@ -42,7 +42,7 @@ pub fn compare_pairs(
   second = summarize(names[1], seconds, criteria.scale)
   magnitude = max(first.magnitude, second.magnitude)
   deviation =
-    deviation_of_changes(firsts, seconds, magnitude) else fail Explanation.constant_differences
+    deviation_of_changes(firsts, seconds, magnitude) else fail constant_changes(criteria.scale)
 
   proof smaller_values_round_less(deviation, magnitude, first.magnitude)
   proof smaller_values_round_less(deviation, magnitude, second.magnitude)

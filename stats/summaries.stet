@@ -1,7 +1,7 @@
 // What the tests need to know about one group's values.
 
 import math
-import ./explanations { Explanation }
+import ./explanations { Explanation, past_floats }
 import ./rounding { rounded, rounded_alike, rounded_to_scale }
 import ./rules { exceeds_rounding, varies }
 import ./scales { Scale }
@@ -48,7 +48,7 @@ internal fn summarize(name: Str, values: [F64], scale: Scale = :difference) -> S
     magnitude = max(magnitude, value.abs())
   }
 
-  if not magnitude.is_finite() { fail Explanation.out_of_range }
+  if not magnitude.is_finite() { fail past_floats(scale) }
 
   // Scaling by a power of two keeps the squares from overflowing or vanishing.
   (_, exponent) = magnitude.frexp()
@@ -63,7 +63,7 @@ internal fn summarize(name: Str, values: [F64], scale: Scale = :difference) -> S
   mean = center.ldexp(exponent)
   mean_remainder = remainder.ldexp(exponent)
   if not (mean.is_finite() and mean_remainder.is_finite() and standard_deviation.is_finite()) {
-    fail Explanation.out_of_range
+    fail past_floats(scale)
   }
 
   Summary { name, size: values.size, scale, mean, standard_deviation, mean_remainder, magnitude }

@@ -58,7 +58,7 @@ test "a comparison by ratio prints in the values' own units" {
       a / b = 1.023, 90% CI [0.9514, 1.1]
       t(7) = 0.592, p = 0.573
       Cohen's d = 0.209, Hedges' g = 0.186
-      two one-sided tests: p = 0.000594
+      two one-sided tests: p = 0.000594 (equivalence needs under 0.05)
       16 records used, 0 excluded
     """
 }

@@ -11,11 +11,21 @@ test "a comparison prints its verdict, its evidence and what became of the recor
       a - b = -1.58, 95% CI [-2.46, -0.7]
       t(9) = -4.06, p = 0.00283
       Cohen's d = -1.28, Hedges' g = -1.17
-      two one-sided tests: p = 0.0211
+      two one-sided tests: p = 0.0211 (equivalence needs under 0.025)
       20 records used, 2 excluded
         1 because the value is missing
         1 because no usable record in the other group has the same key
     """
+}
+
+test "the equivalence test's p is printed with the bar that it's judged by" {
+  strict = finding(unpaired(sleep(), r => r.value, r => r.group, "a", "b", 3.2))
+  expect strict.verdict == :inconclusive
+  expect "{strict}".ends_with("two one-sided tests: p = 0.0363 (equivalence needs under 0.025)")
+
+  customary = finding(unpaired(sleep(), r => r.value, r => r.group, "a", "b", 3.2, 0.90))
+  expect customary.verdict == :equivalent
+  expect "{customary}".ends_with("two one-sided tests: p = 0.0363 (equivalence needs under 0.05)")
 }
 
 test "an analysis prints its groups and its widest gap" {

@@ -1,5 +1,10 @@
-import groupmeans { Explanation, Margin, Verdict, anova, paired, repeated, unpaired }
-import ./samples { Row, finding, later_visits, number_in, plants, rows, sleep, visits }
+import groupmeans { Confidence, Explanation, Margin, Scale, Verdict }
+import groupmeans { anova, paired, repeated, unpaired }
+import random
+import ./plain { Request }
+import ./samples {
+  Row, finding, later_visits, normal_values, number_in, plants, rows, sleep, visits,
+}
 
 test "a comparison prints its verdict, its evidence and what became of the records" {
   records = sleep() + [Row { value: none, group: "a" }, Row { value: 1.0, group: "b", key: 99 }]
@@ -152,6 +157,11 @@ fn verdict_by_eye(text: Str, margin: Margin?) -> Verdict {
   if low > 0.0 or high < 0.0 { :different } else { :inconclusive }
 }
 
+fn bar_of(text: Str) -> F64 { number_in(text, "(equivalence needs under ", ")") }
+
+// What a reader makes of the equivalence test's line alone.
+fn passes_by_eye(text: Str) -> Bool { number_in(text, "tests: p = ", " (") < bar_of(text) }
+
 // One end of the interval is put just beside zero, and the margin just beside the other.
 test "a reader gets the same verdict from the printed numbers" (tail: List<i8>, a: i8, b: i8) {
   nudge = F64(0.1).powi(each(1, 3, 5, 9))
@@ -168,10 +178,44 @@ test "a reader gets the same verdict from the printed numbers" (tail: List<i8>, 
   expect verdict_by_eye(text, margin) == found.verdict
   expect (number_in(text, ", p = ", "\n") < 0.05) == (found.p_value < 0.05)
   if margin is not none {
-    expect (number_in(text, "tests: p = ", "\n") < 0.025) == (found.verdict == :equivalent)
+    expect bar_of(text) == 0.025 and passes_by_eye(text) == (found.verdict == :equivalent)
   }
 
   analysis = finding(anova(records, r => r.value, r => r.group, margin))
   expect verdict_by_eye("{analysis}", margin) == analysis.widest.verdict
   expect (number_in("{analysis}", ", p = ", "\n") < 0.05) == (analysis.f_test.p_value < 0.05)
+}
+
+fn printed_bar(confidence: Confidence) -> F64 {
+  bar_of("{unpaired(sleep(), r => r.value, r => r.group, "a", "b", 3.2, confidence)}")
+}
+
+expect printed_bar(0.5) == 0.25
+expect printed_bar(0.9545) == 0.02275
+expect printed_bar(1.0 - 0.07) == 0.035
+expect printed_bar(1.0 - 0.05 / 3.0) == 0.008333333333333
+expect printed_bar(0.999999999999997) == 1.5e-15
+expect printed_bar(0.9999999999999999) == 5e-17
+
+test "the bar has no rounding noise, however the confidence was worked out" (step: u8) {
+  (risk, places) = (1 + Int(step), each(3..=15))
+  written = F64.from_decimal(Int(10).pow(places) - risk, -places)
+  confidence = each(written, 1.0 - F64.from_decimal(risk, -places))
+  expect printed_bar(confidence) == F64.from_decimal(5 * risk, -places - 1)
+}
+
+// The margin is on or just beside the smallest one that the interval would fit in.
+test "the equivalence test's line bears out the verdict by itself" (seed: u32, request: Request) {
+  (scale, confidence) = (each(Scale.all), request.confidence())
+  var rng = random.new(seed)
+  records = rows("a", normal_values(edit rng, 8, 100.0, 5.0))
+    + rows("b", normal_values(edit rng, 8, 100.0, 5.0))
+  plain = unpaired(records, r => r.value, r => r.group, "a", "b", none, confidence, scale: scale)
+  ends = finding(plain).interval
+  reach = max(-ends.low, ends.high) * (1.0 + each(0.0, 3e-16, -3e-16, 1e-9, -1e-9, 1e-3, -1e-3))
+  margin = if scale == :ratio { reach.exp() } else { reach }
+
+  report = unpaired(records, r => r.value, r => r.group, "a", "b", margin, confidence, scale: scale)
+  expect bar_of("{report}") == F64(100 - request.percent) / 200.0
+  expect passes_by_eye("{report}") == (finding(report).verdict == :equivalent)
 }

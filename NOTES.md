@@ -47,4 +47,5 @@ None.
 - Cohen's d is in units of the two groups' pooled standard deviation, or all the groups' in Fisher's analysis, or the differences' in a paired test. Hedges' g is d times 1 - 3 / (4 df - 1), so it's always 0 for two pairs.
 - Omega squared is reported as it comes out, even below zero.
 - Only the printed text is rounded. Verdicts use the full numbers. An interval's end or a p value gets more digits if rounding would carry it onto or over zero, the margin or its level. So does a number that would round to infinity, or a confidence to 100%.
+- The line for the two one-sided tests always ends with its bar, which is half of 1 - confidence, without rounding noise. The printed p is under the bar exactly when the verdict is equivalent, even where the margin is on the interval's end and noise puts the full p on the other side.
 - By ratio, a comparison's `margin` is the factor that I gave, and prints in full. The ratio and both ends print to the same number of significant digits: the fewest, from four up, at which neither end rounds onto or over 1, the margin or 1 / margin. An end that's exactly on one of those stays on it. A group's geometric mean and SD share their own number of digits: the fewest, from four up, at which an SD over 1 doesn't round to 1. So 123456 is usually 123500, and trailing zeros are dropped. If one number would round to infinity, the others on its line get more digits with it. A group printed alone, and `difference_text()`, read as they do in the report.

@@ -3,7 +3,7 @@
 
 import ./distributions { t_critical, t_two_tails, t_upper_tail }
 import ./explanations { Explanation, past_floats }
-import ./rounding { p_clause, rounded, rounded_alike, rounded_to_scale }
+import ./rounding { equivalence_clause, p_clause, rounded, rounded_alike, rounded_to_scale }
 import ./scales { Scale }
 import ./summaries { Summary }
 import ./verdicts { Interval, Margin, Verdict, verdict_text }
@@ -222,7 +222,8 @@ pub Comparison is Shown {
     ]
 
     if @equivalence_p_value is some(p) {
-      lines.push("two one-sided tests: {p_clause(p, level / 2.0)}")
+      clause = equivalence_clause(p, @confidence, @verdict == :equivalent)
+      lines.push("two one-sided tests: {clause}")
     }
 
     lines.join("\n  ")

@@ -58,8 +58,31 @@ fn to_significant(number: F64, precision: Int) -> F64 {
 // Writes "p = 0.0159", on the right side of the `level` that it's judged by. A p that has
 // underflowed isn't passed off as zero.
 pub fn p_clause(p: F64, level: F64) -> Text {
-  if p < 1e-100 { return "p < 1e-100" }
-
   // A reader takes 1 - 0.95 to be 0.05, though as a float it's a little more.
-  "p = {rounded_to_scale(p, p, [level.round_to(15)])}"
+  p_beside(p, level.round_to(15))
+}
+
+// Writes "p = 0.0363 (equivalence needs under 0.025)".
+pub fn equivalence_clause(p: F64, confidence: F64, is_equivalent: Bool) -> Text {
+  bar = equivalence_bar(confidence)
+
+  // The interval decides. If its end is on the margin, p is on the bar, and the noise in p's last
+  // digits mustn't put it on the other side from the verdict.
+  shown = if is_equivalent { min(p, bar.nextafter(0.0)) } else { max(p, bar) }
+  "{p_beside(shown, bar)} (equivalence needs under {bar})"
+}
+
+fn p_beside(p: F64, line: F64) -> Text {
+  if p < 1e-100 { "p < 1e-100" } else { "p = {rounded_to_scale(p, p, [line])}" }
+}
+
+// Half of 1 - confidence, worked out in decimal digits, since floats would add noise.
+fn equivalence_bar(confidence: F64) -> F64 {
+  (digits, exponent) = confidence.decimal_digits() else panic("a confidence is finite")
+  (half, places) = (5 * (Int(10).pow(-exponent) - digits), 1 - exponent)
+
+  // A confidence with over fifteen places may have noise of its own, as 1 - 0.07 does. Its bar is
+  // rounded to fifteen, but keeps three digits.
+  noisy = if exponent < -15 { min(places - 15, max("{half}".size - 3, 0)) } else { 0 }
+  drop_digits(half, -places, noisy)
 }

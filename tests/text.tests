@@ -186,6 +186,12 @@ test "a reader gets the same verdict from the printed numbers" (tail: List<i8>, 
   expect (number_in("{analysis}", ", p = ", "\n") < 0.05) == (analysis.f_test.p_value < 0.05)
 }
 
+test "a margin that's copied from the interval's end doesn't seem to pass" {
+  ends = finding(unpaired(sleep(), r => r.value, r => r.group, "a", "b")).interval
+  found = finding(unpaired(sleep(), r => r.value, r => r.group, "a", "b", -ends.low))
+  expect found.verdict == :inconclusive and not passes_by_eye("{found}")
+}
+
 fn printed_bar(confidence: Confidence) -> F64 {
   bar_of("{unpaired(sleep(), r => r.value, r => r.group, "a", "b", 3.2, confidence)}")
 }
@@ -218,4 +224,9 @@ test "the equivalence test's line bears out the verdict by itself" (seed: u32, r
   report = unpaired(records, r => r.value, r => r.group, "a", "b", margin, confidence, scale: scale)
   expect bar_of("{report}") == F64(100 - request.percent) / 200.0
   expect passes_by_eye("{report}") == (finding(report).verdict == :equivalent)
+
+  // Only rounding may set the printed p apart from the real one.
+  printed = number_in("{report}", "tests: p = ", " (")
+  expect finding(report).equivalence_p_value is some(p)
+    and printed.is_near(p, if printed == bar_of("{report}") { 1e-12 } else { 0.005 * p })
 }

@@ -28,7 +28,7 @@ import ./stats/screening { Roster, values_agree, values_by_group }
 import ./stats/subjects { Subjects, match_subjects, screens, subjects_agree }
 import ./stats/summaries
 import ./stats/verdicts { is_margin_in_range }
-import ./stats/zero_limit { tally_groups }
+import ./stats/zero_limit { are_tallies_of, tallies_agree, tally_groups }
 
 pub type Confidence = comparisons.Confidence
 pub type Margin = verdicts.Margin
@@ -123,6 +123,14 @@ pub fn unpaired<Record, Group: Key + Copy + Shown>(
   names = roster.names()
   values = values_by_group(fates, names.size)
   tallies = tally_groups(records, fates, group_of, first, scale)
+  prove if first != second {
+    are_tallies_of(tallies, finite_firsts, finite_seconds, scale)
+  } by {
+    if scale == :ratio {
+      tallies_agree(tallies, fates, groups, measured, first, second)
+    }
+  }
+
   found = Groups(names, values, variances, scale, tallies)
       .compare(0, 1, Criteria { confidence, margin, scale }) catch why {
     return report(fates, :untestable(why))
@@ -205,6 +213,14 @@ pub fn paired<Record, Group: Key + Copy + Shown, PairKey: Key + Copy>(
 
   criteria = Criteria { confidence, margin, scale }
   tallies = tally_groups(records, fates, group_of, first, scale)
+  prove if first != second {
+    are_tallies_of(tallies, finite_firsts, finite_seconds, scale)
+  } by {
+    if scale == :ratio {
+      tallies_agree(tallies, fates, columns.groups, columns.values, first, second)
+    }
+  }
+
   found = compare_pairs(roster.names(), matching, tallies, criteria) catch why {
     return report(matching.fates, :untestable(why))
   }

@@ -117,6 +117,8 @@ pub fn compare(
     result.follows(criteria) and identical(result.first, first) and identical(result.second, second)
   }
 
+  claim if fails Explanation(why) { why == past_floats(criteria.scale) }
+
   difference = estimate.difference
   error = estimate.error
   scale = criteria.scale

@@ -2,14 +2,15 @@
 
 import math
 import ./comparisons { Comparison, Criteria, Estimate, Spread, compare }
-import ./explanations { Explanation }
+import ./explanations { Explanation, past_floats }
 import ./rules {
-  exceeds_rounding, is_past_welch_limit, smaller_values_round_less, varies, varies_beyond_rounding,
+  exceeds_rounding, is_past_welch_limit, smaller_values_round_less, suits_scale, varies,
+  varies_beyond_rounding,
 }
 import ./scales { Scale }
 import ./summaries { Summary, summarize }
 import ./welch_limit { are_too_small }
-import ./zero_limit { Tally, check_zero_limit }
+import ./zero_limit { Tally, check_zero_limit, is_first_over }
 
 // Whether the groups are assumed to vary equally. Welch's tests don't assume so.
 pub type Variances = unequal | equal
@@ -76,6 +77,18 @@ pub fn Groups.new(
       and count == values.size
   }
 
+  claim if succeeds {
+    every tally in tallies { not tally.is_over() }
+  }
+
+  claim if fails Explanation.too_many_not_positive(_, count, total) {
+    names.size >= 2 and is_first_over(count, total, tallies)
+  }
+
+  claim if fails Explanation(why) {
+    why is :too_many_not_positive(_, _, _) or suits_scale(why, scale)
+  }
+
   if names.size < 2 { fail Explanation.too_few_groups(names.size) }
   var summaries = List<Summary>(), magnitude = 0.0
   for at, name in names {
@@ -134,6 +147,8 @@ pub fn Groups.compare(self, first_at: Size, second_at: Size, criteria: Criteria)
       and identical(result.first, @summaries[first_at])
       and identical(result.second, @summaries[second_at])
   }
+
+  claim if fails Explanation(why) { why == past_floats(criteria.scale) }
 
   first = @summaries[first_at]
   second = @summaries[second_at]

@@ -4,10 +4,11 @@ import math
 import ./comparisons { Comparison, Criteria, Estimate, Spread, compare }
 import ./explanations { Explanation, constant_changes }
 import ./pairing { Matching, Pair }
-import ./rules { changes_vary, exceeds_rounding, smaller_values_round_less }
+import ./rules { changes_vary, exceeds_rounding, smaller_values_round_less, suits_scale }
+import ./scales { Scale }
 import ./screening { Fate }
 import ./summaries { Summary, summarize }
-import ./zero_limit { Tally, check_zero_limit }
+import ./zero_limit { Tally, check_zero_limit, is_first_over }
 
 pub fn compare_pairs(
   names: [Text],
@@ -31,6 +32,18 @@ pub fn compare_pairs(
     }
   }
 
+  claim if succeeds {
+    every tally in tallies { not tally.is_over() }
+  }
+
+  claim if fails Explanation.too_many_not_positive(_, count, total) {
+    names.size >= 2 and is_first_over(count, total, tallies)
+  }
+
+  claim if fails Explanation(why) {
+    why is :too_many_not_positive(_, _, _) or suits_scale(why, criteria.scale)
+  }
+
   if names.size < 2 { fail Explanation.too_few_groups(names.size) }
   pairs = matching.pairs
   if pairs.size < 2 { fail Explanation.too_few_pairs(pairs.size) }
@@ -41,8 +54,8 @@ pub fn compare_pairs(
   first = summarize(names[0], firsts, criteria.scale)
   second = summarize(names[1], seconds, criteria.scale)
   magnitude = max(first.magnitude, second.magnitude)
-  deviation =
-    deviation_of_changes(firsts, seconds, magnitude) else fail constant_changes(criteria.scale)
+  deviation = deviation_of_changes(firsts, seconds, magnitude, criteria.scale)
+    else fail constant_changes(criteria.scale)
 
   proof smaller_values_round_less(deviation, magnitude, first.magnitude)
   proof smaller_values_round_less(deviation, magnitude, second.magnitude)
@@ -51,7 +64,12 @@ pub fn compare_pairs(
 
 // The standard deviation of each first value minus its second, or none if those changes are
 // constant. `magnitude` is the largest absolute value in either list.
-pub fn deviation_of_changes(firsts: [F64], seconds: [F64], magnitude: F64) -> F64? {
+pub fn deviation_of_changes(
+  firsts: [F64],
+  seconds: [F64],
+  magnitude: F64,
+  scale: Scale = :difference,
+) -> F64? {
   require firsts.size == seconds.size >= 2
 
   claim if succeeds and result is some(deviation) {
@@ -64,7 +82,7 @@ pub fn deviation_of_changes(firsts: [F64], seconds: [F64], magnitude: F64) -> F6
   // that a subtraction rounds away if one group's values are far larger than the other's.
   origin = nearest_zero(rough)
   shifted = List.filled_by(firsts.size, at => sum_of_three(firsts[at], -seconds[at], -origin))
-  changes = summarize("changes", shifted)
+  changes = summarize("changes", shifted, scale)
 
   // A change carries the rounding of the two values that it came from, however small it is itself.
   // That covers equal changes too, but a proof can't follow the sums.

@@ -39,6 +39,7 @@ pub spec fn Summary.describes(self, values: [F64]) -> Bool {
 // already logarithms.
 internal fn summarize(name: Str, values: [F64], scale: Scale = :difference) -> Summary {
   claim if succeeds { result.describes(values) and result.name == name }
+  claim if fails Explanation(why) { why is :too_few_values(_, _) or why == past_floats(scale) }
 
   if values.size < 2 { fail Explanation.too_few_values(name, values.size) }
   var magnitude = scale.least_magnitude()

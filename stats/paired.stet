@@ -57,6 +57,7 @@ pub fn compare_pairs(
   deviation = deviation_of_changes(firsts, seconds, magnitude, criteria.scale)
     else fail constant_changes(criteria.scale)
 
+  // A deviation that exceeds the rounding of the larger group exceeds that of each.
   proof smaller_values_round_less(deviation, magnitude, first.magnitude)
   proof smaller_values_round_less(deviation, magnitude, second.magnitude)
   compare(first, second, paired_estimate(first, second, deviation), criteria)

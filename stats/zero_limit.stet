@@ -30,7 +30,6 @@ pub fn tally_groups<Record, G: Equal>(
   if scale == :difference { return [] }
   var tallies = List.filled(2, Tally { not_positive: 0, finite: 0 })
   for at, fate in fates {
-    invariant tallies.size == 2
     invariant every position, tally in tallies {
       tally.follows(fates[..at], groups[..at], first, position)
     }

@@ -48,6 +48,20 @@ fn check_ratios(readings: [Reading]) {
     scale: :ratio,
   )
   check("paired by ratio", has_dose_ratio(paired))
+
+  // A third of side 0 would be 166,666.67 values, and this is the first whole number over that.
+  zeros = groupmeans.unpaired(
+    readings,
+    r => if r.side == 0 and r.subject % 3 == 0 { 0.0 } else { dose_of(r) },
+    r => r.side,
+    1,
+    0,
+    scale: :ratio,
+  )
+  check(
+    "too many zeros",
+    zeros.outcome == :untestable(:too_many_not_positive("0", 166_667, subjects)),
+  )
 }
 
 fn main() {

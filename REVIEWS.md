@@ -1,5 +1,7 @@
 # Reviews
 
+None of the questions below is still open. The owner had 1, 2, 3, 5 and 7 mended, and settled the others as the package stands.
+
 ## 2027-01-07, at a22480a
 **No bug found.**
 

@@ -155,3 +155,29 @@ test "too few groups, and constant ones, get an explanation" {
   flat = rows("a", [1.0, 1.0]) + rows("b", [1.0, 1.0]) + rows("c", [2.0, 2.0])
   expect explanation(analyzed(flat, 5.0, each(Variances.all))) == :constant_groups
 }
+
+test "Fisher's analysis gives a verdict on a pair of constant groups" {
+  records = rows("a", [1.0, 1.0, 1.0]) + rows("b", [3.0, 3.0, 3.0]) + rows("c", [1.0, 2.0, 3.0])
+  found = finding(analyzed(records, variances: :equal))
+  expect found.verdict == :different and "{found}".contains("F(2, 6) = 9, p = 0.0156\n")
+  expect found.widest.verdict == :different
+  expect found.widest.difference_text() == "b - a = 2, 95% CI [0.45, 3.55], adjusted for 3 pairs"
+}
+
+test "the F test decides, even if the widest pair is different" {
+  records = rows("a", [10.0, 11.0, 12.0]) + rows("b", [14.0, 15.0, 16.0]) + rows("c", [0.0, 25.0])
+  found = finding(analyzed(records))
+  expect found.verdict == :inconclusive and "{found}".contains("F(2, 2.14) = 9.15, p = 0.0897\n")
+  expect found.widest.verdict == :different
+  expect found.widest.difference_text() == "b - a = 4, 95% CI [0.766, 7.234], adjusted for 3 pairs"
+}
+
+test "if only a pair other than the widest overflows, the verdict stands and the list fails" {
+  records = rows("a", [1.0, 2.0, 1.0, 2.0])
+    + rows("b", [2.0, 3.0, 2.0, 3.0])
+    + rows("c", [-5e307, 5e307, 6.0])
+  found = finding(analyzed(records, 10.0))
+  expect found.verdict == :inconclusive and found.widest.verdict == :equivalent
+  expect found.widest.first.name == "b" and found.widest.second.name == "a"
+  expect found.pairs() fails :out_of_range
+}

@@ -100,3 +100,28 @@ test "groups and keys can be text that the records borrow" {
   found = finding(paired(lines, line => line.value, line => line.group, line => line.key, "a", "b"))
   expect found.difference == 2.0 and is_close(found.t, 2.0)
 }
+
+test "two pairs among stray records print a Hedges' g of 0, and a count for each reason" {
+  records = rows("a", [1.0, 5.0]) + rows("b", [0.0, 2.0]) + [
+    Row { group: none, key: 1, value: 3.0 },
+    Row { group: "c", key: 1, value: 3.0 },
+    Row { group: "a", key: none, value: 3.0 },
+    Row { group: "a", key: 7, value: 3.0 },
+    Row { group: "a", key: 7, value: 4.0 },
+    Row { group: "b", key: 7, value: 1.0 },
+  ]
+
+  expect "{a_against_b(records)}" == """
+    Paired t test: inconclusive
+      a: n = 2, mean 3, SD 2.83
+      b: n = 2, mean 1, SD 1.41
+      a - b = 2, 95% CI [-10.71, 14.71]
+      t(1) = 2, p = 0.295
+      Cohen's d = 1.41, Hedges' g = 0
+      4 records used, 6 excluded
+        1 because the group is missing
+        1 because the group isn't being compared
+        1 because the pairing key is missing
+        3 because the key is on several usable records of one group
+    """
+}

@@ -165,3 +165,16 @@ test "any factor over 1 is accepted, and so is a smaller margin by difference" {
   matched = paired(doses(), r => r.value, r => r.group, r => r.key, "a", "b", margin)
   expect finding(matched).margin == margin
 }
+
+test "Student's test accepts a constant group by ratio, and prints its geometric SD as 1" {
+  records = rows("a", [10.0, 10.0, 10.0]) + rows("b", [10.0, 20.0, 40.0])
+  expect "{unpaired_ratio(records, variances: :equal)}" == """
+    Student's t test: inconclusive
+      a: n = 3, geometric mean 10, geometric SD 1
+      b: n = 3, geometric mean 20, geometric SD 2
+      a / b = 0.5, 95% CI [0.1646, 1.519]
+      t(4) = -1.73, p = 0.158
+      Cohen's d = -1.41, Hedges' g = -1.13
+      6 records used, 0 excluded
+    """
+}

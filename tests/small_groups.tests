@@ -140,3 +140,12 @@ test "one usable value decides at the limit, whatever the options and the order"
     expect why is none
   }
 }
+
+test "the limit is explained before an overflow, unless that's of a group's own deviation" {
+  vast: List<F64> = [-5e307, 5e307]
+  six = List.filled(6, vast)
+  expect explanation(by_welch(named_in_order(six))) == :out_of_range
+  expect explanation(by_welch(named_in_order(six + [vast]))) == :groups_too_small(7)
+  expect explanation(by_welch(named_in_order(six) + rows("last", [-1.7e308, 1.7e308])))
+    == :out_of_range
+}

@@ -90,3 +90,19 @@ test "records and groups can be of any type, and needn't be optional" {
   found = finding(unpaired(patients, p => p.score, p => p.arm, Arm.placebo, Arm.drug))
   expect found.first.name == "placebo" and found.difference == 1.0
 }
+
+test "of a group that overflows and one that's too small, the first is explained" {
+  (vast, lone) = ([-1.7e308, 1.7e308], [1.0])
+  expect explanation(a_against_b(rows("a", vast) + rows("b", lone))) == :out_of_range
+  expect explanation(a_against_b(rows("a", lone) + rows("b", vast))) == :too_few_values("a", 1)
+}
+
+test "a caller can judge an interval by another margin, which is a difference unless they say" {
+  ends = finding(a_against_b(sleep())).interval
+  expect ends.is_inside(3.4) and not ends.is_inside(3.3)
+  expect ends.verdict(3.4) == :equivalent and ends.verdict(none) == :inconclusive
+
+  ratios = groupmeans.Interval { low: 0.7, high: 0.9 }
+  expect ratios.is_inside(1.5, :ratio) and not ratios.is_inside(1.25, :ratio)
+  expect ratios.verdict(1.25, :ratio) == :different and ratios.verdict(1.25) == :equivalent
+}

@@ -124,3 +124,12 @@ test "one value decides at the limit, whatever the test, the keys and the order"
     expect why is none
   }
 }
+
+test "counts over a thousand are printed with commas" {
+  a = List.filled(1001, 0.0) + List.filled(1000, 1.0) + List.filled(1000, 2.0)
+  expect "{by_ratio(:welch, rows("a", a) + rows("b", [1.0, 2.0, 4.0]))}" == """
+    No verdict: a has 1,001 of its 3,001 values at zero or below, and a test by ratio allows at most a third
+      2,003 records used, 1,001 excluded
+        1,001 because the value is zero or negative
+    """
+}

@@ -2,6 +2,7 @@
 
 import ./comparisons { Comparison, Criteria, compare }
 import ./explanations { Explanation }
+import ./families { Comparable }
 import ./paired { deviation_of_changes, paired_estimate }
 import ./rules { changes_vary, exceeds_rounding }
 import ./summaries { Summary, summarize }
@@ -87,14 +88,17 @@ pub fn Conditions.largest_deviation(self) -> F64 {
   largest
 }
 
-pub fn Conditions.compare(self, first_at: Size, second_at: Size, criteria: Criteria) -> Comparison {
-  claim if succeeds {
-    result.follows(criteria)
-      and identical(result.first, @summaries[first_at])
-      and identical(result.second, @summaries[second_at])
-  }
+pub Conditions is Comparable {
+  fn groups(self) -> [Summary] { @summaries }
 
-  first = @summaries[first_at]
-  second = @summaries[second_at]
-  compare(first, second, paired_estimate(first, second, @deviation(first_at, second_at)), criteria)
+  fn compare(self, first_at: Size, second_at: Size, criteria: Criteria) -> Comparison {
+    first = @summaries[first_at]
+    second = @summaries[second_at]
+    compare(
+      first,
+      second,
+      paired_estimate(first, second, @deviation(first_at, second_at)),
+      criteria,
+    )
+  }
 }

@@ -3,6 +3,7 @@
 import math
 import ./comparisons { Comparison, Criteria, Estimate, Spread, compare }
 import ./explanations { Explanation, past_floats }
+import ./families { Comparable }
 import ./rules {
   exceeds_rounding, is_past_welch_limit, smaller_values_round_less, suits_scale, varies,
   varies_beyond_rounding,
@@ -141,34 +142,32 @@ fn check_for_welch(groups: [Summary]) {
   }
 }
 
-pub fn Groups.compare(self, first_at: Size, second_at: Size, criteria: Criteria) -> Comparison {
-  claim if succeeds {
-    result.follows(criteria)
-      and identical(result.first, @summaries[first_at])
-      and identical(result.second, @summaries[second_at])
-  }
+pub Groups is Comparable {
+  fn groups(self) -> [Summary] { @summaries }
 
-  claim if fails Explanation(why) { why == past_floats(criteria.scale) }
+  fn compare(self, first_at: Size, second_at: Size, criteria: Criteria) -> Comparison {
+    claim if fails Explanation(why) { why == past_floats(criteria.scale) }
 
-  first = @summaries[first_at]
-  second = @summaries[second_at]
-  difference = first.minus(second)
-  estimate = match @variances {
-    :unequal => Estimate {
-      method: :welch,
-      difference,
-      error: welch_error(first, second),
-      deviation: pool([first, second]),
+    first = @summaries[first_at]
+    second = @summaries[second_at]
+    difference = first.minus(second)
+    estimate = match @variances {
+      :unequal => Estimate {
+        method: :welch,
+        difference,
+        error: welch_error(first, second),
+        deviation: pool([first, second]),
+      }
+      :equal => Estimate {
+        method: :student,
+        difference,
+        error: student_error(first, second, @pooled),
+        deviation: @pooled,
+      }
     }
-    :equal => Estimate {
-      method: :student,
-      difference,
-      error: student_error(first, second, @pooled),
-      deviation: @pooled,
-    }
-  }
 
-  compare(first, second, estimate, criteria)
+    compare(first, second, estimate, criteria)
+  }
 }
 
 fn student_error(first: Summary, second: Summary, pooled: Spread) -> Spread {

@@ -13,8 +13,8 @@ import ./stats/comparisons { Criteria }
 import ./stats/conditions { Conditions }
 import ./stats/explanations
 import ./stats/f_tests
-import ./stats/independent { Groups }
-import ./stats/paired { change, compare_pairs }
+import ./stats/independent { Groups, Samples }
+import ./stats/paired { change, check_enough_pairs, compare_pairs }
 import ./stats/pairing { is_screening_of, match_pairs, partners_agree, reasons_agree }
 import ./stats/repeated_analyses { analyze_repeated }
 import ./stats/reports { report }
@@ -24,11 +24,11 @@ import ./stats/rules {
   varies_beyond_rounding,
 }
 import ./stats/scales
-import ./stats/screening { Roster, values_agree, values_by_group }
+import ./stats/screening { Roster, values_agree, values_by_group, values_in }
 import ./stats/subjects { Subjects, match_subjects, screens, subjects_agree }
 import ./stats/summaries
 import ./stats/verdicts { is_margin_in_range }
-import ./stats/zero_limit { are_tallies_of, tallies_agree, tally_groups }
+import ./stats/zero_limit { check_zero_limit, counts_agree }
 
 pub type Confidence = comparisons.Confidence
 pub type Margin = verdicts.Margin
@@ -122,23 +122,28 @@ pub fn unpaired<Record, Group: Key + Copy + Shown>(
   fates = records.map(record => roster.fate_of(group_of(record), value_of(record), scale))
   names = roster.names()
   values = values_by_group(fates, names.size)
-  tallies = tally_groups(records, fates, group_of, first, scale)
-  prove if first != second {
-    are_tallies_of(tallies, finite_firsts, finite_seconds, scale)
-  } by {
-    if scale == :ratio {
-      tallies_agree(tallies, fates, groups, measured, first, second)
-    }
+  proof if first != second and scale == :ratio {
+    counts_agree(fates, groups, measured, first, second, 0)
+    counts_agree(fates, groups, measured, first, second, 1)
   }
 
-  found = Groups(names, values, variances, scale, tallies)
-      .compare(0, 1, Criteria { confidence, margin, scale }) catch why {
+  found = {
+    samples = Samples(names, values, scale)
+    check_zero_limit(names, fates, scale)
+    Groups(samples, variances).compare(0, 1, Criteria { confidence, margin, scale })
+  } catch why {
     return report(fates, :untestable(why))
   }
 
   prove first != second
-  prove identical(values[0], firsts) by { values_agree(fates, 0, first, groups, measured, scale) }
-  prove identical(values[1], seconds) by { values_agree(fates, 1, second, groups, measured, scale) }
+  prove identical(values_in(fates, 0), firsts) by {
+    values_agree(fates, 0, first, groups, measured, scale)
+  }
+
+  prove identical(values_in(fates, 1), seconds) by {
+    values_agree(fates, 1, second, groups, measured, scale)
+  }
+
   report(fates, :tested(found))
 }
 
@@ -211,17 +216,17 @@ pub fn paired<Record, Group: Key + Copy + Shown, PairKey: Key + Copy>(
     reasons_agree(fates, columns, at)
   }
 
-  criteria = Criteria { confidence, margin, scale }
-  tallies = tally_groups(records, fates, group_of, first, scale)
-  prove if first != second {
-    are_tallies_of(tallies, finite_firsts, finite_seconds, scale)
-  } by {
-    if scale == :ratio {
-      tallies_agree(tallies, fates, columns.groups, columns.values, first, second)
-    }
+  proof if first != second and scale == :ratio {
+    counts_agree(fates, columns.groups, columns.values, first, second, 0)
+    counts_agree(fates, columns.groups, columns.values, first, second, 1)
   }
 
-  found = compare_pairs(roster.names(), matching, tallies, criteria) catch why {
+  names = roster.names()
+  found = {
+    check_enough_pairs(names, matching)
+    check_zero_limit(names, fates, scale)
+    compare_pairs(names, matching, Criteria { confidence, margin, scale })
+  } catch why {
     return report(matching.fates, :untestable(why))
   }
 
@@ -290,7 +295,11 @@ pub fn anova<Record, Group: Key + Copy + Shown>(
   }
 
   prove values.map(group => group.size) == sizes
-  found = analyze(Groups(names, values, variances), confidence, margin) catch why {
+  found = analyze(
+    Groups(Samples(names, values, :difference), variances),
+    confidence,
+    margin,
+  ) catch why {
     return report(fates, :untestable(why))
   }
 

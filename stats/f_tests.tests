@@ -1,10 +1,11 @@
 // The reference values were worked out from the textbook's formulas with mpmath.
 
 import ./helpers { is_close }
-import ./independent { Variances }
+import ./independent { Samples, Variances }
 
 fn tested(values: [List<F64>], variances: Variances) -> FTest {
-  f_test(Groups(List.filled_by(values.size, at => "group {at}"), values, variances))
+  names = List.filled_by(values.size, at => "group {at}")
+  f_test(Groups(Samples(names, values, :difference), variances))
 }
 
 const uneven: List<List<F64>> = [

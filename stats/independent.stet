@@ -11,10 +11,32 @@ import ./rules {
 import ./scales { Scale }
 import ./summaries { Summary, summarize }
 import ./welch_limit { are_too_small }
-import ./zero_limit { Tally, check_zero_limit, is_first_over }
 
 // Whether the groups are assumed to vary equally. Welch's tests don't assume so.
 pub type Variances = unequal | equal
+
+// Groups that each have enough values to test, and their summaries.
+pub type Samples { values: ProofOnly<List<List<F64>>>, summaries: List<Summary> }
+  claim @summaries.size == @values.size >= 2
+  claim every at, group in @summaries { group.describes(@values[at]) }
+
+pub fn Samples.new(names: [Text], values: [List<F64>], scale: Scale) -> Samples {
+  require names.size == values.size
+
+  claim if succeeds {
+    identical(result.values, values)
+      and every at, group in result.summaries { group.name == names[at] }
+  }
+
+  claim if fails Explanation(why) {
+    why is :too_few_groups(_) | :too_few_values(_, _) or why == past_floats(scale)
+  }
+
+  if names.size < 2 { fail Explanation.too_few_groups(names.size) }
+  var summaries = List<Summary>()
+  for at, name in names { summaries.push(summarize(name, values[at], scale)) }
+  Samples { values: proof_only(values), summaries }
+}
 
 // Groups that are large enough, and vary enough, to test.
 pub type Groups {
@@ -42,23 +64,15 @@ spec fn stands_out(summary: Summary, own: [F64], all: [List<F64>]) -> Bool {
   }
 }
 
-pub fn Groups.new(
-  names: [Text],
-  values: [List<F64>],
-  variances: Variances,
-  scale: Scale = :difference,
-  tallies: [Tally] = [],
-) -> Groups {
-  require names.size == values.size
+pub fn Groups.new(take samples: Samples, variances: Variances) -> Groups {
+  spec values = (old samples).values
 
   claim if succeeds {
     result.summaries.map(group => group.size) == values.map(group => group.size)
   }
 
   claim if succeeds {
-    result.variances == variances and every at, group in result.summaries {
-      group.describes(values[at]) and group.name == names[at]
-    }
+    result.variances == variances and identical(result.summaries, (old samples).summaries)
   }
 
   // Some group varies by more than rounding does in any of the values.
@@ -78,32 +92,19 @@ pub fn Groups.new(
       and count == values.size
   }
 
-  claim if succeeds {
-    every tally in tallies { not tally.is_over() }
-  }
-
-  claim if fails Explanation.too_many_not_positive(_, count, total) {
-    names.size >= 2 and is_first_over(count, total, tallies)
-  }
-
   claim if fails Explanation(why) {
-    why is :too_many_not_positive(_, _, _) or suits_scale(why, scale)
+    why is :constant_groups | :constant_group(_) | :groups_too_small(_)
   }
 
-  if names.size < 2 { fail Explanation.too_few_groups(names.size) }
-  var summaries = List<Summary>(), magnitude = 0.0
-  for at, name in names {
-    invariant summaries.size == at and 0.0 <= magnitude <= F64.max_value()
-    invariant every i, group in summaries {
-      group.describes(values[i]) and group.name == names[i] and group.magnitude <= magnitude
-    }
+  summaries = take samples.summaries
+  var magnitude = 0.0
+  for at, summary in summaries {
+    invariant 0.0 <= magnitude <= F64.max_value()
+    invariant every group in summaries[..at] { group.magnitude <= magnitude }
 
-    summary = summarize(name, values[at], scale)
     magnitude = max(magnitude, summary.magnitude)
-    summaries.push(summary)
   }
 
-  check_zero_limit(names, tallies)
   if summaries.all(group => group.is_constant_beside(magnitude)) {
     fail Explanation.constant_groups
   }

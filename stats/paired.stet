@@ -8,17 +8,18 @@ import ./rules { changes_vary, exceeds_rounding, smaller_values_round_less, suit
 import ./scales { Scale }
 import ./screening { Fate }
 import ./summaries { Summary, summarize }
-import ./zero_limit { Tally, check_zero_limit, is_first_over }
 
-pub fn compare_pairs(
-  names: [Text],
-  matching: Matching,
-  tallies: [Tally],
-  criteria: Criteria,
-) -> Comparison {
-  // Too few pairs, or ones that all differ by the same amount, never get a verdict.
+pub fn check_enough_pairs(names: [Text], matching: Matching) {
+  if names.size < 2 { fail Explanation.too_few_groups(names.size) }
+  if matching.pairs.size < 2 { fail Explanation.too_few_pairs(matching.pairs.size) }
+}
+
+pub fn compare_pairs(names: [Text], matching: Matching, criteria: Criteria) -> Comparison {
+  require names.size >= 2, matching.pairs.size >= 2
+
+  // Pairs that all differ by the same amount never get a verdict.
   claim if succeeds {
-    matching.pairs.size >= 2 and any pair in matching.pairs {
+    any pair in matching.pairs {
       change(matching, pair) != change(matching, matching.pairs[0])
     }
   }
@@ -32,23 +33,11 @@ pub fn compare_pairs(
     }
   }
 
-  claim if succeeds {
-    every tally in tallies { not tally.is_over() }
-  }
-
-  claim if fails Explanation.too_many_not_positive(_, count, total) {
-    names.size >= 2 and is_first_over(count, total, tallies)
-  }
-
   claim if fails Explanation(why) {
-    why is :too_many_not_positive(_, _, _) or suits_scale(why, criteria.scale)
+    why is not :too_many_not_positive(_, _, _) and suits_scale(why, criteria.scale)
   }
 
-  if names.size < 2 { fail Explanation.too_few_groups(names.size) }
   pairs = matching.pairs
-  if pairs.size < 2 { fail Explanation.too_few_pairs(pairs.size) }
-  check_zero_limit(names, tallies)
-
   firsts = pairs.map(pair => value_of(matching.fates[pair.first]))
   seconds = pairs.map(pair => value_of(matching.fates[pair.second]))
   first = summarize(names[0], firsts, criteria.scale)

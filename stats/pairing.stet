@@ -102,7 +102,7 @@ pub fn match_pairs<K: Key + Copy>(fates: [Fate], keys: [K?]) -> Matching {
   }
 
   // A record in a pair keeps its value, and any other is excluded for the right reason.
-  claim every at, fate in result.fates { fate is :excluded(_) or identical(fate, fates[at]) }
+  claim every at, fate in result.fates { fate is not :used(_) or identical(fate, fates[at]) }
   claim every at, fate in result.fates { fate.reason() == matching_reason(fates, keys, at) }
 
   firsts = holders(fates, keys, 0)
@@ -110,8 +110,8 @@ pub fn match_pairs<K: Key + Copy>(fates: [Fate], keys: [K?]) -> Matching {
 
   // Every record starts out excluded, and only a pair brings its two back.
   var matched = List.filled_by(fates.size, at => match fates[at] {
-    :excluded(reason) => Fate.excluded(reason)
     :used(_) => Fate.excluded(reason_if_unpaired(keys[at], firsts, seconds))
+    :not_positive(_) | :excluded(_) => fates[at]
   })
 
   spec unmatched = matched
@@ -141,7 +141,7 @@ pub fn match_pairs<K: Key + Copy>(fates: [Fate], keys: [K?]) -> Matching {
     key = maybe_key else continue
     if firsts.get(key) == :only(first) and seconds.get(key) is some(:only(second)) {
       prove are_partners(fates, keys, first, second)
-      prove matched[first] is :excluded(_) and matched[second] is :excluded(_)
+      prove matched[first] is not :used(_) and matched[second] is not :used(_)
       pairs.push(Pair { first, second })
       matched[first] = fates[first]
       prove count_used(matched) == 2 * pairs.size - 1

@@ -22,10 +22,19 @@ pub data Exclusion { index: Size, reason: Reason }
 
 // `group` is a position in a Roster. By ratio, `value` is the logarithm of the record's.
 pub data Reading { group: Size, value: F64 }
-pub type Fate = used(Reading) | excluded(Reason)
 
-pub spec fn Fate.reason(self) -> Reason? {
-  if self is :excluded(reason) { reason } else { none }
+pub type Fate =
+  | used(Reading)
+  | not_positive(Size)  // Excluded by ratio. It keeps its group, for the limit on zeros.
+  | excluded(Reason)    // Excluded for any other reason.
+
+// Why the record is excluded, if it is.
+pub fn Fate.reason(self) -> Reason? {
+  match self {
+    :used(_) => none
+    :not_positive(_) => Reason.not_positive
+    :excluded(reason) => reason
+  }
 }
 
 // The groups that are being compared, each once, in the order they were first named.
@@ -81,7 +90,7 @@ pub fn Roster.fate_of(self, group: G?, value: F64?, scale: Scale = :difference) 
   position = @positions.get(known) else return :excluded(:other_group)
   number = value else return :excluded(:no_value)
   if not number.is_finite() { return :excluded(:not_finite) }
-  if scale == :ratio and number <= 0.0 { return :excluded(:not_positive) }
+  if scale == :ratio and number <= 0.0 { return :not_positive(position) }
   :used(Reading { group: position, value: scale.transform(number) })
 }
 
@@ -89,7 +98,10 @@ pub fn count_used(fates: [Fate]) -> Size { fates.count(fate => fate is :used(_))
 
 pub fn exclusions(fates: [Fate]) -> List<Exclusion> {
   claim result.size + count_used(fates) == fates.size
-  claim every item in result { fates.get(item.index) == :excluded(item.reason) }
+  claim every item in result {
+    item.index < fates.size and fates[item.index].reason() == item.reason
+  }
+
   claim every at, fate in fates {
     fate is :used(_) or any item in result { item.index == at }
   }
@@ -98,7 +110,7 @@ pub fn exclusions(fates: [Fate]) -> List<Exclusion> {
 
   var excluded = List<Exclusion>()
   for index, fate in fates {
-    if fate is :excluded(reason) { excluded.push(Exclusion { index, reason }) }
+    if fate.reason() is some(reason) { excluded.push(Exclusion { index, reason }) }
   }
 
   excluded

@@ -23,9 +23,9 @@ test ratio_fate {
   10, none            => :excluded(:no_value)
   10, F64.nan()       => :excluded(:not_finite)
   10, -F64.infinity() => :excluded(:not_finite)
-  10, -1.0            => :excluded(:not_positive)
-  10, -0.0            => :excluded(:not_positive)
-  10, 0.0             => :excluded(:not_positive)
+  10, -1.0            => :not_positive(1)
+  10, -0.0            => :not_positive(1)
+  10, 0.0             => :not_positive(1)
 }
 
 expect ratio_fate(10, 1.0) == :used(Reading { group: 1, value: 0.0 })
@@ -38,3 +38,6 @@ test "values go to their groups, and the rest are listed by position" {
   expect exclusions(fates)
     == [Exclusion { index: 1, reason: :other_group }, Exclusion { index: 3, reason: :no_value }]
 }
+
+expect exclusions([ratio_fate(10, 1.0), ratio_fate(20, 0.0)])
+  == [Exclusion { index: 1, reason: :not_positive }]

@@ -54,7 +54,7 @@ spec fn subject_reason<K: Exact + Equal>(
 ) -> Reason? {
   require 0 <= at < fates.size, at < keys.size
 
-  if fates[at] is :excluded(reason) { return reason }
+  if fates[at].reason() is some(reason) { return reason }
   key = keys[at] else return :no_key
   if is_ambiguous(fates, keys, groups, key) { return :ambiguous_key }
   if is_complete(fates, keys, groups, key) { none } else { :incomplete_subject }
@@ -176,7 +176,7 @@ fn values_of<K: Key>(subjects: [K], group: Map<K, F64>) -> List<F64> {
 }
 
 fn fate_of<K: Key>(screened: Fate, maybe_key: K?, ambiguous: Set<K>, complete: Set<K>) -> Fate {
-  if screened is :excluded(_) { return screened }
+  if screened is not :used(_) { return screened }
   key = maybe_key else return :excluded(:no_key)
   if ambiguous.has(key) { return :excluded(:ambiguous_key) }
   if complete.has(key) { screened } else { :excluded(:incomplete_subject) }

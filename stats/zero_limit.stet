@@ -9,68 +9,68 @@ import ./scales { Scale }
 import ./screening { Fate, values_in }
 
 // How many of a group's values are finite, and how many of those are zero or negative.
-pub data Tally { not_positive: Size, finite: Size }
+data Tally { not_positive: Size, finite: Size }
 
-// Counts the values of each of the two groups, or of neither by difference, which has no limit.
-// `fates` have to be from before any pairing, since a value counts whatever its key.
-pub fn tally_groups<Record, G: Equal>(
-  records: [Record],
-  fates: [Fate],
-  group_of: pure fn(Record) -> G?,
-  first: G,
-  scale: Scale,
-) -> List<Tally> {
-  require records.size == fates.size
+// Fails for the first group that has over a third of its finite values at zero or below. `fates`
+// have to be from before any pairing, since a value counts whatever its key.
+pub fn check_zero_limit(names: [Text], fates: [Fate], scale: Scale) {
+  claim if succeeds and scale == :ratio {
+    every group in 0..names.size { not is_over(fates, group) }
+  }
 
-  spec groups = records.map(record => group_of(record))
+  claim if fails Explanation(why) {
+    scale == :ratio
+      and why is :too_many_not_positive(_, count, total)
+      and any group in 0..names.size {
+        is_over(fates, group)
+          and count == dropped_from(fates, group)
+          and total == finite_in(fates, group)
+          and every earlier in 0..group { not is_over(fates, earlier) }
+      }
+  }
 
-  claim result.size == if scale == :ratio { 2 } else { 0 }
-  claim every position, tally in result { tally.follows(fates, groups, first, position) }
-
-  if scale == :difference { return [] }
-  var tallies = List.filled(2, Tally { not_positive: 0, finite: 0 })
-  for at, fate in fates {
-    invariant every position, tally in tallies {
-      tally.follows(fates[..at], groups[..at], first, position)
+  if scale == :difference { return }
+  for group, tally in tally_groups(fates, names.size) {
+    if 3 * tally.not_positive > tally.finite {
+      fail Explanation.too_many_not_positive(names[group], tally.not_positive, tally.finite)
     }
+  }
+}
 
-    if fate is :used(reading) {
-      tallies[reading.group].finite += 1
-    } else if fate is :excluded(:not_positive) {
-      edit tally = tallies[if group_of(records[at]) == first { 0 } else { 1 }]
-      tally.not_positive += 1
-      tally.finite += 1
+fn tally_groups(fates: [Fate], group_count: Size) -> List<Tally> {
+  claim result.size == group_count and are_tallies_of(result, fates)
+
+  var tallies = List.filled(group_count, Tally { not_positive: 0, finite: 0 })
+  for at, fate in fates {
+    invariant are_tallies_of(tallies, fates[..at])
+
+    match fate {
+      :used(reading) => tallies[reading.group].finite += 1
+      :not_positive(group) => {
+        tallies[group].not_positive += 1
+        tallies[group].finite += 1
+      }
+      :excluded(_) => {}
     }
   }
 
   tallies
 }
 
-pub spec fn Tally.is_over(self) -> Bool { 3 * @not_positive > @finite }
-
-// Whether these are the counts of the first tally that's over the limit.
-pub spec fn is_first_over(count: Int, total: Int, tallies: [Tally]) -> Bool {
-  any at in 0..tallies.size {
-    tallies[at].is_over()
-      and tallies[at].not_positive == count
-      and tallies[at].finite == total
-      and every earlier in 0..at { not tallies[earlier].is_over() }
-  }
+spec fn dropped_from(fates: [Fate], group: Int) -> Int {
+  fates.count(fate => fate is :not_positive(own) and own == group)
 }
 
-// Fails for the first group that has over a third of its finite values at zero or below.
-pub fn check_zero_limit(names: [Text], tallies: [Tally]) {
-  claim if succeeds {
-    every tally in tallies { not tally.is_over() }
-  }
+spec fn finite_in(fates: [Fate], group: Int) -> Int {
+  dropped_from(fates, group) + values_in(fates, group).size
+}
 
-  claim if fails Explanation(why) {
-    why is :too_many_not_positive(_, count, total) and is_first_over(count, total, tallies)
-  }
+spec fn is_over(fates: [Fate], group: Int) -> Bool {
+  3 * dropped_from(fates, group) > finite_in(fates, group)
+}
 
-  for at, tally in tallies {
-    if 3 * tally.not_positive > tally.finite {
-      fail Explanation.too_many_not_positive(names[at], tally.not_positive, tally.finite)
-    }
+spec fn are_tallies_of(tallies: [Tally], fates: [Fate]) -> Bool {
+  every group, tally in tallies {
+    tally.not_positive == dropped_from(fates, group) and tally.finite == finite_in(fates, group)
   }
 }

@@ -5,7 +5,7 @@ part of subjects
 // The keys of the records that are used in `group`.
 spec fn keys_in<K: Key + Copy>(fates: [Fate], keys: [K?], group: Int, count: Int) -> [K] {
   require 0 <= count <= fates.size == keys.size
-  require every at, fate in fates { fate is :excluded(_) or keys[at] is not none }
+  require every at, fate in fates { fate is not :used(_) or keys[at] is not none }
   decreases count
 
   claim result.size
@@ -29,7 +29,7 @@ spec fn keys_in<K: Key + Copy>(fates: [Fate], keys: [K?], group: Int, count: Int
 // table.
 proof fn table_is_full<K: Key + Copy>(fates: [Fate], keys: [K?], subjects: [K], count: Int) {
   require fates.size == keys.size, count >= 0, subjects.all_distinct(key => key)
-  require every at, fate in fates { fate is :excluded(_) or keys[at] is not none }
+  require every at, fate in fates { fate is not :used(_) or keys[at] is not none }
   require every group in 0..count {
     every key: K {
       is_held(fates, keys, group, key) == subjects.has(key)

@@ -130,7 +130,7 @@ pub fn unpaired<Record, Group: Key + Copy + Shown>(
   found = {
     samples = Samples(names, values, scale)
     check_zero_limit(names, fates, scale)
-    Groups(samples, variances).compare(0, 1, Criteria { confidence, margin, scale })
+    Groups(samples, variances).compare(0, 1, Criteria { confidence, margin })
   } catch why {
     return report(fates, :untestable(why))
   }
@@ -225,7 +225,7 @@ pub fn paired<Record, Group: Key + Copy + Shown, PairKey: Key + Copy>(
   found = {
     check_enough_pairs(names, matching)
     check_zero_limit(names, fates, scale)
-    compare_pairs(names, matching, Criteria { confidence, margin, scale })
+    compare_pairs(names, matching, scale, Criteria { confidence, margin })
   } catch why {
     return report(matching.fates, :untestable(why))
   }
@@ -285,7 +285,7 @@ pub fn anova<Record, Group: Key + Copy + Shown>(
   // A group with no usable values is enrolled too, or the rest could be called equivalent without
   // it.
   roster = Roster<Group>.new(records.filter_map(record => group_of(record)))
-  fates = records.map(record => roster.fate_of(group_of(record), value_of(record)))
+  fates = records.map(record => roster.fate_of(group_of(record), value_of(record), :difference))
   names = roster.names()
   values = values_by_group(fates, names.size)
   prove every at, group in roster.groups() {
@@ -350,7 +350,7 @@ pub fn repeated<Record, Group: Key + Copy + Shown, Subject: Key + Copy>(
   }
 
   roster = Roster<Group>.new(records.filter_map(record => group_of(record)))
-  fates = records.map(record => roster.fate_of(group_of(record), value_of(record)))
+  fates = records.map(record => roster.fate_of(group_of(record), value_of(record), :difference))
   keys = records.map(record => key_of(record))
   names = roster.names()
   matched = match_subjects(fates, keys, names.size)

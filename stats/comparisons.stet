@@ -14,12 +14,7 @@ pub type Confidence = F64 where 0.5 <= it < 1.0
 
 // `family_size` is how many intervals have to hold at once. They share the risk equally
 // (Bonferroni).
-pub data Criteria {
-  confidence: Confidence,
-  margin: Margin?,
-  family_size: Int = 1,
-  scale: Scale = :difference,
-}
+pub data Criteria { confidence: Confidence, margin: Margin?, family_size: Int = 1 }
 
 pub table Method | title: Str {
   welch          | "Welch's t test"
@@ -71,6 +66,7 @@ pub type Comparison {
   // Cohen's d, corrected for its upward bias in small groups.
   pub readonly hedges_g: F64,
 }
+  claim @first.scale == @scale and @second.scale == @scale
   claim (@ratio is not none) == (@scale == :ratio)
   claim (@ratio_interval is not none) == (@scale == :ratio)
   claim (@verdict == :equivalent)
@@ -104,24 +100,26 @@ internal spec fn Comparison.follows(self, criteria: Criteria) -> Bool {
   @margin == criteria.margin
     and @confidence == criteria.confidence
     and @family_size == criteria.family_size
-    and @scale == criteria.scale
 }
 
+// The scale is the one that the groups were summarized on.
 pub fn compare(
   first: Summary,
   second: Summary,
   estimate: Estimate,
   criteria: Criteria,
 ) -> Comparison {
+  require first.scale == second.scale
+
   claim if succeeds {
     result.follows(criteria) and identical(result.first, first) and identical(result.second, second)
   }
 
-  claim if fails Explanation(why) { why == past_floats(criteria.scale) }
+  claim if fails Explanation(why) { why == past_floats(first.scale) }
 
   difference = estimate.difference
   error = estimate.error
-  scale = criteria.scale
+  scale = first.scale
 
   // A smaller error has lost digits to underflow.
   if not (F64.smallest_normal() <= error.value <= F64.max_value()) { fail past_floats(scale) }
@@ -141,7 +139,7 @@ pub fn compare(
 
   // The ratio's own interval decides, since its logarithms could round to the other side of a
   // limit.
-  verdict = (ratio_interval else interval).verdict(criteria.margin, scale)
+  verdict = (ratio_interval else interval).verdict_by(scale, criteria.margin)
   t = difference / error.value
   cohens_d = difference / estimate.deviation.value
   Comparison {

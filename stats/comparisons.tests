@@ -15,7 +15,7 @@ fn compared(
     deviation: Spread { value: 4.0, degrees: 10.0 },
   }
 
-  compare(group, group, estimate, Criteria { confidence: 0.95, margin, scale })
+  compare(group, group, estimate, Criteria { confidence: 0.95, margin })
 }
 
 test "the interval reaches the critical value's worth of standard errors each way" {

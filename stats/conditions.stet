@@ -44,7 +44,7 @@ pub fn Conditions.new(names: [Text], values: [List<F64>]) -> Conditions {
   }
 
   var summaries = List<Summary>()
-  for at, name in names { summaries.push(summarize(name, values[at])) }
+  for at, name in names { summaries.push(summarize(name, values[at], :difference)) }
 
   var deviations = List<List<F64>>()
   for first in 0..names.size { deviations.push(deviations_from(first, summaries, values)) }
@@ -62,8 +62,7 @@ fn deviations_from(first: Size, groups: [Summary], values: [List<F64>]) -> List<
 
   var deviations = List<F64>()
   for second in first + 1..groups.size {
-    magnitude = max(groups[first].magnitude, groups[second].magnitude)
-    deviation = deviation_of_changes(values[first], values[second], magnitude)
+    deviation = deviation_of_changes(groups[first], groups[second], values[first], values[second])
       else fail Explanation.constant_pair(groups[first].name, groups[second].name)
 
     deviations.push(deviation)

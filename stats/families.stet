@@ -28,7 +28,8 @@ pub type Family<Tested: Comparable> {
   // The group with the highest mean against the one with the lowest.
   pub readonly widest: Comparison,
 }
-  claim @widest.follows(@criteria) and @criteria.scale == :difference
+  claim @widest.follows(@criteria)
+    and every group in @tested.groups() { group.scale == :difference }
 
   // The widest pair is two of the groups, and no group's mean is outside theirs.
   claim any i in 0..@tested.groups().size {
@@ -44,6 +45,8 @@ pub type Family<Tested: Comparable> {
 
 // Fails if the widest pair is out of range.
 pub fn Family.new(take tested: Tested, confidence: Confidence, margin: Margin?) -> Family<Tested> {
+  require every group in tested.groups() { group.scale == :difference }
+
   claim if succeeds {
     identical(result.tested, tested)
       and result.widest.margin == margin
@@ -150,7 +153,7 @@ pub spec fn follows_f_test(verdict: Verdict, f: F64, p_value: F64, confidence: F
 
 // Writes an analysis: its verdict, its groups, and then the lines of `findings`.
 pub fn Family.report_text(self, title: Str, verdict: Verdict, findings: [Text]) -> Text {
-  var lines: List<Text> = ["{title}: {verdict_text(verdict, @widest.margin)}"]
+  var lines: List<Text> = ["{title}: {verdict_text(verdict, @widest.margin, @widest.scale)}"]
   for group in @tested.groups() { lines.push("{group}") }
   lines.extend(findings)
   lines.join("\n  ")

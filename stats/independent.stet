@@ -25,7 +25,7 @@ pub fn Samples.new(names: [Text], values: [List<F64>], scale: Scale) -> Samples 
 
   claim if succeeds {
     identical(result.values, values)
-      and every at, group in result.summaries { group.name == names[at] }
+      and every at, group in result.summaries { group.name == names[at] and group.scale == scale }
   }
 
   claim if fails Explanation(why) {
@@ -147,7 +147,7 @@ pub Groups is Comparable {
   fn groups(self) -> [Summary] { @summaries }
 
   fn compare(self, first_at: Size, second_at: Size, criteria: Criteria) -> Comparison {
-    claim if fails Explanation(why) { why == past_floats(criteria.scale) }
+    claim if fails Explanation(why) { why == past_floats(@summaries[first_at].scale) }
 
     first = @summaries[first_at]
     second = @summaries[second_at]

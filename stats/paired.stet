@@ -14,7 +14,12 @@ pub fn check_enough_pairs(names: [Text], matching: Matching) {
   if matching.pairs.size < 2 { fail Explanation.too_few_pairs(matching.pairs.size) }
 }
 
-pub fn compare_pairs(names: [Text], matching: Matching, criteria: Criteria) -> Comparison {
+pub fn compare_pairs(
+  names: [Text],
+  matching: Matching,
+  scale: Scale,
+  criteria: Criteria,
+) -> Comparison {
   require names.size >= 2, matching.pairs.size >= 2
 
   // Pairs that all differ by the same amount never get a verdict.
@@ -34,36 +39,36 @@ pub fn compare_pairs(names: [Text], matching: Matching, criteria: Criteria) -> C
   }
 
   claim if fails Explanation(why) {
-    why is not :too_many_not_positive(_, _, _) and suits_scale(why, criteria.scale)
+    why is not :too_many_not_positive(_, _, _) and suits_scale(why, scale)
   }
 
   pairs = matching.pairs
   firsts = pairs.map(pair => value_of(matching.fates[pair.first]))
   seconds = pairs.map(pair => value_of(matching.fates[pair.second]))
-  first = summarize(names[0], firsts, criteria.scale)
-  second = summarize(names[1], seconds, criteria.scale)
-  magnitude = max(first.magnitude, second.magnitude)
-  deviation = deviation_of_changes(firsts, seconds, magnitude, criteria.scale)
-    else fail constant_changes(criteria.scale)
+  first = summarize(names[0], firsts, scale)
+  second = summarize(names[1], seconds, scale)
+  deviation = deviation_of_changes(first, second, firsts, seconds) else fail constant_changes(scale)
 
   // A deviation that exceeds the rounding of the larger group exceeds that of each.
+  spec magnitude = max(first.magnitude, second.magnitude)
   proof smaller_values_round_less(deviation, magnitude, first.magnitude)
   proof smaller_values_round_less(deviation, magnitude, second.magnitude)
   compare(first, second, paired_estimate(first, second, deviation), criteria)
 }
 
 // The standard deviation of each first value minus its second, or none if those changes are
-// constant. `magnitude` is the largest absolute value in either list.
+// constant. `first` and `second` are the summaries of the two lists.
 pub fn deviation_of_changes(
+  first: Summary,
+  second: Summary,
   firsts: [F64],
   seconds: [F64],
-  magnitude: F64,
-  scale: Scale = :difference,
 ) -> F64? {
   require firsts.size == seconds.size >= 2
 
   claim if succeeds and result is some(deviation) {
-    changes_vary(firsts, seconds) and if magnitude >= 0.0 { exceeds_rounding(deviation, magnitude) }
+    changes_vary(firsts, seconds)
+      and exceeds_rounding(deviation, max(first.magnitude, second.magnitude))
   }
 
   rough = List.filled_by(firsts.size, at => firsts[at] - seconds[at])
@@ -72,10 +77,11 @@ pub fn deviation_of_changes(
   // that a subtraction rounds away if one group's values are far larger than the other's.
   origin = nearest_zero(rough)
   shifted = List.filled_by(firsts.size, at => sum_of_three(firsts[at], -seconds[at], -origin))
-  changes = summarize("changes", shifted, scale)
+  changes = summarize("changes", shifted, first.scale)
 
   // A change carries the rounding of the two values that it came from, however small it is itself.
   // That covers equal changes too, but a proof can't follow the sums.
+  magnitude = max(first.magnitude, second.magnitude)
   is_flat = rough.all(value => value == rough[0])
   if is_flat or changes.is_constant_beside(magnitude) { none } else { changes.standard_deviation }
 }

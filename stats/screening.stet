@@ -68,7 +68,7 @@ pub fn Roster.names<G: Key + Shown + Copy>(self) -> List<Text> {
   @positions.keys().map(group => "{group}")
 }
 
-pub fn Roster.fate_of(self, group: G?, value: F64?, scale: Scale = :difference) -> Fate {
+pub fn Roster.fate_of(self, group: G?, value: F64?, scale: Scale) -> Fate {
   claim (result is :used(_))
     == (group is some(g)
       and @positions.has(g)

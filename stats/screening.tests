@@ -1,6 +1,8 @@
 expect Roster<Int>.new([20, 10, 20]).names() == ["20", "10"]
 
-fn fate(group: Int?, value: F64?) -> Fate { Roster<Int>.new([20, 10, 20]).fate_of(group, value) }
+fn fate(group: Int?, value: F64?) -> Fate {
+  Roster<Int>.new([20, 10, 20]).fate_of(group, value, :difference)
+}
 
 expect fate(20, 1.5) == :used(Reading { group: 0, value: 1.5 })
 expect fate(10, 0.0) == :used(Reading { group: 1, value: 0.0 })

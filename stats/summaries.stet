@@ -12,7 +12,7 @@ pub type Summary {
   pub readonly size: Size,
 
   // By ratio, the mean and the standard deviation are those of the values' logarithms.
-  scale: Scale,
+  internal readonly scale: Scale,
   pub readonly mean: F64,
   pub readonly standard_deviation: F64,
 
@@ -37,8 +37,11 @@ pub spec fn Summary.describes(self, values: [F64]) -> Bool {
 
 // The sums are exact, so the order of the values can't change any digit. By ratio, `values` are
 // already logarithms.
-internal fn summarize(name: Str, values: [F64], scale: Scale = :difference) -> Summary {
-  claim if succeeds { result.describes(values) and result.name == name }
+internal fn summarize(name: Str, values: [F64], scale: Scale) -> Summary {
+  claim if succeeds {
+    result.describes(values) and result.name == name and result.scale == scale
+  }
+
   claim if fails Explanation(why) { why is :too_few_values(_, _) or why == past_floats(scale) }
 
   if values.size < 2 { fail Explanation.too_few_values(name, values.size) }

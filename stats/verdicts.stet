@@ -14,6 +14,28 @@ pub type Verdict = different | equivalent | inconclusive
 
 pub data Interval { low: F64, high: F64 } where low <= high
 
+// Equivalence comes first, because a difference that's surely within the margin doesn't matter to
+// the caller, however surely it isn't zero.
+pub table decide(is_equivalent: Bool, is_significant: Bool) -> Verdict {
+  true  | _     => :equivalent
+  false | true  => :different
+  false | false => :inconclusive
+}
+
+internal fn Interval.is_inside_by(self, scale: Scale, margin: Margin) -> Bool {
+  scale.lower_limit(margin) < @low and @high < margin
+}
+
+internal fn Interval.verdict_by(self, scale: Scale, margin: Margin?) -> Verdict {
+  decide(
+    margin is some(m) and @is_inside_by(scale, m),
+    @low > scale.parity() or @high < scale.parity(),
+  )
+}
+
+// The next two methods are for the package's users, and so have the public calls' default scale.
+// The package itself calls the two above, where a scale can't be left out.
+
 // Whether the whole interval is between the margin's limits. One that touches a limit isn't.
 pub fn Interval.is_inside(self, margin: Margin, scale: Scale = :difference) -> Bool {
   claim result == every x: F64 {
@@ -22,15 +44,7 @@ pub fn Interval.is_inside(self, margin: Margin, scale: Scale = :difference) -> B
     }
   }
 
-  scale.lower_limit(margin) < @low and @high < margin
-}
-
-// Equivalence comes first, because a difference that's surely within the margin doesn't matter to
-// the caller, however surely it isn't zero.
-pub table decide(is_equivalent: Bool, is_significant: Bool) -> Verdict {
-  true  | _     => :equivalent
-  false | true  => :different
-  false | false => :inconclusive
+  @is_inside_by(scale, margin)
 }
 
 pub fn Interval.verdict(self, margin: Margin?, scale: Scale = :difference) -> Verdict {
@@ -47,13 +61,10 @@ pub fn Interval.verdict(self, margin: Margin?, scale: Scale = :difference) -> Ve
     }
   }
 
-  decide(
-    margin is some(m) and @is_inside(m, scale),
-    @low > scale.parity() or @high < scale.parity(),
-  )
+  @verdict_by(scale, margin)
 }
 
-pub fn verdict_text(verdict: Verdict, margin: Margin?, scale: Scale = :difference) -> Text {
+pub fn verdict_text(verdict: Verdict, margin: Margin?, scale: Scale) -> Text {
   limit = margin else return verdict.name
   reach: Text = match scale {
     :difference => "±{limit}"

@@ -14,18 +14,16 @@ import ./stats/conditions { Conditions }
 import ./stats/explanations
 import ./stats/f_tests
 import ./stats/independent { Groups, Samples }
-import ./stats/paired { change, check_enough_pairs, compare_pairs }
-import ./stats/pairing { is_screening_of, match_pairs, partners_agree, reasons_agree }
+import ./stats/paired { check_enough_pairs, compare_pairs }
+import ./stats/pairing { match_pairs, pairs_agree }
 import ./stats/repeated_analyses { analyze_repeated }
 import ./stats/reports { report }
 import ./stats/rules {
-  Columns, Study, anova_reason, distinct, exceeds_rounding, explains_zero_limit, finite_values,
-  is_past_welch_limit, is_past_zero_limit, suits_scale, unpaired_reason, usable_values, varies,
-  varies_beyond_rounding,
+  exceeds_rounding, is_past_welch_limit, study_of, suits_scale, varies, varies_beyond_rounding,
 }
 import ./stats/scales
-import ./stats/screening { Roster, values_agree, values_by_group, values_in }
-import ./stats/subjects { Subjects, match_subjects, screens, subjects_agree }
+import ./stats/screening { Roster, is_screening_of, values_agree, values_by_group }
+import ./stats/subjects { Subjects, match_subjects, subjects_agree }
 import ./stats/summaries
 import ./stats/verdicts { is_margin_in_range }
 import ./stats/zero_limit { check_zero_limit, counts_agree }
@@ -67,16 +65,13 @@ pub fn unpaired<Record, Group: Key + Copy + Shown>(
 ) -> Report<Comparison> {
   require is_margin_in_range(margin, scale)
 
-  spec groups = records.map(record => group_of(record))
-  spec measured = records.map(record => value_of(record))
-  spec firsts = usable_values(first, groups, measured, scale)
-  spec seconds = usable_values(second, groups, measured, scale)
-  spec finite_firsts = finite_values(first, groups, measured)
-  spec finite_seconds = finite_values(second, groups, measured)
+  spec study = study_of(records, value_of, group_of, [first, second], scale)
+  spec firsts = study.usable(first)
+  spec seconds = study.usable(second)
 
   claim result.accounts_for(records.size)
   claim every at, record in records {
-    result.lists(at, unpaired_reason(group_of(record), value_of(record), first, second, scale))
+    result.lists(at, study.screening_reason(group_of(record), value_of(record)))
   }
 
   claim if result.outcome is :tested(found) {
@@ -109,11 +104,11 @@ pub fn unpaired<Record, Group: Key + Copy + Shown>(
   // There's no verdict by ratio if over a third of a group is zero or less, and that limit refuses
   // no others.
   claim if result.outcome is :tested(_) {
-    not is_past_zero_limit(finite_firsts, scale) and not is_past_zero_limit(finite_seconds, scale)
+    not study.is_past_zero_limit(first) and not study.is_past_zero_limit(second)
   }
 
   claim if result.outcome is :untestable(:too_many_not_positive(_, count, total)) {
-    explains_zero_limit(count, total, finite_firsts, finite_seconds, scale)
+    study.explains_zero_limit(first, second, count, total)
   }
 
   claim if result.outcome is :untestable(why) { suits_scale(why, scale) }
@@ -122,9 +117,10 @@ pub fn unpaired<Record, Group: Key + Copy + Shown>(
   fates = records.map(record => roster.fate_of(group_of(record), value_of(record), scale))
   names = roster.names()
   values = values_by_group(fates, names.size)
+  prove is_screening_of(fates, study)
   proof if first != second and scale == :ratio {
-    counts_agree(fates, groups, measured, first, second, 0)
-    counts_agree(fates, groups, measured, first, second, 1)
+    counts_agree(fates, study, 0, fates.size)
+    counts_agree(fates, study, 1, fates.size)
   }
 
   found = {
@@ -135,15 +131,8 @@ pub fn unpaired<Record, Group: Key + Copy + Shown>(
     return report(fates, :untestable(why))
   }
 
-  prove first != second
-  prove identical(values_in(fates, 0), firsts) by {
-    values_agree(fates, 0, first, groups, measured, scale)
-  }
-
-  prove identical(values_in(fates, 1), seconds) by {
-    values_agree(fates, 1, second, groups, measured, scale)
-  }
-
+  proof values_agree(fates, study, 0, fates.size)
+  proof values_agree(fates, study, 1, fates.size)
   report(fates, :tested(found))
 }
 
@@ -163,22 +152,11 @@ pub fn paired<Record, Group: Key + Copy + Shown, PairKey: Key + Copy>(
 ) -> Report<Comparison> {
   require is_margin_in_range(margin, scale)
 
-  spec columns = Columns {
-    groups: records.map(record => group_of(record)),
-    values: records.map(record => value_of(record)),
-    keys: records.map(record => key_of(record)),
-    first,
-    second,
-    scale,
-  }
-
-  spec finite_firsts = finite_values(first, columns.groups, columns.values)
-  spec finite_seconds = finite_values(second, columns.groups, columns.values)
+  spec study = study_of(records, value_of, group_of, [first, second], scale)
+  spec record_keys = records.map(record => key_of(record))
 
   claim result.accounts_for(records.size)
-  claim every at, record in records {
-    result.lists(at, columns.paired_reason(group_of(record), value_of(record), key_of(record)))
-  }
+  claim every at in 0..records.size { result.lists(at, study.paired_reason(record_keys, at)) }
 
   claim if result.outcome is :tested(found) {
     found.margin == margin
@@ -189,16 +167,16 @@ pub fn paired<Record, Group: Key + Copy + Shown, PairKey: Key + Copy>(
   }
 
   // Too few pairs, or ones that all differ by the same amount, never get a verdict.
-  claim if result.outcome is :tested(_) { columns.has_varying_changes() }
+  claim if result.outcome is :tested(_) { study.has_varying_changes(record_keys) }
 
   // There's no verdict by ratio if over a third of a group is zero or less, and that limit refuses
   // no others.
   claim if result.outcome is :tested(_) {
-    not is_past_zero_limit(finite_firsts, scale) and not is_past_zero_limit(finite_seconds, scale)
+    not study.is_past_zero_limit(first) and not study.is_past_zero_limit(second)
   }
 
   claim if result.outcome is :untestable(:too_many_not_positive(_, count, total)) {
-    explains_zero_limit(count, total, finite_firsts, finite_seconds, scale)
+    study.explains_zero_limit(first, second, count, total)
   }
 
   claim if result.outcome is :untestable(why) { suits_scale(why, scale) }
@@ -207,18 +185,11 @@ pub fn paired<Record, Group: Key + Copy + Shown, PairKey: Key + Copy>(
   fates = records.map(record => roster.fate_of(group_of(record), value_of(record), scale))
   keys = records.map(record => key_of(record))
   matching = match_pairs(fates, keys)
-  prove identical(keys, columns.keys)
-  prove is_screening_of(fates, columns)
-  prove every at, record in records {
-    matching.fates[at].reason()
-      == columns.paired_reason(group_of(record), value_of(record), key_of(record))
-  } by {
-    reasons_agree(fates, columns, at)
-  }
-
+  prove is_screening_of(fates, study)
+  proof pairs_agree(fates, study, keys)
   proof if first != second and scale == :ratio {
-    counts_agree(fates, columns.groups, columns.values, first, second, 0)
-    counts_agree(fates, columns.groups, columns.values, first, second, 1)
+    counts_agree(fates, study, 0, fates.size)
+    counts_agree(fates, study, 1, fates.size)
   }
 
   names = roster.names()
@@ -228,13 +199,6 @@ pub fn paired<Record, Group: Key + Copy + Shown, PairKey: Key + Copy>(
     compare_pairs(names, matching, scale, Criteria { confidence, margin })
   } catch why {
     return report(matching.fates, :untestable(why))
-  }
-
-  prove first != second
-  prove every pair in matching.pairs {
-    identical(columns.change(pair.first, pair.second), some(change(matching, pair)))
-  } by {
-    partners_agree(fates, columns, pair.first, pair.second)
   }
 
   report(matching.fates, :tested(found))
@@ -251,14 +215,12 @@ pub fn anova<Record, Group: Key + Copy + Shown>(
   variances: Variances = :unequal,
 ) -> Report<Analysis> {
   spec named = records.filter_map(record => group_of(record))
-  spec groups = records.map(record => group_of(record))
-  spec measured = records.map(record => value_of(record))
-  spec sizes =
-    distinct(named).map(group => usable_values(group, groups, measured, :difference).size)
+  spec study = study_of(records, value_of, group_of, named, :difference)
+  spec sizes = study.compared.map(group => study.usable(group).size)
 
   claim result.accounts_for(records.size)
   claim every at, record in records {
-    result.lists(at, anova_reason(group_of(record), value_of(record)))
+    result.lists(at, study.screening_reason(group_of(record), value_of(record)))
   }
 
   claim if result.outcome is :tested(found) {
@@ -270,10 +232,8 @@ pub fn anova<Record, Group: Key + Copy + Shown>(
   // No group is dropped, and there's no verdict if one is too small or all are constant.
   claim if result.outcome is :tested(found) {
     found.variances() == variances
-      and (every group in named {
-        found.includes(usable_values(group, groups, measured, :difference))
-      })
-      and any group in named { varies(usable_values(group, groups, measured, :difference)) }
+      and (every group in named { found.includes(study.usable(group)) })
+      and any group in named { varies(study.usable(group)) }
   }
 
   // Welch's analysis gives no verdict on groups past its limit, and the limit refuses no others.
@@ -288,13 +248,11 @@ pub fn anova<Record, Group: Key + Copy + Shown>(
   fates = records.map(record => roster.fate_of(group_of(record), value_of(record), :difference))
   names = roster.names()
   values = values_by_group(fates, names.size)
-  prove every at, group in roster.groups() {
-    identical(values[at], usable_values(group, groups, measured, :difference))
-  } by {
-    values_agree(fates, at, group, groups, measured, :difference)
+  prove is_screening_of(fates, study)
+  prove every at, group in study.compared { identical(values[at], study.usable(group)) } by {
+    values_agree(fates, study, at, fates.size)
   }
 
-  prove values.map(group => group.size) == sizes
   found = analyze(
     Groups(Samples(names, values, :difference), variances),
     confidence,
@@ -303,7 +261,7 @@ pub fn anova<Record, Group: Key + Copy + Shown>(
     return report(fates, :untestable(why))
   }
 
-  proof includes_every_group(found, roster.groups(), named, groups, measured)
+  proof includes_every_group(found, study)
   report(fates, :tested(found))
 }
 
@@ -318,33 +276,30 @@ pub fn repeated<Record, Group: Key + Copy + Shown, Subject: Key + Copy>(
   margin: Margin? = none,
   confidence: Confidence = 0.95,
 ) -> Report<RepeatedAnalysis> {
-  spec named = distinct(records.filter_map(record => group_of(record)))
-  spec study = Study {
-    groups: records.map(record => group_of(record)),
-    values: records.map(record => value_of(record)),
-    keys: records.map(record => key_of(record)),
-  }
+  spec named = records.filter_map(record => group_of(record))
+  spec study = study_of(records, value_of, group_of, named, :difference)
+  spec record_keys = records.map(record => key_of(record))
 
   claim result.accounts_for(records.size)
-  claim every at, record in records {
-    result.lists(at, study.reason(group_of(record), value_of(record), key_of(record)))
-  }
+  claim every at in 0..records.size { result.lists(at, study.repeated_reason(record_keys, at)) }
 
   claim if result.outcome is :tested(found) {
     found.widest.margin == margin
       and found.widest.confidence == confidence
-      and found.groups().size == named.size >= 2
+      and found.groups().size == study.compared.size >= 2
       and every group in found.groups() {
-        group.size >= 2 and named.size * group.size == result.used
+        group.size >= 2 and study.compared.size * group.size == result.used
       }
   }
 
   // A verdict rests on every complete subject's value in every group, and on no others.
   claim if result.outcome is :tested(found) {
     any used: Subjects<Subject> {
-      study.has_subjects(used.keys)
-        and used.values.size == named.size
-        and (every at, group in named { study.has_values(group, used.keys, used.values[at]) })
+      study.has_subjects(record_keys, used.keys)
+        and used.values.size == study.compared.size
+        and (every at, group in study.compared {
+          study.has_values(record_keys, group, used.keys, used.values[at])
+        })
         and found.rests_on(used.values)
     }
   }
@@ -354,40 +309,11 @@ pub fn repeated<Record, Group: Key + Copy + Shown, Subject: Key + Copy>(
   keys = records.map(record => key_of(record))
   names = roster.names()
   matched = match_subjects(fates, keys, names.size)
-  prove identical(keys, study.keys)
-  prove screens(fates, study, named) by {
-    prove identical(roster.groups(), named)
-    prove every at, fate in fates {
-      fate.reason() == anova_reason(study.groups[at], study.values[at])
-    }
-
-    prove every at, fate in fates {
-      if fate is :used(reading) { identical(study.values[at], some(reading.value)) }
-    }
-
-    prove every at, fate in fates {
-      if fate is :used(reading) {
-        reading.group < named.size and study.groups[at] == named[reading.group]
-      }
-    }
-  }
-
-  prove every at, record in records {
-    matched.fates[at].reason() == study.reason(group_of(record), value_of(record), key_of(record))
-  } by {
-    if keys[at] is some(key) { subjects_agree(fates, study, named, key) }
-  }
-
+  prove is_screening_of(fates, study)
+  proof subjects_agree(fates, study, keys)
   found = analyze_repeated(Conditions(names, matched.values), confidence, margin) catch why {
     return report(matched.fates, :untestable(why))
   }
 
-  prove every key: Subject { matched.keys.has(key) == study.is_complete(key) } by {
-    subjects_agree(fates, study, named, key)
-  }
-
-  prove study.has_subjects(matched.keys)
-  prove every at, group in named { study.has_values(group, matched.keys, matched.values[at]) }
-  prove found.rests_on(matched.values)
   report(matched.fates, :tested(found))
 }

@@ -9,7 +9,7 @@ import ./f_tests { FTest, f_test }
 import ./families { Family, are_inside, follows_f_test, share_confidence }
 import ./independent { Groups, Variances }
 import ./rounding { rounded }
-import ./rules { usable_values, varies }
+import ./rules { Study, varies }
 import ./summaries { Summary }
 import ./verdicts { Margin, Verdict }
 

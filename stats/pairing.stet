@@ -2,8 +2,8 @@
 
 part proofs/pairing
 
-import ./rules { Columns, on_scale, unpaired_reason }
-import ./screening { Fate, Reason, count_used }
+import ./rules { Study }
+import ./screening { Fate, Reason, count_used, is_screening_of }
 
 // The positions of a record in group 0 and of its partner in group 1.
 pub data Pair { first: Size, second: Size }

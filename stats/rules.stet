@@ -23,138 +23,178 @@ pub spec fn suits_scale(why: Explanation, scale: Scale) -> Bool {
   }
 }
 
-// Why a record is excluded from an analysis of variance, if it is.
-pub spec fn anova_reason<G: Exact + Equal>(group: G?, value: F64?) -> Reason? {
-  if group is none { return :no_group }
-  number = value else return :no_value
-  if number.is_finite() { none } else { :not_finite }
-}
-
-// The same for an unpaired test of `first` and `second`.
-pub spec fn unpaired_reason<G: Exact + Equal>(
-  group: G?,
-  value: F64?,
-  first: G,
-  second: G,
-  scale: Scale,
-) -> Reason? {
-  if group is some(known) and known != first and known != second { return :other_group }
-  if anova_reason(group, value) is some(reason) { return reason }
-  if value is some(number) and not fits_scale(number, scale) { :not_positive } else { none }
-}
-
-// All the records of a paired test, by what the caller's functions say of each.
-pub spec data Columns<G: Exact + Equal, K: Exact + Equal> {
+// All the records of a call, by what the caller's functions say of each, and what the call asks
+// for. The terms for `paired` and `repeated` also take `keys`, which has each record's key.
+pub spec data Study<G: Exact + Equal> {
   groups: List<G?>,
   values: List<F64?>,
-  keys: List<K?>,
-  first: G,
-  second: G,
+
+  // The groups to compare, each once.
+  compared: List<G>,
   scale: Scale,
+}
+
+// `named` has the groups to compare, and may repeat them.
+pub spec fn study_of<Record: Exact, G: Exact + Equal>(
+  records: [Record],
+  value_of: pure fn(Record) -> F64?,
+  group_of: pure fn(Record) -> G?,
+  named: [G],
+  scale: Scale,
+) -> Study<G> {
+  Study {
+    groups: records.map(record => group_of(record)),
+    values: records.map(record => value_of(record)),
+    compared: distinct(named),
+    scale,
+  }
+}
+
+// Why a record isn't usable, if it isn't. All four calls begin with this.
+pub spec fn Study.screening_reason(self, group: G?, value: F64?) -> Reason? {
+  known = group else return :no_group
+  if not @compared.has(known) { return :other_group }
+  number = value else return :no_value
+  if not number.is_finite() { return :not_finite }
+  if fits_scale(number, @scale) { none } else { :not_positive }
+}
+
+// A group's usable values, or by ratio their logarithms.
+pub spec fn Study.usable(self, group: G) -> [F64] { usable_values(group, @groups, @values, @scale) }
+
+// A group's finite values, whatever their signs and keys.
+pub spec fn Study.finite(self, group: G) -> [F64] {
+  usable_values(group, @groups, @values, :difference)
 }
 
 // Whether the record at `at` is usable, and has `key`.
-pub spec fn Columns.offers(self, at: Int, key: K) -> Bool {
-  0 <= at < min(@groups.size, min(@values.size, @keys.size))
-    and unpaired_reason(@groups[at], @values[at], @first, @second, @scale) is none
-    and @keys[at] == key
+pub spec fn Study.offers<G: Exact + Equal, K: Exact + Equal>(
+  self,
+  keys: [K?],
+  at: Int,
+  key: K,
+) -> Bool {
+  0 <= at < min(@groups.size, min(@values.size, keys.size))
+    and @screening_reason(@groups[at], @values[at]) is none
+    and keys[at] == key
 }
 
 // Whether `key` is on two usable records of one group.
-pub spec fn Columns.is_ambiguous(self, key: K) -> Bool {
+pub spec fn Study.is_ambiguous<G: Exact + Equal, K: Exact + Equal>(
+  self,
+  keys: [K?],
+  key: K,
+) -> Bool {
   any i in 0..@groups.size {
     any j in 0..i {
-      @offers(i, key) and @offers(j, key) and @groups[i] == @groups[j]
+      @offers(keys, i, key) and @offers(keys, j, key) and @groups[i] == @groups[j]
     }
   }
 }
 
 // Whether `key` is on a usable record outside `group`.
-pub spec fn Columns.has_partner(self, group: G?, key: K) -> Bool {
-  any i in 0..@groups.size { @offers(i, key) and @groups[i] != group }
+pub spec fn Study.has_partner<G: Exact + Equal, K: Exact + Equal>(
+  self,
+  keys: [K?],
+  group: G?,
+  key: K,
+) -> Bool {
+  any i in 0..@groups.size { @offers(keys, i, key) and @groups[i] != group }
 }
 
-// Why one of the records is excluded from a paired test, if it is.
-pub spec fn Columns.paired_reason(self, group: G?, value: F64?, maybe_key: K?) -> Reason? {
-  if unpaired_reason(group, value, @first, @second, @scale) is some(reason) { return reason }
-  key = maybe_key else return :no_key
-  if @is_ambiguous(key) { return :ambiguous_key }
-  if @has_partner(group, key) { none } else { :no_partner }
+// Why the record at `at` is excluded from `paired`, if it is.
+pub spec fn Study.paired_reason<G: Exact + Equal, K: Exact + Equal>(
+  self,
+  keys: [K?],
+  at: Int,
+) -> Reason? {
+  require 0 <= at < min(@groups.size, min(@values.size, keys.size))
+
+  if @screening_reason(@groups[at], @values[at]) is some(reason) { return reason }
+  key = keys[at] else return :no_key
+  if @is_ambiguous(keys, key) { return :ambiguous_key }
+  if @has_partner(keys, @groups[at], key) { none } else { :no_partner }
 }
 
 // The first record's value minus the second's, or by ratio their logarithms, if the two are a pair.
-pub spec fn Columns.change(self, first: Int, second: Int) -> F64? {
-  key = try try @keys.get(first)
-  if not (@offers(first, key) and @offers(second, key)) or @is_ambiguous(key) { return none }
-  if @groups[first] != @first or @groups[second] != @second or @first == @second { return none }
+pub spec fn Study.change<G: Exact + Equal, K: Exact + Equal>(
+  self,
+  keys: [K?],
+  first: Int,
+  second: Int,
+) -> F64? {
+  key = try try keys.get(first)
+  if not (@offers(keys, first, key) and @offers(keys, second, key)) { return none }
+  if @is_ambiguous(keys, key) or @compared.size != 2 { return none }
+  if @groups[first] != @compared[0] or @groups[second] != @compared[1] { return none }
   on_scale(try @values[first], @scale) - on_scale(try @values[second], @scale)
 }
 
 // Whether there are two pairs that don't differ by the same amount.
-pub spec fn Columns.has_varying_changes(self) -> Bool {
-  any a in 0..@keys.size {
-    any b in 0..@keys.size {
-      any c in 0..@keys.size {
-        any d in 0..@keys.size {
-          @change(a, b) is some(x) and @change(c, d) is some(y) and x != y
+pub spec fn Study.has_varying_changes<G: Exact + Equal, K: Exact + Equal>(
+  self,
+  keys: [K?],
+) -> Bool {
+  any a in 0..keys.size {
+    any b in 0..keys.size {
+      any c in 0..keys.size {
+        any d in 0..keys.size {
+          @change(keys, a, b) is some(x) and @change(keys, c, d) is some(y) and x != y
         }
       }
     }
   }
 }
 
-// All the records of a repeated-measures analysis, by what the caller's functions say of each.
-pub spec data Study<G: Exact + Equal, K: Exact + Equal> {
-  groups: List<G?>,
-  values: List<F64?>,
-  keys: List<K?>,
-}
-
-// Whether the record at `at` is usable, and has `key`.
-pub spec fn Study.offers(self, at: Int, key: K) -> Bool {
-  0 <= at < min(@groups.size, min(@values.size, @keys.size))
-    and anova_reason(@groups[at], @values[at]) is none
-    and @keys[at] == key
-}
-
-// Whether `key` is on two usable records of one group.
-pub spec fn Study.is_ambiguous(self, key: K) -> Bool {
-  any i in 0..@groups.size {
-    any j in 0..i {
-      @offers(i, key) and @offers(j, key) and @groups[i] == @groups[j]
-    }
+// Whether `key` is on exactly one usable record of every group that's compared.
+pub spec fn Study.is_complete<G: Exact + Equal, K: Exact + Equal>(
+  self,
+  keys: [K?],
+  key: K,
+) -> Bool {
+  not @is_ambiguous(keys, key) and every group in @compared {
+    any at in 0..@groups.size { @offers(keys, at, key) and @groups[at] == group }
   }
 }
 
-// Whether `key` is on exactly one usable record of every group that any record names.
-pub spec fn Study.is_complete(self, key: K) -> Bool {
-  not @is_ambiguous(key) and every group in @groups {
-    group is none or any at in 0..@groups.size { @offers(at, key) and @groups[at] == group }
-  }
-}
+// Why the record at `at` is excluded from `repeated`, if it is.
+pub spec fn Study.repeated_reason<G: Exact + Equal, K: Exact + Equal>(
+  self,
+  keys: [K?],
+  at: Int,
+) -> Reason? {
+  require 0 <= at < min(@groups.size, min(@values.size, keys.size))
 
-// Why one of the records is excluded, if it is.
-pub spec fn Study.reason(self, group: G?, value: F64?, maybe_key: K?) -> Reason? {
-  if anova_reason(group, value) is some(reason) { return reason }
-  key = maybe_key else return :no_key
-  if @is_ambiguous(key) { return :ambiguous_key }
-  if @is_complete(key) { none } else { :incomplete_subject }
+  if @screening_reason(@groups[at], @values[at]) is some(reason) { return reason }
+  key = keys[at] else return :no_key
+  if @is_ambiguous(keys, key) { return :ambiguous_key }
+  if @is_complete(keys, key) { none } else { :incomplete_subject }
 }
 
 // Whether `subjects` has each complete subject once, and no others.
-pub spec fn Study.has_subjects(self, subjects: [K]) -> Bool {
+pub spec fn Study.has_subjects<G: Exact + Equal, K: Exact + Equal>(
+  self,
+  keys: [K?],
+  subjects: [K],
+) -> Bool {
   subjects.all_distinct(key => key)
-    and (every key in subjects { @is_complete(key) })
-    and every maybe_key in @keys {
-      if maybe_key is some(key) and @is_complete(key) { subjects.has(key) }
+    and (every key in subjects { @is_complete(keys, key) })
+    and every maybe_key in keys {
+      if maybe_key is some(key) and @is_complete(keys, key) { subjects.has(key) }
     }
 }
 
 // Whether `values` are those subjects' values in `group`, in the same order.
-pub spec fn Study.has_values(self, group: G, subjects: [K], values: [F64]) -> Bool {
+pub spec fn Study.has_values<G: Exact + Equal, K: Exact + Equal>(
+  self,
+  keys: [K?],
+  group: G,
+  subjects: [K],
+  values: [F64],
+) -> Bool {
   values.size == subjects.size and every i, key in subjects {
     any at in 0..@groups.size {
-      @offers(at, key) and @groups[at] == group and identical(@values[at], some(values[i]))
+      @offers(keys, at, key) and @groups[at] == group and identical(@values[at], some(values[i]))
     }
   }
 }
@@ -180,28 +220,19 @@ pub spec fn usable_values<G: Exact + Equal>(
   }
 }
 
-// The finite values of the group that's `wanted`, whatever their signs and keys.
-pub spec fn finite_values<G: Exact + Equal>(wanted: G, groups: [G?], values: [F64?]) -> [F64] {
-  usable_values(wanted, groups, values, :difference)
-}
-
 pub spec fn count_not_positive(values: [F64]) -> Int { values.count(value => value <= 0.0) }
 
 // Whether a group is compared by ratio, and over a third of its finite values are zero or negative.
-pub spec fn is_past_zero_limit(finite: [F64], scale: Scale) -> Bool {
-  scale == :ratio and 3 * count_not_positive(finite) > finite.size
+pub spec fn Study.is_past_zero_limit(self, group: G) -> Bool {
+  @scale == :ratio and 3 * count_not_positive(@finite(group)) > @finite(group).size
 }
 
 // Whether a group is past that limit, and `count` and `total` are those of the first that is.
-pub spec fn explains_zero_limit(
-  count: Int,
-  total: Int,
-  firsts: [F64],
-  seconds: [F64],
-  scale: Scale,
-) -> Bool {
-  finite = if is_past_zero_limit(firsts, scale) { firsts } else { seconds }
-  is_past_zero_limit(finite, scale) and count == count_not_positive(finite) and total == finite.size
+pub spec fn Study.explains_zero_limit(self, first: G, second: G, count: Int, total: Int) -> Bool {
+  group = if @is_past_zero_limit(first) { first } else { second }
+  @is_past_zero_limit(group)
+    and count == count_not_positive(@finite(group))
+    and total == @finite(group).size
 }
 
 // Each group once, in the order that they're first named.

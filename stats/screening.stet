@@ -2,7 +2,7 @@
 
 part proofs/screening
 
-import ./rules { distinct, fits_scale, on_scale, usable_values }
+import ./rules { Study, distinct, fits_scale, on_scale, usable_values }
 import ./scales { Scale }
 
 pub table Reason     | description: Str {

@@ -4,8 +4,8 @@
 part proofs/subjects
 
 import ./pairing { holds, is_held, is_repeated }
-import ./rules { Study, anova_reason }
-import ./screening { Fate, Reason, count_used }
+import ./rules { Study }
+import ./screening { Fate, Reason, count_used, is_screening_of }
 
 // `values[group][at]` is a value of the subject `keys[at]`. `fates` has each record's, now that all
 // other subjects are excluded.

@@ -4,9 +4,9 @@
 part proofs/zero_limit
 
 import ./explanations { Explanation }
-import ./rules { count_not_positive, finite_values, unpaired_reason }
+import ./rules { Study, count_not_positive, usable_values }
 import ./scales { Scale }
-import ./screening { Fate, values_in }
+import ./screening { Fate, is_screening_of, values_in }
 
 // How many of a group's values are finite, and how many of those are zero or negative.
 data Tally { not_positive: Size, finite: Size }

@@ -2,21 +2,9 @@
 
 part of analyses
 
-// `enrolled` is the analysis's groups in order, and `named` has them in any order, with repeats.
-pub proof fn includes_every_group<G: Exact + Equal>(
-  analysis: Analysis,
-  enrolled: [G],
-  named: [G],
-  groups: [G?],
-  values: [F64?],
-) {
-  require enrolled.size == analysis.groups().size
-  require every group in named { enrolled.has(group) }
-  require every at, group in enrolled {
-    analysis.groups()[at].describes(usable_values(group, groups, values, :difference))
-  }
+pub proof fn includes_every_group<G: Exact + Equal>(analysis: Analysis, study: Study<G>) {
+  require study.compared.size == analysis.groups().size
+  require every at, group in study.compared { analysis.groups()[at].describes(study.usable(group)) }
 
-  claim every group in named {
-    analysis.includes(usable_values(group, groups, values, :difference))
-  }
+  claim every group in study.compared { analysis.includes(study.usable(group)) }
 }

@@ -14,52 +14,25 @@ proof fn partners_have_no_reason<K: Exact + Equal>(fates: [Fate], keys: [K?], at
   claim (matching_reason(fates, keys, at) is none) == has_partner(fates, keys, at)
 }
 
-// Whether `fates` are what screening makes of the records, with `first` as group 0.
-pub spec fn is_screening_of<G: Exact + Equal, K: Exact + Equal>(
+// The matcher's terms, which are about fates, mean what the rules' do of the records.
+pub proof fn pairs_agree<G: Exact + Equal, K: Exact + Equal>(
   fates: [Fate],
-  columns: Columns<G, K>,
-) -> Bool {
-  fates.size == columns.groups.size == columns.values.size == columns.keys.size
-    and every at, fate in fates {
-      fate.reason() == unpaired_reason(
-        columns.groups[at],
-        columns.values[at],
-        columns.first,
-        columns.second,
-        columns.scale,
-      )
-        and if fate is :used(reading) {
-          columns.values[at] is some(value)
-            and identical(reading.value, on_scale(value, columns.scale))
-            and reading.group == if columns.groups[at] == columns.first { 0 } else { 1 }
-        } else {
-          true
-        }
+  study: Study<G>,
+  keys: [K?],
+) {
+  require is_screening_of(fates, study), study.compared.size <= 2, keys.size == fates.size
+
+  claim every at in 0..fates.size {
+    matching_reason(fates, keys, at) == study.paired_reason(keys, at)
+  }
+
+  claim every first in 0..fates.size {
+    every second in 0..fates.size {
+      if are_partners(fates, keys, first, second) {
+        fates[first] is :used(a)
+          and fates[second] is :used(b)
+          and identical(study.change(keys, first, second), some(a.value - b.value))
+      }
     }
-}
-
-// The matcher's reasons, which are about fates, are the ones that the rules give the records.
-pub proof fn reasons_agree<G: Exact + Equal, K: Exact + Equal>(
-  fates: [Fate],
-  columns: Columns<G, K>,
-  at: Int,
-) {
-  require is_screening_of(fates, columns), 0 <= at < fates.size
-
-  claim matching_reason(fates, columns.keys, at)
-    == columns.paired_reason(columns.groups[at], columns.values[at], columns.keys[at])
-}
-
-// The matcher's partners are a pair by the rules too, with the same values.
-pub proof fn partners_agree<G: Exact + Equal, K: Exact + Equal>(
-  fates: [Fate],
-  columns: Columns<G, K>,
-  first: Int,
-  second: Int,
-) {
-  require is_screening_of(fates, columns), are_partners(fates, columns.keys, first, second)
-
-  claim fates[first] is :used(a)
-    and fates[second] is :used(b)
-    and identical(columns.change(first, second), some(a.value - b.value))
+  }
 }

@@ -1,47 +1,46 @@
-// A lemma that takes the values of a group from its fates back to the caller's records.
+// What screening makes of the caller's records, and lemmas that take the fates back to them.
 
 part of screening
 
-// Whether the records that are used at `position` are just the usable ones of the `wanted` group.
-pub spec fn gathers<G: Exact + Equal>(
-  fates: [Fate],
-  position: Int,
-  wanted: G,
-  groups: [G?],
-  values: [F64?],
-  scale: Scale,
-) -> Bool {
-  fates.size == groups.size == values.size and every at, fate in fates {
-    if fate is :used(reading) and reading.group == position {
-      groups[at] == wanted
-        and values[at] is some(value)
-        and value.is_finite()
-        and fits_scale(value, scale)
-        and identical(reading.value, on_scale(value, scale))
-    } else {
-      not (groups[at] == wanted
-        and values[at] is some(value)
-        and value.is_finite()
-        and fits_scale(value, scale))
-    }
+// Whether these are the fates of the study's records. Every lemma about the records starts here.
+pub spec fn is_screening_of<G: Exact + Equal>(fates: [Fate], study: Study<G>) -> Bool {
+  fates.size == study.groups.size == study.values.size
+    and study.compared.all_distinct(group => group)
+    and every at, fate in fates { is_fate_of(fate, study, study.groups[at], study.values[at]) }
+}
+
+spec fn is_fate_of<G: Exact + Equal>(fate: Fate, study: Study<G>, group: G?, value: F64?) -> Bool {
+  fate.reason() == study.screening_reason(group, value) and match fate {
+    :used(reading) => reading.group < study.compared.size
+      and group == study.compared[reading.group]
+      and value is some(number)
+      and identical(reading.value, on_scale(number, study.scale))
+    :not_positive(position) => position < study.compared.size and group == study.compared[position]
+    :excluded(reason) => reason != :not_positive
   }
 }
 
+// The first `count` fates have the usable values of the group at `position`.
 pub proof fn values_agree<G: Exact + Equal>(
   fates: [Fate],
+  study: Study<G>,
   position: Int,
-  wanted: G,
-  groups: [G?],
-  values: [F64?],
-  scale: Scale,
+  count: Int,
 ) {
-  require gathers(fates, position, wanted, groups, values, scale)
-  decreases fates.size
+  require is_screening_of(fates, study),
+    0 <= position < study.compared.size,
+    0 <= count <= fates.size
+  decreases count
 
-  claim identical(values_in(fates, position), usable_values(wanted, groups, values, scale))
+  claim identical(
+    values_in(fates[..count], position),
+    usable_values(
+      study.compared[position],
+      study.groups[..count],
+      study.values[..count],
+      study.scale,
+    ),
+  )
 
-  if fates.size > 0 {
-    last = fates.size - 1
-    values_agree(fates[..last], position, wanted, groups[..last], values[..last], scale)
-  }
+  if count > 0 { values_agree(fates, study, position, count - 1) }
 }

@@ -50,38 +50,21 @@ proof fn table_is_full<K: Key + Copy>(fates: [Fate], keys: [K?], subjects: [K], 
   }
 }
 
-// Whether `fates` are what screening makes of the records, with every named group `enrolled` once.
-pub spec fn screens<G: Exact + Equal, K: Exact + Equal>(
-  fates: [Fate],
-  study: Study<G, K>,
-  enrolled: [G],
-) -> Bool {
-  fates.size == study.groups.size == study.values.size == study.keys.size
-    and enrolled.all_distinct(group => group)
-    and (every group in enrolled { study.groups.has(some(group)) })
-    and (every named in study.groups {
-      if named is some(group) { enrolled.has(group) }
-    })
-    and every at, fate in fates {
-      fate.reason() == anova_reason(study.groups[at], study.values[at])
-        and if fate is :used(reading) {
-          identical(study.values[at], some(reading.value))
-            and reading.group < enrolled.size
-            and study.groups[at] == enrolled[reading.group]
-        }
-    }
-}
-
 // The matcher's terms, which are about fates, mean what the rules' do of the records.
-pub proof fn subjects_agree<G: Exact + Equal, K: Exact + Equal>(
+pub proof fn subjects_agree<G: Exact + Equal, K: Key + Copy>(
   fates: [Fate],
-  study: Study<G, K>,
-  enrolled: [G],
-  key: K,
+  study: Study<G>,
+  keys: [K?],
 ) {
-  require screens(fates, study, enrolled)
+  require is_screening_of(fates, study), study.scale == :difference, keys.size == fates.size
 
-  claim is_ambiguous(fates, study.keys, enrolled.size, key) == study.is_ambiguous(key)
-  claim is_complete(fates, study.keys, enrolled.size, key)
-    == (enrolled.size > 0 and study.is_complete(key))
+  spec count = study.compared.size
+
+  claim every key: K {
+    is_ambiguous(fates, keys, count, key) == study.is_ambiguous(keys, key)
+  }
+
+  claim every key: K {
+    is_complete(fates, keys, count, key) == (count > 0 and study.is_complete(keys, key))
+  }
 }

@@ -54,7 +54,7 @@ pub spec fn is_held<K: Exact + Equal>(fates: [Fate], keys: [K?], group: Int, key
   any at in 0..fates.size { holds(fates, keys, at, group, key) }
 }
 
-pub spec fn is_repeated<K: Exact + Equal>(fates: [Fate], keys: [K?], group: Int, key: K) -> Bool {
+pub spec fn is_held_twice<K: Exact + Equal>(fates: [Fate], keys: [K?], group: Int, key: K) -> Bool {
   any i in 0..fates.size {
     any j in 0..i {
       holds(fates, keys, i, group, key) and holds(fates, keys, j, group, key)
@@ -68,7 +68,10 @@ pub spec fn matching_reason<K: Exact + Equal>(fates: [Fate], keys: [K?], at: Int
 
   :used(reading) = fates[at] else return fates[at].reason()
   key = keys[at] else return :no_key
-  if is_repeated(fates, keys, 0, key) or is_repeated(fates, keys, 1, key) { return :ambiguous_key }
+  if is_held_twice(fates, keys, 0, key) or is_held_twice(fates, keys, 1, key) {
+    return :ambiguous_key
+  }
+
   if reading.group <= 1 and is_held(fates, keys, 1 - reading.group, key) {
     none
   } else {
@@ -168,7 +171,7 @@ fn holders<K: Key + Copy>(fates: [Fate], keys: [K?], group: Size) -> Map<K, Hold
 
   claim every key: K { result.has(key) == is_held(fates, keys, group, key) }
   claim every key: K {
-    (result.get(key) == :several) == is_repeated(fates, keys, group, key)
+    (result.get(key) == :several) == is_held_twice(fates, keys, group, key)
   }
 
   claim every _, holder in result {

@@ -3,7 +3,7 @@
 
 part proofs/subjects
 
-import ./pairing { holds, is_held, is_repeated }
+import ./pairing { holds, is_held, is_held_twice }
 import ./rules { Study }
 import ./screening { Fate, Reason, count_used, is_screening_of }
 
@@ -21,7 +21,7 @@ spec fn are_enrolled(fates: [Fate], groups: Int) -> Bool {
 }
 
 spec fn is_ambiguous<K: Exact + Equal>(fates: [Fate], keys: [K?], groups: Int, key: K) -> Bool {
-  any group in 0..groups { is_repeated(fates, keys, group, key) }
+  any group in 0..groups { is_held_twice(fates, keys, group, key) }
 }
 
 spec fn is_complete<K: Exact + Equal>(fates: [Fate], keys: [K?], groups: Int, key: K) -> Bool {

@@ -17,7 +17,7 @@ pub fn are_too_small(sizes: [Size]) -> Bool {
   var numerator = Nat.zero(), denominator = Nat.from_u64(1)
   for at, size in sizes {
     // The fraction is the sum over the groups so far.
-    invariant is_ratio(inverse_squares(sizes[..at]), numerator.value(), denominator.value())
+    invariant equals_fraction(inverse_squares(sizes[..at]), numerator.value(), denominator.value())
 
     // It's still inside the limit, or the loop would have returned.
     invariant not inverse_squares(sizes[..at]).is_over_half()
@@ -25,7 +25,7 @@ pub fn are_too_small(sizes: [Size]) -> Bool {
     n = Nat.from_u64(u64(size))
     square = n.mul(n)
     share = denominator.div_rem(square) else panic("no group is empty")
-    proof adding_keeps_ratio(sizes, at, numerator.value(), denominator.value())
+    proof adding_keeps_equal(sizes, at, numerator.value(), denominator.value())
 
     // The denominator grows at most once for each different size, however many groups have it.
     if share.remainder.is_zero() {
@@ -35,7 +35,7 @@ pub fn are_too_small(sizes: [Size]) -> Bool {
       denominator = denominator.mul(square)
     }
 
-    proof ratios_compare_alike(
+    proof equal_sums_compare_alike(
       inverse_squares(sizes[..at + 1]),
       numerator.value(),
       denominator.value(),

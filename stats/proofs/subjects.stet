@@ -14,7 +14,7 @@ spec fn keys_in<K: Key + Copy>(fates: [Fate], keys: [K?], group: Int, count: Int
     result.has(key) == any at in 0..count { holds(fates, keys, at, group, key) }
   }
 
-  claim result.all_distinct(key => key) or any key: K { is_repeated(fates, keys, group, key) }
+  claim result.all_distinct(key => key) or any key: K { is_held_twice(fates, keys, group, key) }
 
   if count == 0 { return [] }
   earlier = keys_in(fates, keys, group, count - 1)
@@ -33,7 +33,7 @@ proof fn table_is_full<K: Key + Copy>(fates: [Fate], keys: [K?], subjects: [K], 
   require every group in 0..count {
     every key: K {
       is_held(fates, keys, group, key) == subjects.has(key)
-        and not is_repeated(fates, keys, group, key)
+        and not is_held_twice(fates, keys, group, key)
     }
   }
 

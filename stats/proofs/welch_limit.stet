@@ -2,27 +2,27 @@
 
 part of welch_limit
 
-spec fn is_ratio(sum: Fraction, numerator: Int, denominator: Int) -> Bool {
+spec fn equals_fraction(sum: Fraction, numerator: Int, denominator: Int) -> Bool {
   sum.denominator > 0
     and denominator > 0
     and numerator * sum.denominator == sum.numerator * denominator
 }
 
-proof fn adding_keeps_ratio(sizes: [Int], at: Int, numerator: Int, denominator: Int) {
+proof fn adding_keeps_equal(sizes: [Int], at: Int, numerator: Int, denominator: Int) {
   require 0 <= at < sizes.size, sizes[at] > 0
-  require is_ratio(inverse_squares(sizes[..at]), numerator, denominator)
+  require equals_fraction(inverse_squares(sizes[..at]), numerator, denominator)
 
   spec square = sizes[at] * sizes[at]
   spec sum = inverse_squares(sizes[..at + 1])
 
-  claim is_ratio(sum, numerator * square + denominator, denominator * square)
+  claim equals_fraction(sum, numerator * square + denominator, denominator * square)
   claim if denominator % square == 0 {
-    is_ratio(sum, numerator + denominator / square, denominator)
+    equals_fraction(sum, numerator + denominator / square, denominator)
   }
 }
 
-proof fn ratios_compare_alike(sum: Fraction, numerator: Int, denominator: Int) {
-  require is_ratio(sum, numerator, denominator)
+proof fn equal_sums_compare_alike(sum: Fraction, numerator: Int, denominator: Int) {
+  require equals_fraction(sum, numerator, denominator)
 
   claim sum.is_over_half() == (2 * numerator > denominator)
 }

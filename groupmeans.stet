@@ -22,11 +22,11 @@ import ./stats/rules {
   exceeds_rounding, is_past_welch_limit, study_of, suits_scale, varies, varies_beyond_rounding,
 }
 import ./stats/scales
-import ./stats/screening { Roster, is_screening_of, values_agree, values_by_group }
+import ./stats/screening { screen }
 import ./stats/subjects { Subjects, match_subjects, subjects_agree }
 import ./stats/summaries
 import ./stats/verdicts { is_margin_in_range }
-import ./stats/zero_limit { check_zero_limit, counts_agree }
+import ./stats/zero_limit { check_zero_limit }
 
 pub type Confidence = comparisons.Confidence
 pub type Margin = verdicts.Margin
@@ -113,27 +113,16 @@ pub fn unpaired<Record, Group: Key + Copy + Shown>(
 
   claim if result.outcome is :untestable(why) { suits_scale(why, scale) }
 
-  roster = Roster<Group>.new([first, second])
-  fates = records.map(record => roster.fate_of(group_of(record), value_of(record), scale))
-  names = roster.names()
-  values = values_by_group(fates, names.size)
-  prove is_screening_of(fates, study)
-  proof if first != second and scale == :ratio {
-    counts_agree(fates, study, 0, fates.size)
-    counts_agree(fates, study, 1, fates.size)
-  }
-
+  screening = screen(records, value_of, group_of, [first, second], scale)
   found = {
-    samples = Samples(names, values, scale)
-    check_zero_limit(names, fates, scale)
+    samples = Samples(screening)
+    check_zero_limit(screening)
     Groups(samples, variances).compare(0, 1, Criteria { confidence, margin })
   } catch why {
-    return report(fates, :untestable(why))
+    return report(screening.fates, :untestable(why))
   }
 
-  proof values_agree(fates, study, 0, fates.size)
-  proof values_agree(fates, study, 1, fates.size)
-  report(fates, :tested(found))
+  report(screening.fates, :tested(found))
 }
 
 // Compares two groups by a paired t test, on records that are matched by their keys. The difference
@@ -181,22 +170,14 @@ pub fn paired<Record, Group: Key + Copy + Shown, PairKey: Key + Copy>(
 
   claim if result.outcome is :untestable(why) { suits_scale(why, scale) }
 
-  roster = Roster<Group>.new([first, second])
-  fates = records.map(record => roster.fate_of(group_of(record), value_of(record), scale))
+  screening = screen(records, value_of, group_of, [first, second], scale)
   keys = records.map(record => key_of(record))
-  matching = match_pairs(fates, keys)
-  prove is_screening_of(fates, study)
-  proof pairs_agree(fates, study, keys)
-  proof if first != second and scale == :ratio {
-    counts_agree(fates, study, 0, fates.size)
-    counts_agree(fates, study, 1, fates.size)
-  }
-
-  names = roster.names()
+  matching = match_pairs(screening.fates, keys)
+  proof pairs_agree(screening.fates, study, keys)
   found = {
-    check_enough_pairs(names, matching)
-    check_zero_limit(names, fates, scale)
-    compare_pairs(names, matching, scale, Criteria { confidence, margin })
+    check_enough_pairs(screening, matching)
+    check_zero_limit(screening)
+    compare_pairs(screening, matching, Criteria { confidence, margin })
   } catch why {
     return report(matching.fates, :untestable(why))
   }
@@ -242,27 +223,16 @@ pub fn anova<Record, Group: Key + Copy + Shown>(
     variances == :unequal and is_past_welch_limit(sizes) and count == sizes.size
   }
 
-  // A group with no usable values is enrolled too, or the rest could be called equivalent without
+  // A group with no usable values is compared too, or the rest could be called equivalent without
   // it.
-  roster = Roster<Group>.new(records.filter_map(record => group_of(record)))
-  fates = records.map(record => roster.fate_of(group_of(record), value_of(record), :difference))
-  names = roster.names()
-  values = values_by_group(fates, names.size)
-  prove is_screening_of(fates, study)
-  prove every at, group in study.compared { identical(values[at], study.usable(group)) } by {
-    values_agree(fates, study, at, fates.size)
-  }
-
-  found = analyze(
-    Groups(Samples(names, values, :difference), variances),
-    confidence,
-    margin,
-  ) catch why {
-    return report(fates, :untestable(why))
+  screening =
+    screen(records, value_of, group_of, records.filter_map(record => group_of(record)), :difference)
+  found = analyze(Groups(Samples(screening), variances), confidence, margin) catch why {
+    return report(screening.fates, :untestable(why))
   }
 
   proof includes_every_group(found, study)
-  report(fates, :tested(found))
+  report(screening.fates, :tested(found))
 }
 
 // Compares all the groups that the records name by repeated-measures analysis of variance. A key
@@ -304,14 +274,16 @@ pub fn repeated<Record, Group: Key + Copy + Shown, Subject: Key + Copy>(
     }
   }
 
-  roster = Roster<Group>.new(records.filter_map(record => group_of(record)))
-  fates = records.map(record => roster.fate_of(group_of(record), value_of(record), :difference))
+  screening =
+    screen(records, value_of, group_of, records.filter_map(record => group_of(record)), :difference)
   keys = records.map(record => key_of(record))
-  names = roster.names()
-  matched = match_subjects(fates, keys, names.size)
-  prove is_screening_of(fates, study)
-  proof subjects_agree(fates, study, keys)
-  found = analyze_repeated(Conditions(names, matched.values), confidence, margin) catch why {
+  matched = match_subjects(screening.fates, keys, screening.names.size)
+  proof subjects_agree(screening.fates, study, keys)
+  found = analyze_repeated(
+    Conditions(screening.names, matched.values),
+    confidence,
+    margin,
+  ) catch why {
     return report(matched.fates, :untestable(why))
   }
 

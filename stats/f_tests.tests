@@ -2,10 +2,14 @@
 
 import ./helpers { is_close }
 import ./independent { Samples, Variances }
+import ./screening { screen }
 
 fn tested(values: [List<F64>], variances: Variances) -> FTest {
   names = List.filled_by(values.size, at => "group {at}")
-  f_test(Groups(Samples(names, values, :difference), variances))
+  var records = List<(Text, F64)>()
+  for at, name in names { records.append(values[at].map(value => (name, value))) }
+  screening = screen(records, record => record.1, record => record.0, names, :difference)
+  f_test(Groups(Samples(screening), variances))
 }
 
 const uneven: List<List<F64>> = [

@@ -8,7 +8,7 @@ import ./rules {
   exceeds_rounding, is_past_welch_limit, smaller_values_round_less, suits_scale, varies,
   varies_beyond_rounding,
 }
-import ./scales { Scale }
+import ./screening { Screening, count_used, values_by_group, values_in }
 import ./summaries { Summary, summarize }
 import ./welch_limit { are_too_small }
 
@@ -20,21 +20,26 @@ pub type Samples { values: ProofOnly<List<List<F64>>>, summaries: List<Summary> 
   claim @summaries.size == @values.size >= 2
   claim every at, group in @summaries { group.describes(@values[at]) }
 
-pub fn Samples.new(names: [Text], values: [List<F64>], scale: Scale) -> Samples {
-  require names.size == values.size
-
+pub fn Samples.new(screening: Screening) -> Samples {
   claim if succeeds {
-    identical(result.values, values)
-      and every at, group in result.summaries { group.name == names[at] and group.scale == scale }
+    result.summaries.size == screening.names.size
+      and result.summaries.sum(group => group.size) == count_used(screening.fates)
+      and every at, group in result.summaries {
+        identical(result.values[at], values_in(screening.fates, at))
+          and group.name == screening.names[at]
+          and group.scale == screening.scale
+      }
   }
 
   claim if fails Explanation(why) {
-    why is :too_few_groups(_) | :too_few_values(_, _) or why == past_floats(scale)
+    why is :too_few_groups(_) | :too_few_values(_, _) or why == past_floats(screening.scale)
   }
 
+  names = screening.names
   if names.size < 2 { fail Explanation.too_few_groups(names.size) }
+  values = values_by_group(screening.fates, names.size)
   var summaries = List<Summary>()
-  for at, name in names { summaries.push(summarize(name, values[at], scale)) }
+  for at, name in names { summaries.push(summarize(name, values[at], screening.scale)) }
   Samples { values: proof_only(values), summaries }
 }
 

@@ -5,22 +5,16 @@ import ./comparisons { Comparison, Criteria, Estimate, Spread, compare }
 import ./explanations { Explanation, constant_changes }
 import ./pairing { Matching, Pair }
 import ./rules { changes_vary, exceeds_rounding, smaller_values_round_less, suits_scale }
-import ./scales { Scale }
-import ./screening { Fate }
+import ./screening { Fate, Screening }
 import ./summaries { Summary, summarize }
 
-pub fn check_enough_pairs(names: [Text], matching: Matching) {
-  if names.size < 2 { fail Explanation.too_few_groups(names.size) }
+pub fn check_enough_pairs(screening: Screening, matching: Matching) {
+  if screening.names.size < 2 { fail Explanation.too_few_groups(screening.names.size) }
   if matching.pairs.size < 2 { fail Explanation.too_few_pairs(matching.pairs.size) }
 }
 
-pub fn compare_pairs(
-  names: [Text],
-  matching: Matching,
-  scale: Scale,
-  criteria: Criteria,
-) -> Comparison {
-  require names.size >= 2, matching.pairs.size >= 2
+pub fn compare_pairs(screening: Screening, matching: Matching, criteria: Criteria) -> Comparison {
+  require screening.names.size >= 2, matching.pairs.size >= 2
 
   // Pairs that all differ by the same amount never get a verdict.
   claim if succeeds {
@@ -39,14 +33,15 @@ pub fn compare_pairs(
   }
 
   claim if fails Explanation(why) {
-    why is not :too_many_not_positive(_, _, _) and suits_scale(why, scale)
+    why is not :too_many_not_positive(_, _, _) and suits_scale(why, screening.scale)
   }
 
   pairs = matching.pairs
+  scale = screening.scale
   firsts = pairs.map(pair => value_of(matching.fates[pair.first]))
   seconds = pairs.map(pair => value_of(matching.fates[pair.second]))
-  first = summarize(names[0], firsts, scale)
-  second = summarize(names[1], seconds, scale)
+  first = summarize(screening.names[0], firsts, scale)
+  second = summarize(screening.names[1], seconds, scale)
   deviation = deviation_of_changes(first, second, firsts, seconds) else fail constant_changes(scale)
 
   // A deviation that exceeds the rounding of the larger group exceeds that of each.

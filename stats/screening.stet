@@ -2,7 +2,9 @@
 
 part proofs/screening
 
-import ./rules { Study, distinct, fits_scale, on_scale, usable_values }
+import ./rules {
+  Study, count_not_positive, distinct, fits_scale, on_scale, study_of, usable_values,
+}
 import ./scales { Scale }
 
 pub table Reason     | description: Str {
@@ -20,7 +22,8 @@ pub table Reason     | description: Str {
 // `index` is the record's position in the caller's list, from 0.
 pub data Exclusion { index: Size, reason: Reason }
 
-// `group` is a position in a Roster. By ratio, `value` is the logarithm of the record's.
+// `group` is a position among the groups that are compared. By ratio, `value` is the logarithm of
+// the record's.
 pub data Reading { group: Size, value: F64 }
 
 pub type Fate =
@@ -37,13 +40,54 @@ pub fn Fate.reason(self) -> Reason? {
   }
 }
 
+// A call's records after screening. Every later step takes its scale from here.
+pub type Screening {
+  pub readonly scale: Scale,
+
+  // The name of each group that's being compared, in the order they were first named.
+  pub readonly names: List<Text>,
+  pub readonly fates: List<Fate>,
+}
+
+// `named` has the groups to compare, and may repeat them.
+pub fn screen<Record, G: Key + Copy + Shown>(
+  records: [Record],
+  value_of: pure fn(Record) -> F64?,
+  group_of: pure fn(Record) -> G?,
+  named: [G],
+  scale: Scale,
+) -> Screening {
+  spec study = study_of(records, value_of, group_of, named, scale)
+
+  claim result.scale == scale and result.names.size == study.compared.size
+  claim is_screening_of(result.fates, study)
+
+  // Each group has the values, and by ratio the counts, that the rules give it.
+  claim every at, group in study.compared {
+    identical(values_in(result.fates, at), study.usable(group))
+  }
+
+  claim if scale == :ratio {
+    every at, group in study.compared {
+      dropped_from(result.fates, at) == count_not_positive(study.finite(group))
+        and finite_in(result.fates, at) == study.finite(group).size
+    }
+  }
+
+  roster = Roster<G>.new(named)
+  fates = records.map(record => roster.fate_of(group_of(record), value_of(record), scale))
+  prove is_screening_of(fates, study)
+  proof groups_agree(fates, study)
+  Screening { scale, names: roster.names(), fates }
+}
+
 // The groups that are being compared, each once, in the order they were first named.
-pub type Roster<G: Key> { positions: Map<G, Size> }
+type Roster<G: Key> { positions: Map<G, Size> }
   claim every at, entry in @positions.entry_list() { entry.value == at }
 
-pub spec fn Roster.groups<G: Key + Copy>(self) -> [G] { @positions.keys() }
+spec fn Roster.groups<G: Key + Copy>(self) -> [G] { @positions.keys() }
 
-pub fn Roster.new<G: Key + Copy>(groups: [G]) -> Roster<G> {
+fn Roster.new<G: Key + Copy>(groups: [G]) -> Roster<G> {
   claim result.positions.size <= groups.size
   claim identical(result.groups(), distinct(groups))
   claim every group: G { result.positions.has(group) == groups.has(group) }
@@ -64,11 +108,11 @@ pub fn Roster.new<G: Key + Copy>(groups: [G]) -> Roster<G> {
   Roster { positions }
 }
 
-pub fn Roster.names<G: Key + Shown + Copy>(self) -> List<Text> {
+fn Roster.names<G: Key + Shown + Copy>(self) -> List<Text> {
   @positions.keys().map(group => "{group}")
 }
 
-pub fn Roster.fate_of(self, group: G?, value: F64?, scale: Scale) -> Fate {
+fn Roster.fate_of(self, group: G?, value: F64?, scale: Scale) -> Fate {
   claim (result is :used(_))
     == (group is some(g)
       and @positions.has(g)
@@ -122,6 +166,15 @@ pub spec fn values_in(fates: [Fate], group: Int) -> [F64] {
   } else {
     none
   })
+}
+
+// How many of a group's values were excluded as zero or negative.
+pub spec fn dropped_from(fates: [Fate], group: Int) -> Int {
+  fates.count(fate => fate is :not_positive(own) and own == group)
+}
+
+pub spec fn finite_in(fates: [Fate], group: Int) -> Int {
+  dropped_from(fates, group) + values_in(fates, group).size
 }
 
 // The used values of each group, in the records' order.

@@ -1,27 +1,25 @@
 // Where comparing by ratio stops being trusted. Values of zero or less have no logarithm, and the
 // rest of a group can't stand for it if many are left out.
 
-part proofs/zero_limit
-
 import ./explanations { Explanation }
-import ./rules { Study, count_not_positive, usable_values }
-import ./scales { Scale }
-import ./screening { Fate, is_screening_of, values_in }
+import ./screening { Fate, Screening, dropped_from, finite_in }
 
 // How many of a group's values are finite, and how many of those are zero or negative.
 data Tally { not_positive: Size, finite: Size }
 
-// Fails for the first group that has over a third of its finite values at zero or below. `fates`
-// have to be from before any pairing, since a value counts whatever its key.
-pub fn check_zero_limit(names: [Text], fates: [Fate], scale: Scale) {
-  claim if succeeds and scale == :ratio {
-    every group in 0..names.size { not is_over(fates, group) }
+// Fails for the first group that has over a third of its finite values at zero or below. It takes
+// the fates from before any pairing, since a value counts whatever its key.
+pub fn check_zero_limit(screening: Screening) {
+  spec fates = screening.fates
+
+  claim if succeeds and screening.scale == :ratio {
+    every group in 0..screening.names.size { not is_over(fates, group) }
   }
 
   claim if fails Explanation(why) {
-    scale == :ratio
+    screening.scale == :ratio
       and why is :too_many_not_positive(_, count, total)
-      and any group in 0..names.size {
+      and any group in 0..screening.names.size {
         is_over(fates, group)
           and count == dropped_from(fates, group)
           and total == finite_in(fates, group)
@@ -29,10 +27,14 @@ pub fn check_zero_limit(names: [Text], fates: [Fate], scale: Scale) {
       }
   }
 
-  if scale == :difference { return }
-  for group, tally in tally_groups(fates, names.size) {
+  if screening.scale == :difference { return }
+  for group, tally in tally_groups(screening.fates, screening.names.size) {
     if 3 * tally.not_positive > tally.finite {
-      fail Explanation.too_many_not_positive(names[group], tally.not_positive, tally.finite)
+      fail Explanation.too_many_not_positive(
+        screening.names[group],
+        tally.not_positive,
+        tally.finite,
+      )
     }
   }
 }
@@ -55,14 +57,6 @@ fn tally_groups(fates: [Fate], group_count: Size) -> List<Tally> {
   }
 
   tallies
-}
-
-spec fn dropped_from(fates: [Fate], group: Int) -> Int {
-  fates.count(fate => fate is :not_positive(own) and own == group)
-}
-
-spec fn finite_in(fates: [Fate], group: Int) -> Int {
-  dropped_from(fates, group) + values_in(fates, group).size
 }
 
 spec fn is_over(fates: [Fate], group: Int) -> Bool {

@@ -21,12 +21,7 @@ spec fn is_fate_of<G: Exact + Equal>(fate: Fate, study: Study<G>, group: G?, val
 }
 
 // The first `count` fates have the usable values of the group at `position`.
-pub proof fn values_agree<G: Exact + Equal>(
-  fates: [Fate],
-  study: Study<G>,
-  position: Int,
-  count: Int,
-) {
+proof fn values_agree<G: Exact + Equal>(fates: [Fate], study: Study<G>, position: Int, count: Int) {
   require is_screening_of(fates, study),
     0 <= position < study.compared.size,
     0 <= count <= fates.size
@@ -43,4 +38,47 @@ pub proof fn values_agree<G: Exact + Equal>(
   )
 
   if count > 0 { values_agree(fates, study, position, count - 1) }
+}
+
+// The first `count` fates have the counts of the group at `position`.
+proof fn counts_agree<G: Exact + Equal>(fates: [Fate], study: Study<G>, position: Int, count: Int) {
+  require is_screening_of(fates, study), study.scale == :ratio
+  require 0 <= position < study.compared.size, 0 <= count <= fates.size
+  decreases count
+
+  spec finite = usable_values(
+    study.compared[position],
+    study.groups[..count],
+    study.values[..count],
+    :difference,
+  )
+
+  claim dropped_from(fates[..count], position) == count_not_positive(finite)
+  claim finite_in(fates[..count], position) == finite.size
+
+  if count > 0 { counts_agree(fates, study, position, count - 1) }
+}
+
+proof fn groups_agree<G: Exact + Equal>(fates: [Fate], study: Study<G>) {
+  require is_screening_of(fates, study)
+
+  claim every at, group in study.compared {
+    identical(values_in(fates, at), study.usable(group))
+  } by {
+    values_agree(fates, study, at, fates.size)
+  }
+
+  claim if study.scale == :ratio {
+    every at, group in study.compared {
+      dropped_from(fates, at) == count_not_positive(study.finite(group))
+        and finite_in(fates, at) == study.finite(group).size
+    }
+  } by {
+    prove every at, group in study.compared {
+      dropped_from(fates, at) == count_not_positive(study.finite(group))
+        and finite_in(fates, at) == study.finite(group).size
+    } by {
+      counts_agree(fates, study, at, fates.size)
+    }
+  }
 }

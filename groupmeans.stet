@@ -15,15 +15,15 @@ import ./stats/explanations
 import ./stats/f_tests
 import ./stats/independent { Groups, Samples }
 import ./stats/paired { check_enough_pairs, compare_pairs }
-import ./stats/pairing { match_pairs, pairs_agree }
+import ./stats/pairing { changes_agree, match_pairs, reasons_agree }
 import ./stats/repeated_analyses { analyze_repeated }
 import ./stats/reports { report }
 import ./stats/rules {
-  exceeds_rounding, is_past_welch_limit, study_of, suits_scale, varies, varies_beyond_rounding,
+  Study, exceeds_rounding, is_past_welch_limit, suits_scale, varies, varies_beyond_rounding,
 }
 import ./stats/scales
 import ./stats/screening { screen }
-import ./stats/subjects { Subjects, match_subjects, subjects_agree }
+import ./stats/subjects { Subjects, match_subjects, subjects_agree, table_agrees }
 import ./stats/summaries
 import ./stats/verdicts { is_margin_in_range }
 import ./stats/zero_limit { check_zero_limit }
@@ -65,7 +65,13 @@ pub fn unpaired<Record, Group: Key + Copy + Shown>(
 ) -> Report<Comparison> {
   require is_margin_in_range(margin, scale)
 
-  spec study = study_of(records, value_of, group_of, [first, second], scale)
+  spec study = Study {
+    groups: records.map(record => group_of(record)),
+    values: records.map(record => value_of(record)),
+    named: [first, second],
+    scale,
+  }
+
   spec firsts = study.usable(first)
   spec seconds = study.usable(second)
 
@@ -103,12 +109,9 @@ pub fn unpaired<Record, Group: Key + Copy + Shown>(
 
   // There's no verdict by ratio if over a third of a group is zero or less, and that limit refuses
   // no others.
-  claim if result.outcome is :tested(_) {
-    not study.is_past_zero_limit(first) and not study.is_past_zero_limit(second)
-  }
-
+  claim if result.outcome is :tested(_) { study.is_inside_zero_limit() }
   claim if result.outcome is :untestable(:too_many_not_positive(_, count, total)) {
-    study.explains_zero_limit(first, second, count, total)
+    study.explains_zero_limit(count, total)
   }
 
   claim if result.outcome is :untestable(why) { suits_scale(why, scale) }
@@ -141,7 +144,13 @@ pub fn paired<Record, Group: Key + Copy + Shown, PairKey: Key + Copy>(
 ) -> Report<Comparison> {
   require is_margin_in_range(margin, scale)
 
-  spec study = study_of(records, value_of, group_of, [first, second], scale)
+  spec study = Study {
+    groups: records.map(record => group_of(record)),
+    values: records.map(record => value_of(record)),
+    named: [first, second],
+    scale,
+  }
+
   spec record_keys = records.map(record => key_of(record))
 
   claim result.accounts_for(records.size)
@@ -160,12 +169,9 @@ pub fn paired<Record, Group: Key + Copy + Shown, PairKey: Key + Copy>(
 
   // There's no verdict by ratio if over a third of a group is zero or less, and that limit refuses
   // no others.
-  claim if result.outcome is :tested(_) {
-    not study.is_past_zero_limit(first) and not study.is_past_zero_limit(second)
-  }
-
+  claim if result.outcome is :tested(_) { study.is_inside_zero_limit() }
   claim if result.outcome is :untestable(:too_many_not_positive(_, count, total)) {
-    study.explains_zero_limit(first, second, count, total)
+    study.explains_zero_limit(count, total)
   }
 
   claim if result.outcome is :untestable(why) { suits_scale(why, scale) }
@@ -173,7 +179,7 @@ pub fn paired<Record, Group: Key + Copy + Shown, PairKey: Key + Copy>(
   screening = screen(records, value_of, group_of, [first, second], scale)
   keys = records.map(record => key_of(record))
   matching = match_pairs(screening.fates, keys)
-  proof pairs_agree(screening.fates, study, keys)
+  proof reasons_agree(screening.fates, study, keys)
   found = {
     check_enough_pairs(screening, matching)
     check_zero_limit(screening)
@@ -182,6 +188,7 @@ pub fn paired<Record, Group: Key + Copy + Shown, PairKey: Key + Copy>(
     return report(matching.fates, :untestable(why))
   }
 
+  proof changes_agree(screening.fates, study, keys, matching)
   report(matching.fates, :tested(found))
 }
 
@@ -196,8 +203,14 @@ pub fn anova<Record, Group: Key + Copy + Shown>(
   variances: Variances = :unequal,
 ) -> Report<Analysis> {
   spec named = records.filter_map(record => group_of(record))
-  spec study = study_of(records, value_of, group_of, named, :difference)
-  spec sizes = study.compared.map(group => study.usable(group).size)
+  spec study = Study {
+    groups: records.map(record => group_of(record)),
+    values: records.map(record => value_of(record)),
+    named,
+    scale: :difference,
+  }
+
+  spec sizes = study.sizes()
 
   claim result.accounts_for(records.size)
   claim every at, record in records {
@@ -247,7 +260,13 @@ pub fn repeated<Record, Group: Key + Copy + Shown, Subject: Key + Copy>(
   confidence: Confidence = 0.95,
 ) -> Report<RepeatedAnalysis> {
   spec named = records.filter_map(record => group_of(record))
-  spec study = study_of(records, value_of, group_of, named, :difference)
+  spec study = Study {
+    groups: records.map(record => group_of(record)),
+    values: records.map(record => value_of(record)),
+    named,
+    scale: :difference,
+  }
+
   spec record_keys = records.map(record => key_of(record))
 
   claim result.accounts_for(records.size)
@@ -256,9 +275,9 @@ pub fn repeated<Record, Group: Key + Copy + Shown, Subject: Key + Copy>(
   claim if result.outcome is :tested(found) {
     found.widest.margin == margin
       and found.widest.confidence == confidence
-      and found.groups().size == study.compared.size >= 2
+      and found.groups().size == study.compared().size >= 2
       and every group in found.groups() {
-        group.size >= 2 and study.compared.size * group.size == result.used
+        group.size >= 2 and study.compared().size * group.size == result.used
       }
   }
 
@@ -266,8 +285,8 @@ pub fn repeated<Record, Group: Key + Copy + Shown, Subject: Key + Copy>(
   claim if result.outcome is :tested(found) {
     any used: Subjects<Subject> {
       study.has_subjects(record_keys, used.keys)
-        and used.values.size == study.compared.size
-        and (every at, group in study.compared {
+        and used.values.size == study.compared().size
+        and (every at, group in study.compared() {
           study.has_values(record_keys, group, used.keys, used.values[at])
         })
         and found.rests_on(used.values)
@@ -279,13 +298,13 @@ pub fn repeated<Record, Group: Key + Copy + Shown, Subject: Key + Copy>(
   keys = records.map(record => key_of(record))
   matched = match_subjects(screening.fates, keys, screening.names.size)
   proof subjects_agree(screening.fates, study, keys)
-  found = analyze_repeated(
-    Conditions(screening.names, matched.values),
-    confidence,
-    margin,
-  ) catch why {
+  found = {
+    conditions = Conditions(screening.names, matched.values)
+    analyze_repeated(conditions, confidence, margin)
+  } catch why {
     return report(matched.fates, :untestable(why))
   }
 
+  proof table_agrees(screening.fates, study, keys, matched)
   report(matched.fates, :tested(found))
 }

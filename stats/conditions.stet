@@ -37,6 +37,10 @@ pub fn Conditions.new(names: [Text], values: [List<F64>]) -> Conditions {
   require names.size == values.size
 
   claim if succeeds { result.describes(values) }
+  claim if succeeds {
+    result.summaries.size == names.size >= 2
+      and every group in result.summaries { group.size == values[0].size >= 2 }
+  }
 
   if names.size < 2 { fail Explanation.too_few_groups(names.size) }
   if values[0].size < 2 {

@@ -22,7 +22,7 @@ pub type Samples { values: ProofOnly<List<List<F64>>>, summaries: List<Summary> 
 
 pub fn Samples.new(screening: Screening) -> Samples {
   claim if succeeds {
-    result.summaries.size == screening.names.size
+    result.values.map(group => group.size) == screening.sizes()
       and result.summaries.sum(group => group.size) == count_used(screening.fates)
       and every at, group in result.summaries {
         identical(result.values[at], values_in(screening.fates, at))

@@ -3,7 +3,7 @@
 import math
 import ./comparisons { Comparison, Criteria, Estimate, Spread, compare }
 import ./explanations { Explanation, constant_changes }
-import ./pairing { Matching, Pair }
+import ./pairing { Matching }
 import ./rules { changes_vary, exceeds_rounding, smaller_values_round_less, suits_scale }
 import ./screening { Fate, Screening }
 import ./summaries { Summary, summarize }
@@ -16,12 +16,14 @@ pub fn check_enough_pairs(screening: Screening, matching: Matching) {
 pub fn compare_pairs(screening: Screening, matching: Matching, criteria: Criteria) -> Comparison {
   require screening.names.size >= 2, matching.pairs.size >= 2
 
-  // Pairs that all differ by the same amount never get a verdict.
   claim if succeeds {
-    any pair in matching.pairs {
-      change(matching, pair) != change(matching, matching.pairs[0])
-    }
+    result.follows(criteria)
+      and result.scale == screening.scale
+      and result.first.size == result.second.size == matching.pairs.size
   }
+
+  // Pairs that all differ by the same amount never get a verdict.
+  claim if succeeds { matching.changes_vary() }
 
   // The standard error comes from a deviation that's more than the rounding of either group.
   claim if succeeds {
@@ -118,16 +120,6 @@ fn nearest_zero(values: [F64]) -> F64 {
   }
 
   F64(0.0).clamp(low, high)
-}
-
-// The first value of a pair minus the second.
-pub spec fn change(matching: Matching, pair: Pair) -> F64 {
-  if matching.fates.get(pair.first) is some(:used(a))
-      and matching.fates.get(pair.second) is some(:used(b)) {
-    a.value - b.value
-  } else {
-    0.0
-  }
 }
 
 fn value_of(fate: Fate) -> F64 {

@@ -11,6 +11,20 @@ pub data Pair { first: Size, second: Size }
 // The pairs, and each record's fate now that those without a partner are excluded.
 pub data Matching { pairs: List<Pair>, fates: List<Fate> }
 
+// The first value of a pair minus the second.
+spec fn Matching.change(self, pair: Pair) -> F64 {
+  if @fates.get(pair.first) is some(:used(a)) and @fates.get(pair.second) is some(:used(b)) {
+    a.value - b.value
+  } else {
+    0.0
+  }
+}
+
+// Whether the pairs don't all differ by the same amount.
+pub spec fn Matching.changes_vary(self) -> Bool {
+  any pair in @pairs { @change(pair) != @change(@pairs[0]) }
+}
+
 // Which of a group's usable records have some key.
 type Holder = only(Size) | several
 

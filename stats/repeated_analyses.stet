@@ -32,6 +32,7 @@ pub fn analyze_repeated(
 ) -> RepeatedAnalysis {
   claim if succeeds {
     identical(result.family.tested, conditions)
+      and identical(result.groups(), conditions.summaries)
       and result.widest.margin == margin
       and result.widest.confidence == confidence
   }

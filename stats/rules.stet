@@ -29,31 +29,17 @@ pub spec data Study<G: Exact + Equal> {
   groups: List<G?>,
   values: List<F64?>,
 
-  // The groups to compare, each once.
-  compared: List<G>,
+  // The groups to compare, which may be repeated.
+  named: List<G>,
   scale: Scale,
 }
 
-// `named` has the groups to compare, and may repeat them.
-pub spec fn study_of<Record: Exact, G: Exact + Equal>(
-  records: [Record],
-  value_of: pure fn(Record) -> F64?,
-  group_of: pure fn(Record) -> G?,
-  named: [G],
-  scale: Scale,
-) -> Study<G> {
-  Study {
-    groups: records.map(record => group_of(record)),
-    values: records.map(record => value_of(record)),
-    compared: distinct(named),
-    scale,
-  }
-}
+pub spec fn Study.compared(self) -> [G] { distinct(@named) }
 
 // Why a record isn't usable, if it isn't. All four calls begin with this.
 pub spec fn Study.screening_reason(self, group: G?, value: F64?) -> Reason? {
   known = group else return :no_group
-  if not @compared.has(known) { return :other_group }
+  if not @named.has(known) { return :other_group }
   number = value else return :no_value
   if not number.is_finite() { return :not_finite }
   if fits_scale(number, @scale) { none } else { :not_positive }
@@ -61,6 +47,9 @@ pub spec fn Study.screening_reason(self, group: G?, value: F64?) -> Reason? {
 
 // A group's usable values, or by ratio their logarithms.
 pub spec fn Study.usable(self, group: G) -> [F64] { usable_values(group, @groups, @values, @scale) }
+
+// How many usable values each group has.
+pub spec fn Study.sizes(self) -> [Int] { @compared().map(group => @usable(group).size) }
 
 // A group's finite values, whatever their signs and keys.
 pub spec fn Study.finite(self, group: G) -> [F64] {
@@ -125,8 +114,8 @@ pub spec fn Study.change<G: Exact + Equal, K: Exact + Equal>(
 ) -> F64? {
   key = try try keys.get(first)
   if not (@offers(keys, first, key) and @offers(keys, second, key)) { return none }
-  if @is_ambiguous(keys, key) or @compared.size != 2 { return none }
-  if @groups[first] != @compared[0] or @groups[second] != @compared[1] { return none }
+  if @is_ambiguous(keys, key) or @compared().size != 2 { return none }
+  if @groups[first] != @compared()[0] or @groups[second] != @compared()[1] { return none }
   on_scale(try @values[first], @scale) - on_scale(try @values[second], @scale)
 }
 
@@ -152,7 +141,7 @@ pub spec fn Study.is_complete<G: Exact + Equal, K: Exact + Equal>(
   keys: [K?],
   key: K,
 ) -> Bool {
-  not @is_ambiguous(keys, key) and every group in @compared {
+  not @is_ambiguous(keys, key) and every group in @compared() {
     any at in 0..@groups.size { @offers(keys, at, key) and @groups[at] == group }
   }
 }
@@ -227,16 +216,27 @@ pub spec fn Study.is_past_zero_limit(self, group: G) -> Bool {
   @scale == :ratio and 3 * count_not_positive(@finite(group)) > @finite(group).size
 }
 
+pub spec fn Study.is_inside_zero_limit(self) -> Bool {
+  every group in @compared() { not @is_past_zero_limit(group) }
+}
+
 // Whether a group is past that limit, and `count` and `total` are those of the first that is.
-pub spec fn Study.explains_zero_limit(self, first: G, second: G, count: Int, total: Int) -> Bool {
-  group = if @is_past_zero_limit(first) { first } else { second }
-  @is_past_zero_limit(group)
-    and count == count_not_positive(@finite(group))
-    and total == @finite(group).size
+pub spec fn Study.explains_zero_limit(self, count: Int, total: Int) -> Bool {
+  groups = @compared()
+  any at in 0..groups.size {
+    @is_past_zero_limit(groups[at])
+      and count == count_not_positive(@finite(groups[at]))
+      and total == @finite(groups[at]).size
+      and every earlier in 0..at { not @is_past_zero_limit(groups[earlier]) }
+  }
 }
 
 // Each group once, in the order that they're first named.
 pub spec fn distinct<G: Exact + Equal>(named: [G]) -> [G] {
+  claim result.size <= named.size and result.all_distinct(group => group)
+  claim (every group in named { result.has(group) }) and every group in result { named.has(group) }
+  claim if named.size == 2 and named[0] != named[1] { identical(result, named) }
+
   if named.size == 0 { return [] }
   last = named.size - 1
   earlier = distinct(named[..last])

@@ -2,9 +2,7 @@
 
 part proofs/screening
 
-import ./rules {
-  Study, count_not_positive, distinct, fits_scale, on_scale, study_of, usable_values,
-}
+import ./rules { Study, count_not_positive, distinct, fits_scale, on_scale, usable_values }
 import ./scales { Scale }
 
 pub table Reason     | description: Str {
@@ -49,6 +47,11 @@ pub type Screening {
   pub readonly fates: List<Fate>,
 }
 
+// How many values each group has.
+pub spec fn Screening.sizes(self) -> [Int] {
+  range_list(0, @names.size).map(group => values_in(@fates, group).size)
+}
+
 // `named` has the groups to compare, and may repeat them.
 pub fn screen<Record, G: Key + Copy + Shown>(
   records: [Record],
@@ -57,18 +60,24 @@ pub fn screen<Record, G: Key + Copy + Shown>(
   named: [G],
   scale: Scale,
 ) -> Screening {
-  spec study = study_of(records, value_of, group_of, named, scale)
+  spec study = Study {
+    groups: records.map(record => group_of(record)),
+    values: records.map(record => value_of(record)),
+    named,
+    scale,
+  }
 
-  claim result.scale == scale and result.names.size == study.compared.size
+  claim result.scale == scale and result.names.size == study.compared().size
   claim is_screening_of(result.fates, study)
 
   // Each group has the values, and by ratio the counts, that the rules give it.
-  claim every at, group in study.compared {
+  claim result.sizes() == study.sizes()
+  claim every at, group in study.compared() {
     identical(values_in(result.fates, at), study.usable(group))
   }
 
   claim if scale == :ratio {
-    every at, group in study.compared {
+    every at, group in study.compared() {
       dropped_from(result.fates, at) == count_not_positive(study.finite(group))
         and finite_in(result.fates, at) == study.finite(group).size
     }

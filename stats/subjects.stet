@@ -60,28 +60,30 @@ spec fn subject_reason<K: Exact + Equal>(
   if is_complete(fates, keys, groups, key) { none } else { :incomplete_subject }
 }
 
+// Whether the subjects are the complete ones, each once, and each has its own record's value.
+spec fn Subjects.are_from<K: Key + Copy>(self, fates: [Fate], keys: [K?], groups: Int) -> Bool {
+  @keys.all_distinct(key => key)
+    and (every key: K { @keys.has(key) == is_complete(fates, keys, groups, key) })
+    and @values.size == groups
+    and every group, values in @values {
+      values.size == @keys.size
+        and every at, value in values { has_value(fates, keys, group, @keys[at], value) }
+    }
+}
+
 // `keys` has each record's key.
 pub fn match_subjects<K: Key + Copy>(fates: [Fate], keys: [K?], group_count: Size) -> Subjects<K> {
   require keys.size == fates.size
   proved require are_enrolled(fates, group_count)
 
-  // The subjects are the complete ones, each once, and each has its own record's value.
-  claim result.keys.all_distinct(key => key)
-  claim every key: K {
-    result.keys.has(key) == is_complete(fates, keys, group_count, key)
-  }
-
-  claim result.values.size == group_count and every group, values in result.values {
-    values.size == result.keys.size
-      and every at, value in values { has_value(fates, keys, group, result.keys[at], value) }
-  }
-
+  claim result.are_from(fates, keys, group_count)
   claim result.fates.size == fates.size
   claim every at, fate in result.fates {
     fate.reason() == subject_reason(fates, keys, group_count, at)
   }
 
   claim count_used(result.fates) == group_count * result.keys.size
+  claim every values in result.values { group_count * values.size == count_used(result.fates) }
 
   lookup = Lookup<K>.new(fates, keys, group_count)
   complete = lookup.complete_keys()

@@ -5,17 +5,17 @@ part of screening
 // Whether these are the fates of the study's records. Every lemma about the records starts here.
 pub spec fn is_screening_of<G: Exact + Equal>(fates: [Fate], study: Study<G>) -> Bool {
   fates.size == study.groups.size == study.values.size
-    and study.compared.all_distinct(group => group)
     and every at, fate in fates { is_fate_of(fate, study, study.groups[at], study.values[at]) }
 }
 
 spec fn is_fate_of<G: Exact + Equal>(fate: Fate, study: Study<G>, group: G?, value: F64?) -> Bool {
   fate.reason() == study.screening_reason(group, value) and match fate {
-    :used(reading) => reading.group < study.compared.size
-      and group == study.compared[reading.group]
+    :used(reading) => reading.group < study.compared().size
+      and group == study.compared()[reading.group]
       and value is some(number)
       and identical(reading.value, on_scale(number, study.scale))
-    :not_positive(position) => position < study.compared.size and group == study.compared[position]
+    :not_positive(position) =>
+      position < study.compared().size and group == study.compared()[position]
     :excluded(reason) => reason != :not_positive
   }
 }
@@ -23,14 +23,14 @@ spec fn is_fate_of<G: Exact + Equal>(fate: Fate, study: Study<G>, group: G?, val
 // The first `count` fates have the usable values of the group at `position`.
 proof fn values_agree<G: Exact + Equal>(fates: [Fate], study: Study<G>, position: Int, count: Int) {
   require is_screening_of(fates, study),
-    0 <= position < study.compared.size,
+    0 <= position < study.compared().size,
     0 <= count <= fates.size
   decreases count
 
   claim identical(
     values_in(fates[..count], position),
     usable_values(
-      study.compared[position],
+      study.compared()[position],
       study.groups[..count],
       study.values[..count],
       study.scale,
@@ -43,11 +43,11 @@ proof fn values_agree<G: Exact + Equal>(fates: [Fate], study: Study<G>, position
 // The first `count` fates have the counts of the group at `position`.
 proof fn counts_agree<G: Exact + Equal>(fates: [Fate], study: Study<G>, position: Int, count: Int) {
   require is_screening_of(fates, study), study.scale == :ratio
-  require 0 <= position < study.compared.size, 0 <= count <= fates.size
+  require 0 <= position < study.compared().size, 0 <= count <= fates.size
   decreases count
 
   spec finite = usable_values(
-    study.compared[position],
+    study.compared()[position],
     study.groups[..count],
     study.values[..count],
     :difference,
@@ -62,19 +62,19 @@ proof fn counts_agree<G: Exact + Equal>(fates: [Fate], study: Study<G>, position
 proof fn groups_agree<G: Exact + Equal>(fates: [Fate], study: Study<G>) {
   require is_screening_of(fates, study)
 
-  claim every at, group in study.compared {
+  claim every at, group in study.compared() {
     identical(values_in(fates, at), study.usable(group))
   } by {
     values_agree(fates, study, at, fates.size)
   }
 
   claim if study.scale == :ratio {
-    every at, group in study.compared {
+    every at, group in study.compared() {
       dropped_from(fates, at) == count_not_positive(study.finite(group))
         and finite_in(fates, at) == study.finite(group).size
     }
   } by {
-    prove every at, group in study.compared {
+    prove every at, group in study.compared() {
       dropped_from(fates, at) == count_not_positive(study.finite(group))
         and finite_in(fates, at) == study.finite(group).size
     } by {

@@ -58,7 +58,7 @@ pub proof fn subjects_agree<G: Exact + Equal, K: Key + Copy>(
 ) {
   require is_screening_of(fates, study), study.scale == :difference, keys.size == fates.size
 
-  spec count = study.compared.size
+  spec count = study.compared().size
 
   claim every key: K {
     is_ambiguous(fates, keys, count, key) == study.is_ambiguous(keys, key)
@@ -67,4 +67,22 @@ pub proof fn subjects_agree<G: Exact + Equal, K: Key + Copy>(
   claim every key: K {
     is_complete(fates, keys, count, key) == (count > 0 and study.is_complete(keys, key))
   }
+}
+
+// The subjects that were found are the complete ones by the rules too, with the same values.
+pub proof fn table_agrees<G: Exact + Equal, K: Key + Copy>(
+  fates: [Fate],
+  study: Study<G>,
+  keys: [K?],
+  found: Subjects<K>,
+) {
+  require is_screening_of(fates, study), study.scale == :difference, keys.size == fates.size
+  require study.compared().size > 0, found.are_from(fates, keys, study.compared().size)
+
+  claim study.has_subjects(keys, found.keys)
+  claim every at, group in study.compared() {
+    study.has_values(keys, group, found.keys, found.values[at])
+  }
+
+  subjects_agree(fates, study, keys)
 }

@@ -3,7 +3,8 @@
 
 import ./distributions { t_critical, t_two_tails, t_upper_tail }
 import ./explanations { Explanation, past_floats }
-import ./rounding { equivalence_clause, p_clause, rounded, rounded_alike, rounded_to_scale }
+import ./levels { equivalence_clause, p_clause, percent_text }
+import ./rounding { rounded, rounded_to_scale, shared_precision, to_significant }
 import ./scales { Scale }
 import ./summaries { Summary }
 import ./verdicts { Interval, Margin, Verdict, verdict_text }
@@ -182,42 +183,45 @@ fn check_ratios(first: Summary, second: Summary, difference: F64, interval: Inte
   }
 }
 
-// Writes the difference or the ratio, and then the two ends of its interval.
-fn Comparison.number_texts(self) -> List<Text> {
+// The difference or the ratio, and the ends of its interval, as they're printed.
+data Figures { estimate: Text, low: Text, high: Text }
+
+fn Comparison.figures(self) -> Figures {
   var lines: List<F64> = [@scale.parity()]
   if @margin is some(margin) { lines.extend([@scale.lower_limit(margin), margin]) }
   if @ratio is some(ratio) and @ratio_interval is some(ends) {
-    return rounded_alike(ratio, [ends.low, ends.high], lines)
+    precision = shared_precision(ratio, [ends.low, ends.high], lines)
+    return Figures {
+      estimate: "{to_significant(ratio, precision)}",
+      low: "{to_significant(ends.low, precision)}",
+      high: "{to_significant(ends.high, precision)}",
+    }
   }
 
-  [
-    rounded_to_scale(@difference, @standard_error),
-    rounded_to_scale(@interval.low, @standard_error, lines),
-    rounded_to_scale(@interval.high, @standard_error, lines),
-  ]
+  Figures {
+    estimate: rounded_to_scale(@difference, @standard_error),
+    low: rounded_to_scale(@interval.low, @standard_error, lines),
+    high: rounded_to_scale(@interval.high, @standard_error, lines),
+  }
 }
 
 // Such as "a - b = -1.58, 95% CI [-2.46, -0.7]", or "a / b = 7.614, 95% CI [2.292, 25.29]".
 pub fn Comparison.difference_text(self) -> Text {
   operator = if @scale == :ratio { "/" } else { "-" }
-  numbers = @number_texts()
-  estimate = "{@first.name} {operator} {@second.name} = {numbers[0]}"
-
-  // Twelve places hide the rounding in a confidence such as 1 - 0.07.
-  percent = rounded_to_scale(@confidence * 100.0, 1e-10, [100.0])
+  figures = @figures()
+  estimate = "{@first.name} {operator} {@second.name} = {figures.estimate}"
   adjustment: Text = if @family_size > 1 { ", adjusted for {@family_size} pairs" } else { "" }
-  "{estimate}, {percent}% CI [{numbers[1]}, {numbers[2]}]{adjustment}"
+  "{estimate}, {percent_text(@confidence)} CI [{figures.low}, {figures.high}]{adjustment}"
 }
 
 pub Comparison is Shown {
   fn text(self) -> Text {
-    level = 1.0 - @confidence
     var lines: List<Text> = [
       "{@method.title}: {verdict_text(@verdict, @margin, @scale)}",
       "{@first}",
       "{@second}",
       @difference_text(),
-      "t({rounded(@degrees_of_freedom)}) = {rounded(@t)}, {p_clause(@p_value, level)}",
+      "t({rounded(@degrees_of_freedom)}) = {rounded(@t)}, {p_clause(@p_value, @confidence)}",
       "Cohen's d = {rounded(@cohens_d)}, Hedges' g = {rounded(@hedges_g)}",
     ]
 

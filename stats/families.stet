@@ -3,7 +3,8 @@
 
 import ./comparisons { Comparison, Confidence, Criteria }
 import ./explanations { Explanation }
-import ./rounding { p_clause, rounded }
+import ./levels { p_clause }
+import ./rounding { rounded }
 import ./summaries { Summary }
 import ./verdicts { Margin, Verdict, decide, verdict_text }
 
@@ -163,6 +164,6 @@ pub fn Family.widest_line(self) -> Text { "widest gap: {@widest.difference_text(
 
 // Such as "F(2, 17.1) = 5.18, p = 0.0174".
 pub fn Family.f_line(self, f: F64, degrees: (F64, F64), p_value: F64) -> Text {
-  p = p_clause(p_value, 1.0 - @widest.confidence)
+  p = p_clause(p_value, @widest.confidence)
   "F({rounded(degrees.0)}, {rounded(degrees.1)}) = {rounded(f)}, {p}"
 }

@@ -2,7 +2,7 @@
 
 import math
 import ./explanations { Explanation, past_floats }
-import ./rounding { rounded, rounded_alike, rounded_to_scale }
+import ./rounding { rounded, rounded_to_scale, shared_precision, to_significant }
 import ./rules { exceeds_rounding, varies }
 import ./scales { Scale }
 
@@ -117,8 +117,10 @@ pub Summary is Shown {
       :difference =>
         "mean {rounded_to_scale(@mean, @standard_error())}, SD {rounded(@standard_deviation)}"
       :ratio => {
-        numbers = rounded_alike(@mean.exp(), [@standard_deviation.exp()], [1.0])
-        "geometric mean {numbers[0]}, geometric SD {numbers[1]}"
+        (mean, deviation) = (@mean.exp(), @standard_deviation.exp())
+        precision = shared_precision(mean, [deviation], [1.0])
+        "geometric mean {to_significant(mean, precision)}, "
+          + "geometric SD {to_significant(deviation, precision)}"
       }
     }
 

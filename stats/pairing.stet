@@ -128,7 +128,8 @@ pub fn match_pairs<K: Key + Copy>(fates: [Fate], keys: [K?]) -> Matching {
   // Every record starts out excluded, and only a pair brings its two back.
   var matched = List.filled_by(fates.size, at => match fates[at] {
     :used(_) => Fate.excluded(reason_if_unpaired(keys[at], firsts, seconds))
-    :not_positive(_) | :excluded(_) => fates[at]
+    :not_positive(group) => Fate.not_positive(group)
+    :excluded(reason) => Fate.excluded(reason)
   })
 
   spec unmatched = matched

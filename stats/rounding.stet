@@ -10,7 +10,10 @@ pub fn written(number: F64) -> Written? {
 }
 
 // How many places it takes to show `count` significant digits.
-pub fn Written.places_for(self, count: Int) -> Int { @places - "{@digits.abs()}".size + count }
+pub fn Written.places_for(self, count: Int) -> Int {
+  shown = if @digits == 0 { 1 } else { @digits.abs().ilog10() + 1 }
+  @places - shown + count
+}
 
 // Rounds to at most that many places, with halves going away from zero.
 pub fn Written.to_places(self, places: Int) -> F64 {

@@ -1,19 +1,12 @@
 // The reference values were worked out from the textbook's formulas with mpmath.
 
-import groupmeans { Analysis, Margin, Report, Variances, anova }
+import groupmeans { Variances }
 import /stats/helpers { is_close }
-import ./samples { Row, explanation, finding, plants, rows }
-
-fn analyzed(
-  records: [Row],
-  margin: Margin? = none,
-  variances: Variances = :unequal,
-) -> Report<Analysis> {
-  anova(records, row => row.value, row => row.group, margin, variances: variances)
-}
+import ./calls { explanation, finding, run_anova }
+import ./samples { Row, plants, rows }
 
 test "Welch's analysis is the default, and reports the highest mean against the lowest" {
-  report = anova(plants(), row => row.value, row => row.group)
+  report = run_anova(plants())
   found = finding(report)
   expect report.used == 30 and found.verdict == :different and found.variances() == :unequal
   expect is_close(found.f_test.f, 5.18097240811319)
@@ -26,7 +19,7 @@ test "Welch's analysis is the default, and reports the highest mean against the 
 }
 
 test "Fisher's analysis pools all the groups for each pair" {
-  found = finding(analyzed(plants(), variances: :equal))
+  found = finding(run_anova(plants(), variances: :equal))
   expect is_close(found.f_test.p_value, 0.0159099583256229)
   expect found.widest.degrees_of_freedom == 27.0
   expect is_close(found.widest.interval.high, 1.57657857126737)
@@ -44,7 +37,7 @@ fn five_groups() -> List<Row> {
 }
 
 test "Welch's widest gap among five groups allows for all ten pairs" {
-  widest = finding(analyzed(five_groups(), 7.0)).widest
+  widest = finding(run_anova(five_groups(), 7.0)).widest
   expect widest.first.name == "top" and widest.second.name == "low" and widest.family_size == 10
   expect is_close(widest.interval.low, 1.90229032077662)
   expect is_close(widest.interval.high, 7.32437634589004)
@@ -54,7 +47,7 @@ test "Welch's widest gap among five groups allows for all ten pairs" {
 }
 
 test "Fisher's widest gap takes both effect sizes from all five groups" {
-  widest = finding(analyzed(five_groups(), 7.0, :equal)).widest
+  widest = finding(run_anova(five_groups(), 7.0, variances: :equal)).widest
   expect widest.first.name == "top" and widest.second.name == "low" and widest.family_size == 10
   expect is_close(widest.interval.low, 2.87653757337311)
   expect is_close(widest.interval.high, 6.35012909329356)
@@ -65,33 +58,33 @@ test "Fisher's widest gap takes both effect sizes from all five groups" {
 
 // Adjusted for just 3 pairs, the widest intervals would end at 6.66 and 6.05.
 test "five groups aren't equivalent by intervals that would only do for three" {
-  expect finding(analyzed(five_groups(), 7.3)).verdict == :different
-  expect finding(analyzed(five_groups(), 7.4)).verdict == :equivalent
-  expect finding(analyzed(five_groups(), 6.3, :equal)).verdict == :different
-  expect finding(analyzed(five_groups(), 6.4, :equal)).verdict == :equivalent
+  expect finding(run_anova(five_groups(), 7.3)).verdict == :different
+  expect finding(run_anova(five_groups(), 7.4)).verdict == :equivalent
+  expect finding(run_anova(five_groups(), 6.3, variances: :equal)).verdict == :different
+  expect finding(run_anova(five_groups(), 6.4, variances: :equal)).verdict == :equivalent
 }
 
 test "every pair is listed once, with its own verdict" {
-  pairs = finding(analyzed(plants())).pairs()
+  pairs = finding(run_anova(plants())).pairs()
   expect pairs.map(pair => "{pair.first.name}-{pair.second.name} {pair.verdict}")
     == ["control-one inconclusive", "control-two inconclusive", "one-two different"]
 }
 
 test "the confidence sets how small a p is different" {
-  strict = anova(plants(), row => row.value, row => row.group, confidence: 0.99)
+  strict = run_anova(plants(), confidence: 0.99)
   expect finding(strict).verdict == :inconclusive
 }
 
 test "groups are equivalent if every pair is" {
-  found = finding(analyzed(plants(), 2.0))
+  found = finding(run_anova(plants(), 2.0))
   expect found.verdict == :equivalent
   expect found.widest.equivalence_p_value is some(p) and is_close(p, 0.0021503331015478)
-  expect finding(analyzed(plants(), 1.6)).verdict == :different
+  expect finding(run_anova(plants(), 1.6)).verdict == :different
 }
 
 test "a noisy group in the middle prevents equivalence" {
   steady = rows("low", [0.9, 1.0, 1.1, 1.0]) + rows("high", [1.0, 1.1, 1.2, 1.1])
-  found = finding(analyzed(steady + rows("noisy", [-9.0, 11.1]), 1.0))
+  found = finding(run_anova(steady + rows("noisy", [-9.0, 11.1]), 1.0))
   expect found.widest.verdict == :equivalent and found.verdict == :inconclusive
 }
 
@@ -100,12 +93,12 @@ test "a pair whose interval overflows isn't equivalent, wherever its records sta
   noisy = rows("noisy", [-100.0, 104.0])
   vast = rows("vast", [-5e307, 5e307, 6.0])
   for records in [steady + noisy + vast, steady + vast + noisy] {
-    expect analyzed(records, 10.0).outcome is :tested(found) and found.verdict == :inconclusive
+    expect run_anova(records, 10.0).outcome is :tested(found) and found.verdict == :inconclusive
   }
 }
 
 test "when all the means tie, the widest pair is still two groups" {
-  found = finding(analyzed(rows("a", [1.0, 3.0]) + rows("b", [0.0, 4.0])))
+  found = finding(run_anova(rows("a", [1.0, 3.0]) + rows("b", [0.0, 4.0])))
   expect found.widest.first.name == "b" and found.widest.second.name == "a"
 }
 
@@ -119,7 +112,7 @@ test "of tied means, the widest pair has the smallest, then the noisiest, then t
     + rows("e", [2.0, 4.0])
 
   // Each record is given twice, or the seven groups would be too small for Welch's analysis.
-  found = finding(analyzed(records + records))
+  found = finding(run_anova(records + records))
   expect found.widest.first.name == "c" and found.widest.second.name == "d"
 }
 
@@ -127,8 +120,8 @@ test "the widest gap's interval doesn't depend on which of two tied groups comes
   steady = rows("steady", [4.0, 5.0, 5.0, 6.0])
   noisy = rows("noisy", [0.0, 5.0, 5.0, 10.0])
   low = rows("low", [1.0, 2.0, 1.0, 2.0])
-  expect finding(analyzed(steady + noisy + low)).widest.interval
-    == finding(analyzed(noisy + steady + low)).widest.interval
+  expect finding(run_anova(steady + noisy + low)).widest.interval
+    == finding(run_anova(noisy + steady + low)).widest.interval
 }
 
 test "means that round to the same number are still put in order" {
@@ -136,29 +129,29 @@ test "means that round to the same number are still put in order" {
     + rows("low", [0.0, 0.0, 0.0, 100.0, -100.0].map(x => x + 4e15))
     + rows("top", [0.0, 0.0, 100.0, -99.5, 0.0, 0.0, 0.0, 1.0, 0.0, 0.5, 0.5].map(x => x + 4e15))
     + rows("lower", [0.0, 0.0, 0.0, 100.0, -99.5].map(x => x + 4e15))
-  found = finding(analyzed(records))
+  found = finding(run_anova(records))
   expect found.groups().all(group => group.mean == 4e15)
   expect found.widest.first.name == "top" and found.widest.second.name == "low"
   expect is_close(found.widest.difference, 2.5 / 11.0)
 }
 
 test "a group with no usable values is explained, and not dropped" {
-  report = analyzed(plants() + [Row { value: none, group: "dead" }], 2.0)
+  report = run_anova(plants() + [Row { value: none, group: "dead" }], 2.0)
   expect report.used == 30 and report.excluded.size == 1
   expect explanation(report) == :too_few_values("dead", 0)
 }
 
 test "too few groups, and constant ones, get an explanation" {
-  expect explanation(analyzed([])) == :too_few_groups(0)
-  expect explanation(analyzed(plants()[..10])) == :too_few_groups(1)
+  expect explanation(run_anova([])) == :too_few_groups(0)
+  expect explanation(run_anova(plants()[..10])) == :too_few_groups(1)
 
   flat = rows("a", [1.0, 1.0]) + rows("b", [1.0, 1.0]) + rows("c", [2.0, 2.0])
-  expect explanation(analyzed(flat, 5.0, each(Variances.all))) == :constant_groups
+  expect explanation(run_anova(flat, 5.0, variances: each(Variances.all))) == :constant_groups
 }
 
 test "Fisher's analysis gives a verdict on a pair of constant groups" {
   records = rows("a", [1.0, 1.0, 1.0]) + rows("b", [3.0, 3.0, 3.0]) + rows("c", [1.0, 2.0, 3.0])
-  found = finding(analyzed(records, variances: :equal))
+  found = finding(run_anova(records, variances: :equal))
   expect found.verdict == :different and "{found}".contains("F(2, 6) = 9, p = 0.0156\n")
   expect found.widest.verdict == :different
   expect found.widest.difference_text() == "b - a = 2, 95% CI [0.45, 3.55], adjusted for 3 pairs"
@@ -166,7 +159,7 @@ test "Fisher's analysis gives a verdict on a pair of constant groups" {
 
 test "the F test decides, even if the widest pair is different" {
   records = rows("a", [10.0, 11.0, 12.0]) + rows("b", [14.0, 15.0, 16.0]) + rows("c", [0.0, 25.0])
-  found = finding(analyzed(records))
+  found = finding(run_anova(records))
   expect found.verdict == :inconclusive and "{found}".contains("F(2, 2.14) = 9.15, p = 0.0897\n")
   expect found.widest.verdict == :different
   expect found.widest.difference_text() == "b - a = 4, 95% CI [0.766, 7.234], adjusted for 3 pairs"
@@ -176,7 +169,7 @@ test "if only a pair other than the widest overflows, the verdict stands and the
   records = rows("a", [1.0, 2.0, 1.0, 2.0])
     + rows("b", [2.0, 3.0, 2.0, 3.0])
     + rows("c", [-5e307, 5e307, 6.0])
-  found = finding(analyzed(records, 10.0))
+  found = finding(run_anova(records, 10.0))
   expect found.verdict == :inconclusive and found.widest.verdict == :equivalent
   expect found.widest.first.name == "b" and found.widest.second.name == "a"
   expect found.pairs() fails :out_of_range

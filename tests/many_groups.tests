@@ -1,9 +1,10 @@
 // Analysis of variance against the plain formulas, on two to eight generated groups.
 
-import groupmeans { Variances, anova }
+import groupmeans { Variances }
 import /stats/distributions { f_tail }
+import ./calls { explanation, finding, run_anova }
 import ./plain { Request, agree, expect_plain, plain_f_test, plain_mean, plain_unpaired }
-import ./samples { Row, explanation, finding, rows }
+import ./samples { Row, rows }
 
 // A group's first two values differ, so that none is constant.
 data Sample { start: i8, gap: u8, others: List<i8> } where others.size <= 6
@@ -32,7 +33,7 @@ test "every number of an analysis agrees with the plain formulas" (
 ) {
   var groups = (samples.others + [samples.first, samples.second]).map(sample => sample.values())
   if variances == :unequal and are_too_small_for_welch(groups) {
-    refused = anova(records_of(groups), row => row.value, row => row.group)
+    refused = run_anova(records_of(groups))
     expect explanation(refused) == :groups_too_small(groups.size)
 
     // With each value twice, they're inside the limit, and have numbers to check.
@@ -41,7 +42,7 @@ test "every number of an analysis agrees with the plain formulas" (
 
   records = records_of(groups)
   (margin, confidence) = (request.margin(), request.confidence())
-  found = finding(anova(records, row => row.value, row => row.group, margin, confidence, variances))
+  found = finding(run_anova(records, margin, confidence, variances))
 
   overall = found.f_test
   plain = plain_f_test(groups, variances)

@@ -1,12 +1,14 @@
 // All four tests against a slow reading of NOTES.md, on records with gaps and repeated keys.
 
 import groupmeans { Exclusion, Explanation, Reason, Report, Scale, Summary, Variances }
-import groupmeans { anova, paired, repeated, unpaired }
 import random
 import /stats/distributions { f_tail }
-import ./plain { Request, agree, expect_plain, plain_mean, plain_variance }
-import ./plain { plain_paired, plain_repeated, plain_unpaired }
-import ./samples { Row, explanation, finding, sleep }
+import ./calls { explanation, finding, run_anova, run_paired, run_repeated, run_unpaired }
+import ./plain {
+  Request, agree, expect_plain, plain_mean, plain_paired, plain_repeated, plain_unpaired,
+  plain_variance,
+}
+import ./samples { Row, sleep }
 
 // From none to 30 records, which are usable often enough to reach a verdict. With so few values,
 // groups are often constant too.
@@ -109,7 +111,7 @@ test "an unpaired test uses just the usable records" (
   scale = each(Scale.all)
   records = messy_records(seed, scale)
   (margin, level) = (request.margin(scale), request.confidence())
-  report = unpaired(records, r => r.value, r => r.group, "b", "a", margin, level, variances, scale)
+  report = run_unpaired(records, margin, level, variances, scale, first: "b", second: "a")
   expect_listed(report, records.map(row => screened(row, ["a", "b"], scale)))
 
   groups = ["b", "a"].map(group => on_scale(values_of(usable(records, group, scale)), scale))
@@ -126,7 +128,7 @@ test "a paired test uses just the records with one partner" (seed: u32, request:
   scale = each(Scale.all)
   records = messy_records(seed, scale)
   (margin, level) = (request.margin(scale), request.confidence())
-  report = paired(records, r => r.value, r => r.group, r => r.key, "b", "a", margin, level, scale)
+  report = run_paired(records, margin, level, scale, first: "b", second: "a")
   expect_listed(report, records.map(row => unmatched(row, records, scale)))
 
   matched =
@@ -156,7 +158,7 @@ test "a paired test uses just the records with one partner" (seed: u32, request:
 
 test "an analysis uses just the usable records, of every group" (seed: u32, variances: Variances) {
   records = messy_records(seed)
-  report = anova(records, row => row.value, row => row.group, variances: variances)
+  report = run_anova(records, variances: variances)
   var names = List<Text>()
   for name in records.filter_map(row => row.group) { names.push_unique(name) }
   expect_listed(report, records.map(row => screened(row, names)))
@@ -175,7 +177,7 @@ test "a record gets the first reason that applies, whatever mix of faults it has
   keys: List<Int?> = [none, 0, 99]
   records = sleep() + [Row { value: each(values), group: each(groups), key: each(keys) }]
   scale = each(Scale.all)
-  report = paired(records, r => r.value, r => r.group, r => r.key, "a", "b", scale: scale)
+  report = run_paired(records, scale: scale)
   expect_listed(report, records.map(row => unmatched(row, records, scale)))
 }
 
@@ -241,7 +243,7 @@ fn expect_plain_f_test(found: groupmeans.RepeatedFTest, groups: [List<F64>]) {
 test "a repeated-measures analysis uses just the complete subjects" (seed: u32, request: Request) {
   records = messy_visits(seed)
   (margin, confidence) = (request.margin(), request.confidence())
-  report = repeated(records, r => r.value, r => r.group, r => r.key, margin, confidence)
+  report = run_repeated(records, margin, confidence)
   var names = List<Text>()
   for name in records.filter_map(row => row.group) { names.push_unique(name) }
   expect_listed(report, records.map(row => incomplete(row, records, names)))

@@ -1,9 +1,10 @@
 // Shuffling the records changes nothing that a caller acts on.
 
-import groupmeans { Margin, Variances, anova, paired, repeated, unpaired }
+import groupmeans { Margin, Variances }
 import random
+import ./calls { explanation, run_anova, run_paired, run_repeated, run_unpaired }
 import ./plain { agree }
-import ./samples { Row, explanation, rows }
+import ./samples { Row, rows }
 
 // Two to six groups of a few small scores. Their means often tie, and their spreads and sizes too.
 fn scores(edit rng: random.Rng) -> List<Row> {
@@ -17,13 +18,13 @@ fn scores(edit rng: random.Rng) -> List<Row> {
 }
 
 fn expect_alike(records: [Row], shuffled: [Row], margin: Margin?, variances: Variances) {
-  expect unpaired(records, r => r.value, r => r.group, "0", "1", margin, 0.95, variances).outcome
-    == unpaired(shuffled, r => r.value, r => r.group, "0", "1", margin, 0.95, variances).outcome
-  expect paired(records, r => r.value, r => r.group, r => r.key, "0", "1", margin).outcome
-    == paired(shuffled, r => r.value, r => r.group, r => r.key, "0", "1", margin).outcome
+  expect run_unpaired(records, margin, 0.95, variances, first: "0", second: "1").outcome
+    == run_unpaired(shuffled, margin, 0.95, variances, first: "0", second: "1").outcome
+  expect run_paired(records, margin, first: "0", second: "1").outcome
+    == run_paired(shuffled, margin, first: "0", second: "1").outcome
 
-  before = anova(records, r => r.value, r => r.group, margin, 0.95, variances)
-  after = anova(shuffled, r => r.value, r => r.group, margin, 0.95, variances)
+  before = run_anova(records, margin, 0.95, variances)
+  after = run_anova(shuffled, margin, 0.95, variances)
   expect explanation(before) == explanation(after)
   if before.outcome is :tested(a) and after.outcome is :tested(b) {
     expect a.verdict == b.verdict and a.widest == b.widest
@@ -46,9 +47,9 @@ test "the order of the records changes no repeated-measures analysis" (seed: u32
   }
 
   margin = Margin.of(F64(rng.below(10)) / 10.0)
-  before = repeated(records, r => r.value, r => r.group, r => r.key, margin).outcome
+  before = run_repeated(records, margin).outcome
   rng.shuffle(edit records)
-  after = repeated(records, r => r.value, r => r.group, r => r.key, margin).outcome
+  after = run_repeated(records, margin).outcome
   expect (before is :tested(_)) == (after is :tested(_))
   if before is :tested(a) and after is :tested(b) {
     expect a.verdict == b.verdict and a.widest == b.widest
@@ -69,7 +70,7 @@ test "a margin never costs an analysis its verdict" (seed: u32, variances: Varia
   var shuffled = copy records
   rng.shuffle(edit shuffled)
   margin = each(100.0, 1e305)
-  expect explanation(anova(shuffled, r => r.value, r => r.group, margin, 0.95, variances))
-    == explanation(anova(records, r => r.value, r => r.group, none, 0.95, variances))
+  expect explanation(run_anova(shuffled, margin, 0.95, variances))
+    == explanation(run_anova(records, none, 0.95, variances))
   expect_alike(records, shuffled, margin, variances)
 }

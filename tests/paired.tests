@@ -1,15 +1,12 @@
 // The reference values were worked out from the textbook's formulas with mpmath.
 
-import groupmeans { Comparison, Margin, Report, paired }
+import groupmeans { paired }
 import /stats/helpers { is_close }
-import ./samples { Row, explanation, finding, rows, sleep }
-
-fn a_against_b(records: [Row], margin: Margin? = none) -> Report<Comparison> {
-  paired(records, row => row.value, row => row.group, row => row.key, "a", "b", margin)
-}
+import ./calls { explanation, finding, run_paired }
+import ./samples { Row, rows, sleep }
 
 test "pairing finds the difference that the unpaired test misses" {
-  report = a_against_b(sleep())
+  report = run_paired(sleep())
   found = finding(report)
   expect report.used == 20 and report.excluded.is_empty()
   expect found.method == :paired and found.verdict == :different
@@ -22,14 +19,14 @@ test "pairing finds the difference that the unpaired test misses" {
 }
 
 test "a margin has to hold the whole interval, and not just the difference" {
-  wide = finding(a_against_b(sleep(), 2.5))
+  wide = finding(run_paired(sleep(), 2.5))
   expect wide.verdict == :equivalent
   expect wide.equivalence_p_value is some(p) and is_close(p, 0.0211168602465008)
-  expect finding(a_against_b(sleep(), 2.4)).verdict == :different
+  expect finding(run_paired(sleep(), 2.4)).verdict == :different
 }
 
 test "records are matched by key, and not by position" {
-  expect a_against_b(sleep()[10..].reversed() + copy sleep()[..10]) == a_against_b(sleep())
+  expect run_paired(sleep()[10..].reversed() + copy sleep()[..10]) == run_paired(sleep())
 }
 
 test "records without exactly one partner are listed, and don't move the result" {
@@ -44,8 +41,8 @@ test "records without exactly one partner are listed, and don't move the result"
     Row { value: 1.0, group: "c", key: 0 },
   ]
 
-  report = a_against_b(copy strays[..] + sleep())
-  expect report.used == 20 and report.outcome == a_against_b(sleep()).outcome
+  report = run_paired(copy strays[..] + sleep())
+  expect report.used == 20 and report.outcome == run_paired(sleep()).outcome
   expect report.excluded.map(item => (item.index, item.reason)) == [
     (0, :no_key),
     (1, :no_partner),
@@ -59,33 +56,33 @@ test "records without exactly one partner are listed, and don't move the result"
 }
 
 test "too few pairs get an explanation" {
-  expect explanation(a_against_b([])) == :too_few_pairs(0)
-  expect explanation(a_against_b(sleep()[..11])) == :too_few_pairs(1)
-  expect explanation(a_against_b(sleep()[..12])) is none
+  expect explanation(run_paired([])) == :too_few_pairs(0)
+  expect explanation(run_paired(sleep()[..11])) == :too_few_pairs(1)
+  expect explanation(run_paired(sleep()[..12])) is none
 
-  itself = paired(sleep(), row => row.value, row => row.group, row => row.key, "a", "a")
+  itself = run_paired(sleep(), first: "a", second: "a")
   expect explanation(itself) == :too_few_groups(1)
 }
 
 test "differences that only rounding tells apart get an explanation" {
   records = rows("a", [1000.1, 2000.2, 70000.3]) + rows("b", [1000.0, 2000.1, 70000.2])
-  expect explanation(a_against_b(records, 1.0)) == :constant_differences
+  expect explanation(run_paired(records, 1.0)) == :constant_differences
 }
 
 // Floats near 1e15 are an eighth apart, so a plain subtraction rounds these to 0, 5 and 10.
 test "differences keep their spread when one group is far larger than the other" {
-  found = finding(a_against_b(rows("a", [1e15, 1e15, 1e15]) + rows("b", [0.06, 5.0, 9.94])))
+  found = finding(run_paired(rows("a", [1e15, 1e15, 1e15]) + rows("b", [0.06, 5.0, 9.94])))
   expect is_close(found.standard_error, 4.94 / F64(3.0).sqrt())
 }
 
 test "differences that overflow get an explanation" {
   records = rows("a", [1e308, 1.5e308]) + rows("b", [-1e308, -1.2e308])
-  expect explanation(a_against_b(records)) == :out_of_range
+  expect explanation(run_paired(records)) == :out_of_range
 }
 
 test "differences near both ends of floating point can still be tested" {
   a = List.filled(99, 1e308) + [-1e308]
-  found = finding(a_against_b(rows("a", a) + rows("b", List.filled(100, 0.0))))
+  found = finding(run_paired(rows("a", a) + rows("b", List.filled(100, 0.0))))
   expect is_close(found.standard_error, 2e306)
 }
 
@@ -111,7 +108,7 @@ test "two pairs among stray records print a Hedges' g of 0, and a count for each
     Row { group: "b", key: 7, value: 1.0 },
   ]
 
-  expect "{a_against_b(records)}" == """
+  expect "{run_paired(records)}" == """
     Paired t test: inconclusive
       a: n = 2, mean 3, SD 2.83
       b: n = 2, mean 1, SD 1.41

@@ -1,10 +1,11 @@
 // What has to hold of all four tests, on generated records.
 
-import groupmeans { Comparison, Margin, Outcome, Variances, anova, paired, repeated, unpaired }
+import groupmeans { Comparison, Margin, Variances }
 import random
 import /stats/distributions { t_two_tails }
+import ./calls { finding, run_anova, run_paired, run_repeated, run_unpaired }
 import ./plain { agree, plain_mean, plain_variance }
-import ./samples { Row, finding, normal_values, rows }
+import ./samples { Row, normal_values, rows }
 
 // One subject's value in each of three groups.
 data Subject { a: i8, b: i8, c: i8 }
@@ -15,34 +16,17 @@ fn records_of(subjects: [Subject], scale: F64 = 1.0, shift: F64 = 0.0) -> List<R
     + rows("c", subjects.map(subject => F64(subject.c) * scale + shift))
 }
 
-fn unpaired_outcome(
-  records: [Row],
-  variances: Variances,
-  margin: Margin? = none,
-) -> Outcome<Comparison> {
-  unpaired(
-    records,
-    row => row.value,
-    row => row.group,
-    "a",
-    "b",
-    margin,
-    variances: variances,
-  ).outcome
-}
-
-fn paired_outcome(records: [Row], margin: Margin? = none) -> Outcome<Comparison> {
-  paired(records, row => row.value, row => row.group, row => row.key, "a", "b", margin).outcome
-}
-
 // The p value of each test that gives one.
 fn p_values(records: [Row], variances: Variances) -> List<F64> {
   var found = List<F64>()
-  if unpaired_outcome(records, variances) is :tested(test) { found.push(test.p_value) }
-  if paired_outcome(records) is :tested(test) { found.push(test.p_value) }
-  report = anova(records, row => row.value, row => row.group, variances: variances)
+  if run_unpaired(records, variances: variances).outcome is :tested(test) {
+    found.push(test.p_value)
+  }
+
+  if run_paired(records).outcome is :tested(test) { found.push(test.p_value) }
+  report = run_anova(records, variances: variances)
   if report.outcome is :tested(analysis) { found.push(analysis.f_test.p_value) }
-  by_subject = repeated(records, row => row.value, row => row.group, row => row.key)
+  by_subject = run_repeated(records)
   if by_subject.outcome is :tested(analysis) { found.push(analysis.f_test.p_value) }
   found
 }
@@ -54,7 +38,7 @@ test "unpaired tests agree with the plain formulas" (
 ) {
   a = first.map(n => F64(n))
   b = second.map(n => F64(n))
-  outcome = unpaired_outcome(rows("a", a) + rows("b", b), variances)
+  outcome = run_unpaired(rows("a", a) + rows("b", b), variances: variances).outcome
   must_vary = if variances == :equal { 1 } else { 2 }
   is_testable =
     min(a.size, b.size) >= 2 and [a, b].count(values => plain_variance(values) > 0.0) >= must_vary
@@ -77,7 +61,7 @@ test "unpaired tests agree with the plain formulas" (
 
 test "the paired test agrees with the plain formula" (subjects: List<Subject>) {
   changes = subjects.map(subject => F64(subject.a) - F64(subject.b))
-  outcome = paired_outcome(records_of(subjects))
+  outcome = run_paired(records_of(subjects)).outcome
   expect (outcome is :tested(_)) == (changes.size >= 2 and plain_variance(changes) > 0.0)
 
   :tested(found) = outcome else return
@@ -90,9 +74,9 @@ test "analysis of two groups is the t test" (
   variances: Variances,
 ) {
   records = rows("a", first.map(n => F64(n))) + rows("b", second.map(n => F64(n)))
-  report = anova(records, row => row.value, row => row.group, variances: variances)
+  report = run_anova(records, variances: variances)
   :tested(analysis) = report.outcome else return
-  expect unpaired_outcome(records, variances) == :tested(analysis.pairs()[0])
+  expect run_unpaired(records, variances: variances).outcome == :tested(analysis.pairs()[0])
   expect agree(analysis.f_test.f, analysis.widest.t.powi(2))
   expect agree(analysis.f_test.p_value, analysis.widest.p_value)
 }
@@ -131,8 +115,11 @@ test "moving one group changes no standard error" (
   shift = F64(distance) * each(1.0, 1024.0, 1048576.0)
   far = rows("a", a.map(value => value + shift)) + b
   for outcomes in [
-    (unpaired_outcome(near, variances), unpaired_outcome(far, variances)),
-    (paired_outcome(near), paired_outcome(far)),
+    (
+      run_unpaired(near, variances: variances).outcome,
+      run_unpaired(far, variances: variances).outcome,
+    ),
+    (run_paired(near).outcome, run_paired(far).outcome),
   ] {
     // Groups that vary too little for the distance rightly become constant.
     if outcomes.1 is :untestable(_) and a.all(value => value == a[0]) { continue }
@@ -162,7 +149,7 @@ fn expect_sound(found: Comparison) {
 }
 
 fn expect_sound_if_repeated(records: [Row], margin: Margin) {
-  report = repeated(records, row => row.value, row => row.group, row => row.key, margin)
+  report = run_repeated(records, margin)
   :tested(found) = report.outcome else return
   overall = found.f_test
   shares = [overall.p_value, overall.epsilon, overall.eta_squared, overall.partial_eta_squared]
@@ -172,8 +159,8 @@ fn expect_sound_if_repeated(records: [Row], margin: Margin) {
 
 // The records have groups a and b, and no others.
 fn expect_repeated_is_paired(records: [Row], margin: Margin?) {
-  general = repeated(records, row => row.value, row => row.group, row => row.key, margin)
-  two = paired(records, row => row.value, row => row.group, row => row.key, "a", "b", margin)
+  general = run_repeated(records, margin)
+  two = run_paired(records, margin)
   expect general.used == two.used
   expect general.excluded.map(item => item.index) == two.excluded.map(item => item.index)
   expect (general.outcome is :tested(_)) == (two.outcome is :tested(_))
@@ -200,14 +187,17 @@ test "a repeated-measures analysis of two groups is the paired test" (
 
 fn expect_sound_or_explained(groups: [List<F64>], variances: Variances, margin: Margin) {
   records = rows("a", groups[0]) + rows("b", groups[1]) + rows("c", groups[2])
-  if unpaired_outcome(records, variances, margin) is :tested(found) { expect_sound(found) }
-  if paired_outcome(records, margin) is :tested(found) { expect_sound(found) }
+  if run_unpaired(records, margin, variances: variances).outcome is :tested(found) {
+    expect_sound(found)
+  }
+
+  if run_paired(records, margin).outcome is :tested(found) { expect_sound(found) }
   expect_sound_if_repeated(records, margin)
   if groups[0].size > 0 and groups[1].size > 0 {
     expect_repeated_is_paired(rows("a", groups[0]) + rows("b", groups[1]), margin)
   }
 
-  report = anova(records, row => row.value, row => row.group, margin, variances: variances)
+  report = run_anova(records, margin, variances: variances)
   :tested(analysis) = report.outcome else return
   expect 0.0 <= analysis.f_test.p_value <= 1.0 and 0.0 <= analysis.f_test.eta_squared <= 1.0
   expect analysis.f_test.omega_squared.is_finite()
@@ -263,7 +253,7 @@ test "the ends of confidence give sound intervals, however many groups share it"
     records.append(rows("{at}", List.filled_by(size, i => F64(at + i % 2))))
   }
 
-  report = anova(records, row => row.value, row => row.group, 1.0, confidence, variances)
+  report = run_anova(records, 1.0, confidence, variances)
   widest = finding(report).widest
   expect_sound(widest)
 
@@ -279,14 +269,14 @@ test "in 2,000 experiments, mistakes are as rare as the confidence says" {
   for _ in 0..2000 {
     a = rows("a", normal_values(edit rng, 8, 1.0, 3.0))
     b = rows("b", normal_values(edit rng, 15, -9.0, 1.0))
-    found = finding(unpaired(a + b, row => row.value, row => row.group, "a", "b", margin: 10.0))
+    found = finding(run_unpaired(a + b, margin: 10.0))
     if not (found.interval.low <= 10.0 <= found.interval.high) { missed += 1 }
     if found.verdict == :equivalent { falsely_equivalent += 1 }
 
     alike = a
       + rows("c", normal_values(edit rng, 12, 1.0, 1.0))
       + rows("d", normal_values(edit rng, 20, 1.0, 0.5))
-    analysis = finding(anova(alike, row => row.value, row => row.group))
+    analysis = finding(run_anova(alike))
     if analysis.verdict == :different { falsely_different += 1 }
   }
 
@@ -306,7 +296,7 @@ test "in 1,000 experiments on six groups, all 15 intervals hold as often as the 
       records.append(rows("{at}", normal_values(edit rng, 6 + at, 1.0, 2.0)))
     }
 
-    analysis = finding(anova(records, row => row.value, row => row.group, variances: variances))
+    analysis = finding(run_anova(records, variances: variances))
     if analysis.pairs().any(pair => pair.verdict == :different) { missed += 1 }
   }
 
@@ -325,7 +315,7 @@ test "alike groups of one size are seldom called different, however many and sma
       records.append(rows("{at}", normal_values(edit rng, size, 50.0, 10.0)))
     }
 
-    outcome = anova(records, row => row.value, row => row.group).outcome
+    outcome = run_anova(records).outcome
     if outcome is :tested(analysis) and analysis.verdict == :different { falsely_different += 1 }
   }
 
@@ -343,7 +333,7 @@ test "in 1,000 experiments on drifting patients, mistakes are about as rare as t
       records.append(rows("{visit}", levels))
     }
 
-    found = finding(repeated(records, row => row.value, row => row.group, row => row.key))
+    found = finding(run_repeated(records))
     if found.verdict == :different { falsely_different += 1 }
     if found.pairs().any(pair => pair.verdict == :different) { missed += 1 }
   }

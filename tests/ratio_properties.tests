@@ -1,10 +1,10 @@
 // What has to hold of every comparison by ratio.
 
-import groupmeans { Comparison, Margin }
+import groupmeans { Comparison, Margin, Method }
 import random
-import /stats/comparisons { Method }
+import ./calls { explanation, finding, run_paired, run_t_test, run_unpaired }
 import ./plain { Request, agree }
-import ./samples { Row, by_ratio, explanation, finding, normal_values, rows }
+import ./samples { Row, normal_values, rows }
 
 fn records_of(subjects: [(u8, u8)], unit: F64 = 1.0) -> List<Row> {
   rows("a", subjects.map(subject => F64(subject.0) * unit))
@@ -18,8 +18,8 @@ fn ratios(found: Comparison) -> List<F64> {
 }
 
 fn expect_reciprocal_if_swapped(method: Method, records: [Row], margin: Margin?) {
-  forward = by_ratio(method, records, margin)
-  backward = by_ratio(method, records, margin, "b", "a")
+  forward = run_t_test(method, records, margin, scale: :ratio)
+  backward = run_t_test(method, records, margin, scale: :ratio, first: "b", second: "a")
   expect backward.excluded == forward.excluded
   expect (backward.outcome is :tested(_)) == (forward.outcome is :tested(_))
 
@@ -43,7 +43,10 @@ test "order and units don't matter by ratio" (subjects: List<(u8, u8)>, seed: u3
   var records = records_of(subjects, each(1.0, 2.54, 1e-100, 1e100)), rng = random.new(seed)
   rng.shuffle(edit records)
 
-  (expected, actual) = (by_ratio(method, records_of(subjects)), by_ratio(method, records))
+  (expected, actual) = (
+    run_t_test(method, records_of(subjects), scale: :ratio),
+    run_t_test(method, records, scale: :ratio),
+  )
   expect actual.used == expected.used and explanation(actual) == explanation(expected)
   (:tested(before), :tested(after)) = (expected.outcome, actual.outcome) else return
   expect agree(after.difference, before.difference) and agree(after.p_value, before.p_value)
@@ -53,22 +56,23 @@ test "values that differ only by rounding are constant, even where their logarit
   unit = each(1.0, 0.3, 1e-200, 1e200)
   flat = [unit, unit.nextafter(0.0), unit.nextafter(F64.infinity())]
   records = rows("a", flat) + rows("b", flat.reversed())
-  expect explanation(by_ratio(each(Method.welch, Method.student), records)) == :constant_groups
+  expect explanation(run_t_test(each(Method.welch, Method.student), records, scale: :ratio))
+    == :constant_groups
 
   beside_varying = rows("a", flat) + rows("b", [unit, 2.0 * unit, 4.0 * unit])
-  expect explanation(by_ratio(:welch, beside_varying)) == :constant_group("a")
+  expect explanation(run_unpaired(beside_varying, scale: :ratio)) == :constant_group("a")
 }
 
 test "pairs that all differ by one factor get no verdict" {
   (unit, factor) = (each(1.0, 1e-200, 1e200), each(1.0001, 1.1, 3.0, 1e50))
   values = [1.0001, 0.9998, 1.0003, 0.9999].map(value => value * unit)
   records = rows("a", values.map(value => value * factor)) + rows("b", values)
-  expect explanation(by_ratio(:paired, records)) == :constant_ratios
+  expect explanation(run_paired(records, scale: :ratio)) == :constant_ratios
 }
 
 fn expect_sound_or_explained(method: Method, records: [Row], margin: Margin?) {
   expect_reciprocal_if_swapped(method, records, margin)
-  report = by_ratio(method, records, margin)
+  report = run_t_test(method, records, margin, scale: :ratio)
   expect not "{report}".contains("differences") and not "{report}".contains("other units")
 
   :tested(found) = report.outcome else return
@@ -111,11 +115,11 @@ test "by ratio, the ends of floating point give sound numbers or an explanation"
 // Each margin is a hair to one side of an end of the interval, or of its reciprocal.
 test "the printed interval bears out the verdict" (subjects: List<(u8, u8)>) {
   (method, records) = (each(Method.all), records_of(subjects))
-  :tested(plain) = by_ratio(method, records).outcome else return
+  :tested(plain) = run_t_test(method, records, scale: :ratio).outcome else return
   reach = max(1.0 / ratios(plain)[1], ratios(plain)[2])
   margin = reach * each(1.0 - 1e-6, 1.0, 1.0 + 1e-6)
 
-  found = finding(by_ratio(method, records, margin))
+  found = finding(run_t_test(method, records, margin, scale: :ratio))
   printed = found.difference_text().split('[').get(1) else panic("the interval is in brackets")
   ends = printed.trim_suffix("]").split_text(", ").filter_map(end => end.to_float())
   if 1.0 / margin < ends[0] and ends[1] < margin {
@@ -133,7 +137,7 @@ test "in 2,000 trials by ratio, mistakes are as rare as the confidence says" {
   for _ in 0..2000 {
     a = normal_values(edit rng, 12, 6.0, 0.1).map(power => truth * power.exp())
     b = normal_values(edit rng, 12, 6.0, 0.1).map(power => power.exp())
-    found = finding(by_ratio(method, rows("a", a) + rows("b", b), 1.25))
+    found = finding(run_t_test(method, rows("a", a) + rows("b", b), 1.25, scale: :ratio))
     if not (ratios(found)[1] <= truth <= ratios(found)[2]) { missed += 1 }
     if found.verdict == :equivalent { falsely_equivalent += 1 }
   }

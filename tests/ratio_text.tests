@@ -1,21 +1,21 @@
 // The digits that a comparison by ratio prints.
 
-import groupmeans { Margin }
+import groupmeans { Margin, Method }
 import random
-import /stats/comparisons { Method }
-import ./samples { Row, by_ratio, finding, number_in, rows }
+import ./calls { finding, run_paired, run_t_test, run_unpaired }
+import ./samples { Row, number_in, rows }
 
 test "a ratio near 1 is printed inside its interval" {
   records =
     rows("a", [1.0003, 2.0005, 3.0008, 4.0011, 5.0013]) + rows("b", [1.0, 2.0, 3.0, 4.0, 5.0])
-  found = finding(by_ratio(:paired, records))
+  found = finding(run_paired(records, scale: :ratio))
   expect found.verdict == :different
   expect found.difference_text() == "a / b = 1.0003, 95% CI [1.0002, 1.0003]"
 }
 
 test "a ratio near the margin is printed inside its interval" {
   records = rows("a", [12.4981, 24.9963, 37.4942, 49.9925]) + rows("b", [10.0, 20.0, 30.0, 40.0])
-  found = finding(by_ratio(:paired, records, 1.25))
+  found = finding(run_paired(records, 1.25, scale: :ratio))
   expect found.verdict == :equivalent
   expect found.difference_text() == "a / b = 1.2498, 95% CI [1.2498, 1.2498]"
 }
@@ -23,7 +23,7 @@ test "a ratio near the margin is printed inside its interval" {
 test "groups that barely vary aren't printed as constant and alike" {
   records =
     rows("a", [100.01, 100.02, 100.015, 100.012]) + rows("b", [100.03, 100.035, 100.028, 100.04])
-  expect "{by_ratio(:welch, records)}".starts_with("""
+  expect "{run_unpaired(records, scale: :ratio)}".starts_with("""
     Welch's t test: different
       a: n = 4, geometric mean 100.014, geometric SD 1.00004
       b: n = 4, geometric mean 100.03, geometric SD 1.0001
@@ -63,7 +63,9 @@ fn reaches(number: F64, precision: Int, line: F64) -> Bool {
 test "a printed ratio is inside its printed interval, which bears out the verdict" (seed: u32) {
   (method, margin) = (each(Method.all), each(none, Margin.of(1.25), Margin.of(1.1)))
   factor = margin else 2.0
-  found = finding(by_ratio(method, close_to(each(1.0, factor, 1.0 / factor), seed), margin))
+  found = finding(
+    run_t_test(method, close_to(each(1.0, factor, 1.0 / factor), seed), margin, scale: :ratio)
+  )
   text = found.difference_text()
   interval = text.cut_text("CI ").1 else panic("the text has no interval")
   ratio = number_in(text, " = ", ",")
@@ -90,7 +92,7 @@ test "a printed ratio is inside its printed interval, which bears out the verdic
 }
 
 test "a group that varies never prints an SD of 1, and its mean has as many digits" (seed: u32) {
-  group = finding(by_ratio(:welch, close_to(1.0, seed))).first
+  group = finding(run_unpaired(close_to(1.0, seed), scale: :ratio)).first
   text = "{group}\n"
   (mean, deviation) = (number_in(text, "mean ", ","), number_in(text, "SD ", "\n"))
   expect deviation > 1.0

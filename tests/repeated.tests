@@ -1,11 +1,8 @@
 // The owner's cases, whose numbers are rounded to five digits, and the edges of their rules.
 
-import groupmeans { Comparison, Margin, Reason, RepeatedAnalysis, Report, anova, repeated }
-import ./samples { Row, explanation, finding, later_visits, rows, sleep, visits }
-
-fn analyzed(records: [Row], margin: Margin? = none) -> Report<RepeatedAnalysis> {
-  repeated(records, row => row.value, row => row.group, row => row.key, margin)
-}
+import groupmeans { Comparison, Margin, Reason, RepeatedAnalysis, Report, repeated }
+import ./calls { explanation, finding, run_anova, run_repeated }
+import ./samples { Row, later_visits, rows, sleep, visits }
 
 // The cases number their subjects from 1, and `rows` does from 0.
 fn record(group: Text?, subject: Int?, value: F64?) -> Row {
@@ -35,10 +32,10 @@ fn excluded_as(report: Report<RepeatedAnalysis>, reason: Reason) -> List<Int> {
 }
 
 test "following each patient finds the fall that anova misses" {
-  blind = finding(anova(visits(), row => row.value, row => row.group))
+  blind = finding(run_anova(visits()))
   expect blind.verdict == :inconclusive and blind.f_test.p_value.is_near(0.5270, 5e-5)
 
-  report = analyzed(visits())
+  report = run_repeated(visits())
   found = finding(report)
   expect report.used == 18 and report.excluded.is_empty()
   expect_different(found, (1.4390, 7.1951), 27.805, 0.00063889)
@@ -50,7 +47,7 @@ test "following each patient finds the fall that anova misses" {
 test "one missing value takes its subject out of every group and pair" {
   var records = visits()
   records[15].value = none
-  report = analyzed(records)
+  report = run_repeated(records)
   expect excluded_as(report, :incomplete_subject) == [3, 9]
   expect excluded_as(report, :no_value) == [15] and report.used == 15
 
@@ -61,7 +58,7 @@ test "one missing value takes its subject out of every group and pair" {
 }
 
 test "each stray record gets the first reason that applies" {
-  report = analyzed(
+  report = run_repeated(
     visits() + [
       record("b", 1, 141.0),
       record("b", 2, none),
@@ -86,56 +83,57 @@ test "equivalence needs every pair inside the margin, and not just the widest" {
   records = rows("a", [10.0, 20.0, 30.0, 40.0, 50.0])
     + rows("b", [10.7, 19.5, 30.4, 39.7, 50.2])
     + rows("c", [10.3, 20.2, 30.4, 40.3, 50.2])
-  expect finding(analyzed(records, 1.0)).verdict == :equivalent
+  expect finding(run_repeated(records, 1.0)).verdict == :equivalent
 
-  found = finding(analyzed(records, 0.8))
+  found = finding(run_repeated(records, 0.8))
   expect found.verdict == :inconclusive and rounds_to(found.f_test.p_value, 0.31836)
   expect found.widest.verdict == :equivalent
   expect_interval(found.widest, "c - a", 0.13180, 0.42820)
   expect_interval(found.pairs()[2], "b - c", -0.99558, 0.63558)
 
   touching = -found.pairs()[2].interval.low
-  expect finding(analyzed(records, touching)).verdict == :inconclusive
-  expect finding(analyzed(records, touching.nextafter(2.0))).verdict == :equivalent
+  expect finding(run_repeated(records, touching)).verdict == :inconclusive
+  expect finding(run_repeated(records, touching.nextafter(2.0))).verdict == :equivalent
 }
 
 test "two groups give the paired test's answer" {
-  found = finding(analyzed(sleep()))
+  found = finding(run_repeated(sleep()))
   expect_different(found, (1.0, 9.0), 16.501, 0.0028329)
   expect found.f_test.epsilon == 1.0 and found.pairs().size == 1
   expect_interval(found.pairs()[0], "a - b", -2.4599, -0.70011)
 }
 
 test "one pair with constant differences stops the analysis" {
-  report =
-    analyzed(rows("a", [1.0, 2.0, 4.0]) + rows("b", [3.0, 1.0, 9.0]) + rows("c", [5.0, 3.0, 11.0]))
+  report = run_repeated(
+    rows("a", [1.0, 2.0, 4.0]) + rows("b", [3.0, 1.0, 9.0]) + rows("c", [5.0, 3.0, 11.0])
+  )
   expect explanation(report) == :constant_pair("b", "c") and report.used == 9
 }
 
 test "a constant group is fine, and the F test decides even if no pair differs" {
   records =
     rows("a", [100.0, 100.0, 100.0]) + rows("b", [93.0, 97.0, 90.0]) + rows("c", [88.0, 85.0, 80.0])
-  found = finding(analyzed(records))
+  found = finding(run_repeated(records))
   expect_different(found, (1.9385, 3.8769), 26.704, 0.0054704)
   expect found.pairs().all(pair => pair.verdict == :inconclusive)
 }
 
 test "a group that few subjects have is never dropped" {
-  one = analyzed(visits() + [record("d", 1, 130.0)])
+  one = run_repeated(visits() + [record("d", 1, 130.0)])
   expect explanation(one) == :too_few_subjects(1, 4) and one.used == 4 and one.excluded.size == 15
 
-  empty = analyzed(visits() + [record("d", 1, none)])
+  empty = run_repeated(visits() + [record("d", 1, none)])
   expect explanation(empty) == :too_few_subjects(0, 4) and empty.used == 0
 }
 
 test "one group, or none, gets an explanation" {
-  alone = analyzed(visits()[..6])
+  alone = run_repeated(visits()[..6])
   expect explanation(alone) == :too_few_groups(1) and alone.used == 6
-  expect explanation(analyzed([])) == :too_few_groups(0)
+  expect explanation(run_repeated([])) == :too_few_groups(0)
 }
 
 test "six visits make 15 pairs" {
-  found = finding(analyzed(visits() + later_visits()))
+  found = finding(run_repeated(visits() + later_visits()))
   expect_different(found, (2.1181, 10.590), 37.242, 0.000014081)
   expect rounds_to(found.f_test.epsilon, 0.42362) and found.pairs().size == 15
 }
@@ -145,12 +143,12 @@ test "of tied groups, the widest gap takes the one that varies most, and then th
     + rows("c", [3.0, 1.0, 2.0])
     + rows("a", [9.0, 9.0, 9.0])
     + rows("b", [5.0, 13.0, 9.0])
-  expect label(finding(analyzed(each(records, records.reversed()))).widest) == "b - c"
+  expect label(finding(run_repeated(each(records, records.reversed()))).widest) == "b - c"
 }
 
 test "a pair that overflows gets an explanation, even if it isn't the widest" {
   records = rows("a", [0.0, -1.0]) + rows("b", [-5e307, 5e307]) + rows("c", [1.0, 3.0])
-  expect explanation(analyzed(records, each(none, Margin.of(1.0)))) == :out_of_range
+  expect explanation(run_repeated(records, each(none, Margin.of(1.0)))) == :out_of_range
 }
 
 data Line { group: Str, key: Str, value: F64 }

@@ -1,8 +1,6 @@
-// Records for the tests, and short ways to get and read a report.
+// Records for the tests.
 
-import groupmeans { Comparison, Explanation, Margin, Report, paired, unpaired }
 import random
-import /stats/comparisons { Method }
 
 pub data Row { value: F64?, group: Text?, key: Int? = none }
 
@@ -43,32 +41,6 @@ pub fn normal_values(edit rng: random.Rng, count: Int, mean: F64, deviation: F64
     radius = (-2.0 * (1.0 - rng.float()).ln()).sqrt()
     mean + deviation * radius * F64(360.0 * rng.float()).to_radians().cos()
   })
-}
-
-pub fn by_ratio(
-  method: Method,
-  records: [Row],
-  margin: Margin? = none,
-  first: Text = "a",
-  second: Text = "b",
-) -> Report<Comparison> {
-  if method == :paired {
-    paired(records, r => r.value, r => r.group, r => r.key, first, second, margin, scale: :ratio)
-  } else {
-    variances: groupmeans.Variances = if method == :welch { :unequal } else { :equal }
-    unpaired(records, r => r.value, r => r.group, first, second, margin, 0.95, variances, :ratio)
-  }
-}
-
-pub fn finding<Finding: Owned + Copy>(report: Report<Finding>) -> Finding {
-  match report.outcome {
-    :tested(found) => found
-    :untestable(why) => panic("no verdict: {why}")
-  }
-}
-
-pub fn explanation<Finding: Owned>(report: Report<Finding>) -> Explanation? {
-  if report.outcome is :untestable(why) { why } else { none }
 }
 
 // Reads the number that stands between the first `before` and the next `after`.

@@ -1,13 +1,10 @@
 // Where Welch's analysis ends: at seven or more groups whose 1/n² add up to over one half.
 
-import groupmeans { Analysis, Report, Variances, anova }
+import groupmeans { Variances }
 import random
+import ./calls { explanation, finding, run_anova }
 import ./plain { Request }
-import ./samples { Row, explanation, finding, rows }
-
-fn by_welch(records: [Row]) -> Report<Analysis> {
-  anova(records, row => row.value, row => row.group)
-}
+import ./samples { Row, rows }
 
 fn named_in_order(groups: [List<F64>]) -> List<Row> {
   var records = List<Row>()
@@ -36,14 +33,14 @@ fn from_one_population() -> List<Row> {
 }
 
 test "ten small groups from one population get an explanation from Welch's analysis" {
-  expect "{by_welch(from_one_population())}" == """
+  expect "{run_anova(from_one_population())}" == """
     No verdict: Welch's analysis can't be trusted on 10 groups this small, so measure more values, compare fewer groups, or assume equal variances if that's fair
       30 records used, 0 excluded
     """
 }
 
 test "Fisher's analysis has no limit" {
-  found = finding(anova(from_one_population(), r => r.value, r => r.group, variances: :equal))
+  found = finding(run_anova(from_one_population(), variances: :equal))
   overall = found.f_test
   expect found.verdict == :inconclusive
   expect overall.numerator_degrees == 9.0 and overall.denominator_degrees == 20.0
@@ -51,50 +48,50 @@ test "Fisher's analysis has no limit" {
 }
 
 test "the limit starts at seven groups" {
-  found = finding(by_welch(ladder([2; 6])))
+  found = finding(run_anova(ladder([2; 6])))
   overall = found.f_test
   expect found.verdict == :inconclusive
   expect overall.numerator_degrees == 5.0 and overall.denominator_degrees.is_near(2.8, 1e-12)
   expect overall.f.is_near(7.171, 5e-4) and overall.p_value.is_near(0.07626, 5e-6)
-  expect explanation(by_welch(ladder([2; 7]))) == :groups_too_small(7)
+  expect explanation(run_anova(ladder([2; 7]))) == :groups_too_small(7)
 }
 
 test "too few values and constant groups are explained before the limit" {
-  expect explanation(by_welch(ladder([2; 6]) + rows("g7", [7.0, 7.0]))) == :constant_group("g7")
-  expect explanation(by_welch(ladder([2; 6]) + rows("g7", [7.0]))) == :too_few_values("g7", 1)
+  expect explanation(run_anova(ladder([2; 6]) + rows("g7", [7.0, 7.0]))) == :constant_group("g7")
+  expect explanation(run_anova(ladder([2; 6]) + rows("g7", [7.0]))) == :too_few_values("g7", 1)
 
   flat = ladder([2; 7]).map(row => Row { ..row, value: 1.0 })
-  expect explanation(by_welch(flat)) == :constant_groups
+  expect explanation(run_anova(flat)) == :constant_groups
 }
 
 test "eight groups of 4 are tested, unless a value is missing" {
   var records = ladder([4; 8])
-  found = finding(by_welch(records))
+  found = finding(run_anova(records))
   overall = found.f_test
   expect found.verdict == :different
   expect overall.numerator_degrees == 7.0 and overall.denominator_degrees.is_near(10.29, 5e-3)
   expect overall.f.is_near(10.368, 5e-4) and overall.p_value.is_near(0.0006173, 5e-8)
 
   records[0].value = none
-  report = by_welch(records)
+  report = run_anova(records)
   expect explanation(report) == :groups_too_small(8) and report.used == 31
   expect report.excluded.map(item => (item.index, item.reason)) == [(0, :no_value)]
 }
 
 test "50 groups of 10 are tested, and 51 aren't" {
-  found = finding(by_welch(ladder([10; 50])))
+  found = finding(run_anova(ladder([10; 50])))
   overall = found.f_test
   expect found.verdict == :different and overall.f.is_near(192.4, 0.05)
   expect overall.numerator_degrees == 49.0 and overall.denominator_degrees.is_near(156.1, 0.05)
-  expect explanation(by_welch(ladder([10; 51]))) == :groups_too_small(51)
+  expect explanation(run_anova(ladder([10; 51]))) == :groups_too_small(51)
 }
 
 test "one of seven groups may have just 2 values, but two may not" {
-  found = finding(by_welch(ladder([2, 10, 10, 10, 10, 10, 10])))
+  found = finding(run_anova(ladder([2, 10, 10, 10, 10, 10, 10])))
   overall = found.f_test
   expect found.verdict == :different and overall.f.is_near(22.20, 5e-3)
   expect overall.numerator_degrees == 6.0 and overall.denominator_degrees.is_near(17.37, 5e-3)
-  expect explanation(by_welch(ladder([2, 2, 10, 10, 10, 10, 10]))) == :groups_too_small(7)
+  expect explanation(run_anova(ladder([2, 2, 10, 10, 10, 10, 10]))) == :groups_too_small(7)
 }
 
 // The first sum is 8e-19 over one half and the second is 1e-17 under, so 0.5 is the float nearest
@@ -102,8 +99,8 @@ test "one of seven groups may have just 2 values, but two may not" {
 test "the limit is drawn more finely than floats could" {
   over = [2, 3, 3, 7, 12, 49, 767, 773, 819, 835, 917, 917]
   under = [2, 3, 3, 7, 12, 49, 752, 761, 813, 899, 900, 914]
-  expect explanation(by_welch(ladder(over))) == :groups_too_small(12)
-  expect explanation(by_welch(ladder(under))) is none
+  expect explanation(run_anova(ladder(over))) == :groups_too_small(12)
+  expect explanation(run_anova(ladder(under))) is none
 }
 
 // Sizes whose 1/n² add up to exactly one half. Each divides 60, so it adds whole 3,600ths.
@@ -131,7 +128,7 @@ test "one usable value decides at the limit, whatever the options and the order"
   rng.shuffle(edit records)
 
   (margin, confidence) = (request.margin(), request.confidence())
-  why = explanation(anova(records, r => r.value, r => r.group, margin, confidence, variances))
+  why = explanation(run_anova(records, margin, confidence, variances))
   if sizes[at] == 1 {
     expect why == :too_few_values(name, 1)
   } else if variances == :unequal and sizes.size >= 7 and change == -1 {
@@ -144,8 +141,8 @@ test "one usable value decides at the limit, whatever the options and the order"
 test "the limit is explained before an overflow, unless that's of a group's own deviation" {
   vast: List<F64> = [-5e307, 5e307]
   six = List.filled(6, vast)
-  expect explanation(by_welch(named_in_order(six))) == :out_of_range
-  expect explanation(by_welch(named_in_order(six + [vast]))) == :groups_too_small(7)
-  expect explanation(by_welch(named_in_order(six) + rows("last", [-1.7e308, 1.7e308])))
+  expect explanation(run_anova(named_in_order(six))) == :out_of_range
+  expect explanation(run_anova(named_in_order(six + [vast]))) == :groups_too_small(7)
+  expect explanation(run_anova(named_in_order(six) + rows("last", [-1.7e308, 1.7e308])))
     == :out_of_range
 }

@@ -1,14 +1,12 @@
 import groupmeans { Confidence, Explanation, Margin, Scale, Verdict }
-import groupmeans { anova, paired, repeated, unpaired }
 import random
+import ./calls { finding, run_anova, run_paired, run_repeated, run_unpaired }
 import ./plain { Request }
-import ./samples {
-  Row, finding, later_visits, normal_values, number_in, plants, rows, sleep, visits,
-}
+import ./samples { Row, later_visits, normal_values, number_in, plants, rows, sleep, visits }
 
 test "a comparison prints its verdict, its evidence and what became of the records" {
   records = sleep() + [Row { value: none, group: "a" }, Row { value: 1.0, group: "b", key: 99 }]
-  report = paired(records, row => row.value, row => row.group, row => row.key, "a", "b", 2.5)
+  report = run_paired(records, 2.5)
   expect "{report}" == """
     Paired t test: equivalent within ±2.5
       a: n = 10, mean 0.75, SD 1.79
@@ -24,17 +22,17 @@ test "a comparison prints its verdict, its evidence and what became of the recor
 }
 
 test "the equivalence test's p is printed with the bar that it's judged by" {
-  strict = finding(unpaired(sleep(), r => r.value, r => r.group, "a", "b", 3.2))
+  strict = finding(run_unpaired(sleep(), 3.2))
   expect strict.verdict == :inconclusive
   expect "{strict}".ends_with("two one-sided tests: p = 0.0363 (equivalence needs under 0.025)")
 
-  customary = finding(unpaired(sleep(), r => r.value, r => r.group, "a", "b", 3.2, 0.90))
+  customary = finding(run_unpaired(sleep(), 3.2, 0.90))
   expect customary.verdict == :equivalent
   expect "{customary}".ends_with("two one-sided tests: p = 0.0363 (equivalence needs under 0.05)")
 }
 
 test "an analysis prints its groups and its widest gap" {
-  expect "{anova(plants(), row => row.value, row => row.group, 0.5)}" == """
+  expect "{run_anova(plants(), 0.5)}" == """
     Welch's analysis of variance: different (not shown to be within ±0.5)
       control: n = 10, mean 5.032, SD 0.583
       one: n = 10, mean 4.661, SD 0.794
@@ -46,12 +44,8 @@ test "an analysis prints its groups and its widest gap" {
     """
 }
 
-fn repeated_text(records: [Row], margin: Margin? = none) -> Text {
-  "{repeated(records, row => row.value, row => row.group, row => row.key, margin)}"
-}
-
 test "a repeated-measures analysis prints each pair with its own verdict" {
-  expect repeated_text(visits()) == """
+  expect "{run_repeated(visits())}" == """
     Repeated-measures analysis of variance: different
       a: n = 6, mean 146.17, SD 13.9
       b: n = 6, mean 142.5, SD 11.1
@@ -66,16 +60,16 @@ test "a repeated-measures analysis prints each pair with its own verdict" {
 }
 
 test "five groups print every pair, and six only the widest gap" {
-  five = repeated_text(visits() + copy later_visits()[..12])
+  five = "{run_repeated(visits() + copy later_visits()[..12])}"
   expect five.count("adjusted for 10 pairs: ") == 10 and not five.contains("widest")
 
-  six = repeated_text(visits() + later_visits())
+  six = "{run_repeated(visits() + later_visits())}"
   expect six.lines().filter(line => line.contains(" CI "))
     == ["  widest gap: a - f = 13.5, 95% CI [4.04, 22.96], adjusted for 15 pairs"]
 }
 
 test "the margin is printed once, and incomplete subjects are counted" {
-  text = repeated_text(visits() + [Row { value: 150.0, group: "a", key: 99 }], 10.0)
+  text = "{run_repeated(visits() + [Row { value: 150.0, group: "a", key: 99 }], 10.0)}"
   lines = text.lines()
   expect lines[0].ends_with("variance: different (not shown to be within ±10)")
   expect lines[4].ends_with("pairs: equivalent") and lines[5].ends_with("pairs: different")
@@ -83,14 +77,14 @@ test "the margin is printed once, and incomplete subjects are counted" {
 }
 
 test "an explanation is printed in place of the verdict" {
-  expect "{unpaired(sleep()[..11], row => row.value, row => row.group, "a", "b")}" == """
+  expect "{run_unpaired(sleep()[..11])}" == """
     No verdict: b has 1 usable value, and a test needs at least 2
       11 records used, 0 excluded
     """
 }
 
 test "Fisher's analysis is named, and no margin is mentioned if there's none" {
-  text = "{anova(plants(), row => row.value, row => row.group, variances: :equal)}"
+  text = "{run_anova(plants(), variances: :equal)}"
   expect text.lines()[0] == "Fisher's analysis of variance: different"
 }
 
@@ -110,17 +104,17 @@ test worded {
 
 test "pairs that one huge value makes constant aren't just said to be the same" {
   records = rows("a", [1e20, 1.0, 2.0, 3.0]) + rows("b", [1e20, 50.0, 300.0, 7.0])
-  report = paired(records, row => row.value, row => row.group, row => row.key, "a", "b")
+  report = run_paired(records)
   expect "{report}".contains("rounding") and "{report}".contains("largest value")
 }
 
 test "a confidence level is printed with all of its digits" {
-  report = unpaired(sleep(), row => row.value, row => row.group, "a", "b", confidence: 0.999)
+  report = run_unpaired(sleep(), confidence: 0.999)
   expect "{report}".contains(" 99.9% CI ")
 }
 
 test "a confidence just under 1 isn't printed as 100%" {
-  report = unpaired(sleep(), r => r.value, r => r.group, "a", "b", confidence: 0.999999999999999)
+  report = run_unpaired(sleep(), confidence: 0.999999999999999)
   expect "{report}".contains(" 99.9999999999999% CI ")
 }
 
@@ -128,7 +122,7 @@ test "a confidence just under 1 isn't printed as 100%" {
 fn shifted_text(shift: F64, margin: Margin?) -> Text {
   values = [1.0, 2.0, 3.0, 4.0, 5.0]
   records = rows("a", values.map(value => value + shift)) + rows("b", values)
-  "{unpaired(records, row => row.value, row => row.group, "a", "b", margin)}"
+  "{run_unpaired(records, margin)}"
 }
 
 test "the printed interval of equivalent groups is inside the margin" {
@@ -144,7 +138,7 @@ test "the printed interval and p of different groups are clear of 0 and 0.05" {
 
 test "the printed confidence is the one that was given, and is under 100%" (step: u16) {
   confidence = 1.0 - F64(0.5).powi(each(2..=53)) * (1.0 + F64(step) / 65536.0)
-  report = unpaired(sleep(), r => r.value, r => r.group, "a", "b", confidence: confidence)
+  report = run_unpaired(sleep(), confidence: confidence)
   percent = number_in(finding(report).difference_text(), ", ", "% CI")
   expect percent < 100.0 and percent.is_near(100.0 * confidence, 1e-12)
 }
@@ -167,13 +161,13 @@ test "a reader gets the same verdict from the printed numbers" (tail: List<i8>, 
   nudge = F64(0.1).powi(each(1, 3, 5, 9))
   values = tail.map(n => F64(n)) + [0.0, 1.0, 3.0]
   same = rows("a", values) + rows("b", values)
-  reach = finding(unpaired(same, r => r.value, r => r.group, "a", "b")).interval.high
+  reach = finding(run_unpaired(same)).interval.high
   shift = each(1.0, -1.0) * reach * (1.0 + (F64(a) + 0.5) / 256.0 * nudge)
   records = rows("a", values.map(value => value + shift)) + rows("b", values)
   near_end = (shift.abs() + reach) * (1.0 + (F64(b) + 0.5) / 256.0 * nudge)
   margin = Margin.of(each(near_end, 0.0))
 
-  found = finding(unpaired(records, r => r.value, r => r.group, "a", "b", margin))
+  found = finding(run_unpaired(records, margin))
   text = "{found}\n"
   expect verdict_by_eye(text, margin) == found.verdict
   expect (number_in(text, ", p = ", "\n") < 0.05) == (found.p_value < 0.05)
@@ -181,20 +175,18 @@ test "a reader gets the same verdict from the printed numbers" (tail: List<i8>, 
     expect bar_of(text) == 0.025 and passes_by_eye(text) == (found.verdict == :equivalent)
   }
 
-  analysis = finding(anova(records, r => r.value, r => r.group, margin))
+  analysis = finding(run_anova(records, margin))
   expect verdict_by_eye("{analysis}", margin) == analysis.widest.verdict
   expect (number_in("{analysis}", ", p = ", "\n") < 0.05) == (analysis.f_test.p_value < 0.05)
 }
 
 test "a margin that's copied from the interval's end doesn't seem to pass" {
-  ends = finding(unpaired(sleep(), r => r.value, r => r.group, "a", "b")).interval
-  found = finding(unpaired(sleep(), r => r.value, r => r.group, "a", "b", -ends.low))
+  ends = finding(run_unpaired(sleep())).interval
+  found = finding(run_unpaired(sleep(), -ends.low))
   expect found.verdict == :inconclusive and not passes_by_eye("{found}")
 }
 
-fn printed_bar(confidence: Confidence) -> F64 {
-  bar_of("{unpaired(sleep(), r => r.value, r => r.group, "a", "b", 3.2, confidence)}")
-}
+fn printed_bar(confidence: Confidence) -> F64 { bar_of("{run_unpaired(sleep(), 3.2, confidence)}") }
 
 expect printed_bar(0.5) == 0.25
 expect printed_bar(0.9545) == 0.02275
@@ -216,12 +208,12 @@ test "the equivalence test's line bears out the verdict by itself" (seed: u32, r
   var rng = random.new(seed)
   records = rows("a", normal_values(edit rng, 8, 100.0, 5.0))
     + rows("b", normal_values(edit rng, 8, 100.0, 5.0))
-  plain = unpaired(records, r => r.value, r => r.group, "a", "b", none, confidence, scale: scale)
+  plain = run_unpaired(records, none, confidence, scale: scale)
   ends = finding(plain).interval
   reach = max(-ends.low, ends.high) * (1.0 + each(0.0, 3e-16, -3e-16, 1e-9, -1e-9, 1e-3, -1e-3))
   margin = if scale == :ratio { reach.exp() } else { reach }
 
-  report = unpaired(records, r => r.value, r => r.group, "a", "b", margin, confidence, scale: scale)
+  report = run_unpaired(records, margin, confidence, scale: scale)
   expect bar_of("{report}") == F64(100 - request.percent) / 200.0
   expect passes_by_eye("{report}") == (finding(report).verdict == :equivalent)
 

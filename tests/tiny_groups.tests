@@ -1,8 +1,8 @@
 // How often Welch's tests err on a group of 2 or 3. These are the rates that README.md warns of.
 
-import groupmeans { anova, unpaired }
 import random
-import ./samples { Row, finding, normal_values, rows }
+import ./calls { finding, run_anova, run_unpaired }
+import ./samples { Row, normal_values, rows }
 
 const trials = 3000
 
@@ -19,7 +19,7 @@ test "Welch's t test calls a tiny group different from its own population too of
   for _ in 0..trials {
     records = rows("a", normal_values(edit rng, size, 0.0, 1.0))
       + rows("b", normal_values(edit rng, 30, 0.0, 1.0))
-    found = finding(unpaired(records, r => r.value, r => r.group, "a", "b"))
+    found = finding(run_unpaired(records))
     if found.verdict == :different { mistakes += 1 }
   }
 
@@ -31,7 +31,7 @@ test "Welch's t test calls a tiny group equivalent too often, if it differs by j
   for _ in 0..trials {
     records = rows("a", normal_values(edit rng, 2, 2.0, 1.0))
       + rows("b", normal_values(edit rng, 30, 0.0, 1.0))
-    found = finding(unpaired(records, r => r.value, r => r.group, "a", "b", margin: 2.0))
+    found = finding(run_unpaired(records, margin: 2.0))
     if found.verdict == :equivalent { mistakes += 1 }
   }
 
@@ -47,7 +47,7 @@ test "Welch's analysis calls tiny groups different from their own population too
       records.append(rows("{at}", normal_values(edit rng, size, 0.0, 1.0)))
     }
 
-    if finding(anova(records, r => r.value, r => r.group)).verdict == :different { mistakes += 1 }
+    if finding(run_anova(records)).verdict == :different { mistakes += 1 }
   }
 
   expect is_about(mistakes, percent)

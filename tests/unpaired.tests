@@ -1,15 +1,12 @@
 // The reference values were worked out from the textbook's formulas with mpmath.
 
-import groupmeans { Comparison, Report, Variances, unpaired }
+import groupmeans { Variances, unpaired }
 import /stats/helpers { is_close }
-import ./samples { Row, explanation, finding, rows, sleep }
-
-fn a_against_b(records: [Row], variances: Variances = :unequal) -> Report<Comparison> {
-  unpaired(records, row => row.value, row => row.group, "a", "b", variances: variances)
-}
+import ./calls { explanation, finding, run_unpaired }
+import ./samples { Row, rows, sleep }
 
 test "Welch's test is the default" {
-  report = unpaired(sleep(), row => row.value, row => row.group, "a", "b")
+  report = run_unpaired(sleep())
   found = finding(report)
   expect report.used == 20 and report.excluded.is_empty()
   expect found.method == :welch and found.verdict == :inconclusive
@@ -24,12 +21,12 @@ test "Welch's test is the default" {
 }
 
 test "Welch's and Student's tests part ways on groups of different sizes" {
-  welch = finding(a_against_b(sleep()[..14]))
+  welch = finding(run_unpaired(sleep()[..14]))
   expect is_close(welch.degrees_of_freedom, 11.8246361582929)
   expect is_close(welch.p_value, 0.745626037676009)
   expect is_close(welch.cohens_d, -0.141194928648141)
 
-  student = finding(a_against_b(sleep()[..14], :equal))
+  student = finding(run_unpaired(sleep()[..14], variances: :equal))
   expect student.method == :student and student.degrees_of_freedom == 12.0
   expect is_close(student.p_value, 0.815393982699241)
   expect is_close(student.interval.high, 1.82908005630056)
@@ -37,11 +34,11 @@ test "Welch's and Student's tests part ways on groups of different sizes" {
 }
 
 test "equivalence is judged by the interval at the chosen confidence" {
-  at_90 = finding(unpaired(sleep(), row => row.value, row => row.group, "a", "b", 3.2, 0.90))
+  at_90 = finding(run_unpaired(sleep(), 3.2, 0.90))
   expect at_90.verdict == :equivalent and is_close(at_90.interval.low, -3.05338149733161)
   expect at_90.equivalence_p_value is some(p) and is_close(p, 0.0363437352805123)
 
-  at_95 = finding(unpaired(sleep(), row => row.value, row => row.group, "a", "b", 3.2))
+  at_95 = finding(run_unpaired(sleep(), 3.2))
   expect at_95.verdict == :inconclusive
 }
 
@@ -53,32 +50,34 @@ test "unusable records are listed, and don't move the result" {
     Row { value: 1.0, group: none },
   ]
 
-  report = a_against_b(copy unusable[..] + sleep())
-  expect report.used == 20 and report.outcome == a_against_b(sleep()).outcome
+  report = run_unpaired(copy unusable[..] + sleep())
+  expect report.used == 20 and report.outcome == run_unpaired(sleep()).outcome
   expect report.excluded.map(item => (item.index, item.reason))
     == [(0, :no_value), (1, :not_finite), (2, :other_group), (3, :no_group)]
 }
 
 test "groups that are too small get an explanation" {
   variances = each(Variances.all)
-  expect explanation(a_against_b([], variances)) == :too_few_values("a", 0)
-  expect explanation(a_against_b(sleep()[..10], variances)) == :too_few_values("b", 0)
-  expect explanation(a_against_b(sleep()[..11], variances)) == :too_few_values("b", 1)
-  expect explanation(a_against_b(sleep()[..12], variances)) is none
+  expect explanation(run_unpaired([], variances: variances)) == :too_few_values("a", 0)
+  expect explanation(run_unpaired(sleep()[..10], variances: variances)) == :too_few_values("b", 0)
+  expect explanation(run_unpaired(sleep()[..11], variances: variances)) == :too_few_values("b", 1)
+  expect explanation(run_unpaired(sleep()[..12], variances: variances)) is none
 }
 
 test "groups that are too constant get an explanation" {
   variances = each(Variances.all)
   steady = rows("a", [0.3, F64(0.3).nextafter(1.0), 0.3])
-  expect explanation(a_against_b(steady + rows("b", [0.0, 0.0]), variances)) == :constant_groups
-  expect explanation(a_against_b(steady + rows("b", [1e-30, 2e-30]), variances)) == :constant_groups
+  expect explanation(run_unpaired(steady + rows("b", [0.0, 0.0]), variances: variances))
+    == :constant_groups
+  expect explanation(run_unpaired(steady + rows("b", [1e-30, 2e-30]), variances: variances))
+    == :constant_groups
 
-  why = explanation(a_against_b(steady + rows("b", [1.0, 2.0]), variances))
+  why = explanation(run_unpaired(steady + rows("b", [1.0, 2.0]), variances: variances))
   expect if variances == :equal { why is none } else { why == :constant_group("a") }
 }
 
 test "a group can't be compared with itself" {
-  report = unpaired(sleep(), row => row.value, row => row.group, "a", "a")
+  report = run_unpaired(sleep(), first: "a", second: "a")
   expect explanation(report) == :too_few_groups(1)
 }
 
@@ -93,12 +92,12 @@ test "records and groups can be of any type, and needn't be optional" {
 
 test "of a group that overflows and one that's too small, the first is explained" {
   (vast, lone) = ([-1.7e308, 1.7e308], [1.0])
-  expect explanation(a_against_b(rows("a", vast) + rows("b", lone))) == :out_of_range
-  expect explanation(a_against_b(rows("a", lone) + rows("b", vast))) == :too_few_values("a", 1)
+  expect explanation(run_unpaired(rows("a", vast) + rows("b", lone))) == :out_of_range
+  expect explanation(run_unpaired(rows("a", lone) + rows("b", vast))) == :too_few_values("a", 1)
 }
 
 test "a caller can judge an interval by another margin, which is a difference unless they say" {
-  ends = finding(a_against_b(sleep())).interval
+  ends = finding(run_unpaired(sleep())).interval
   expect ends.is_inside(3.4) and not ends.is_inside(3.3)
   expect ends.verdict(3.4) == :equivalent and ends.verdict(none) == :inconclusive
 

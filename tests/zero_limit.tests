@@ -1,10 +1,10 @@
 // The limit on comparing by ratio: at most a third of a group's finite values may be zero or less.
 
-import groupmeans { Explanation, Margin, paired, unpaired }
+import groupmeans { Explanation, Margin, Method }
 import random
-import /stats/comparisons { Method }
+import ./calls { explanation, finding, run_paired, run_t_test, run_unpaired }
 import ./plain { Request }
-import ./samples { Row, by_ratio, explanation, finding, rows }
+import ./samples { Row, rows }
 
 fn beside_nine(a: [F64]) -> List<Row> {
   rows("a", a) + rows("b", [97.0, 99.0, 100.0, 101.0, 103.0, 98.0, 102.0, 100.0, 100.0])
@@ -15,7 +15,7 @@ fn mostly_zeros() -> List<Row> {
 }
 
 test "a group that's mostly zeros gets an explanation in place of a verdict" {
-  report = unpaired(mostly_zeros(), r => r.value, r => r.group, "a", "b", 1.25, scale: :ratio)
+  report = run_unpaired(mostly_zeros(), 1.25, scale: :ratio)
   expect "{report}" == """
     No verdict: a has 6 of its 9 values at zero or below, and a test by ratio allows at most a third
       12 records used, 6 excluded
@@ -24,8 +24,7 @@ test "a group that's mostly zeros gets an explanation in place of a verdict" {
 }
 
 test "a paired test of it gets the same explanation, and still drops the zeros' partners" {
-  report =
-    paired(mostly_zeros(), r => r.value, r => r.group, r => r.key, "a", "b", 1.25, scale: :ratio)
+  report = run_paired(mostly_zeros(), 1.25, scale: :ratio)
   expect "{report}" == """
     No verdict: a has 6 of its 9 values at zero or below, and a test by ratio allows at most a third
       6 records used, 12 excluded
@@ -36,52 +35,64 @@ test "a paired test of it gets the same explanation, and still drops the zeros' 
 
 test "the group is named by any test, with or without a margin, and in either place" {
   (first, second) = each(("a", "b"), ("b", "a"))
-  report = by_ratio(each(Method.all), mostly_zeros(), each(none, Margin.of(1.25)), first, second)
+  report = run_t_test(
+    each(Method.all),
+    mostly_zeros(),
+    each(none, Margin.of(1.25)),
+    scale: :ratio,
+    first: first,
+    second: second,
+  )
   expect explanation(report) == :too_many_not_positive("a", 6, 9)
 }
 
 test "a comparison by difference has no limit" {
-  found = finding(unpaired(mostly_zeros(), r => r.value, r => r.group, "a", "b"))
+  found = finding(run_unpaired(mostly_zeros()))
   expect found.verdict == :different and found.p_value.is_near(0.0039471, 5e-8)
 }
 
 test "exactly a third is tested, and only finite values count" {
   var records = beside_nine([0.0, 0.0, -1.0, 98.0, 100.0, 102.0, 99.0, 101.0, 104.0])
-  found = finding(by_ratio(:welch, records, 1.25))
+  found = finding(run_unpaired(records, 1.25, scale: :ratio))
   expect found.verdict == :equivalent
   expect found.difference_text() == "a / b = 1.007, 95% CI [0.9828, 1.031]"
 
   records[8].value = each(none, some(F64.infinity()))
-  expect explanation(by_ratio(:welch, records, 1.25)) == :too_many_not_positive("a", 3, 8)
+  expect explanation(run_unpaired(records, 1.25, scale: :ratio))
+    == :too_many_not_positive("a", 3, 8)
 }
 
 test "if both groups are over, the first is named" {
   records = rows("a", [0.0, 0.0, 1.0, 2.0]) + rows("b", [0.0, 0.0, 3.0, 5.0, -1.0])
   method = each(Method.all)
-  expect explanation(by_ratio(method, records)) == :too_many_not_positive("a", 2, 4)
-  expect explanation(by_ratio(method, records, none, "b", "a")) == :too_many_not_positive("b", 3, 5)
+  expect explanation(run_t_test(method, records, scale: :ratio))
+    == :too_many_not_positive("a", 2, 4)
+  expect explanation(run_t_test(method, records, scale: :ratio, first: "b", second: "a"))
+    == :too_many_not_positive("b", 3, 5)
 }
 
 test "too few groups, values or pairs are explained before the limit" {
-  expect explanation(by_ratio(each(Method.all), mostly_zeros(), none, "a", "a"))
-    == :too_few_groups(1)
+  expect explanation(
+    run_t_test(each(Method.all), mostly_zeros(), scale: :ratio, first: "a", second: "a")
+  ) == :too_few_groups(1)
 
   lone = rows("a", [0.0, -1.0, 3.0]) + rows("b", [2.0, 4.0, 5.0])
-  expect explanation(by_ratio(:welch, lone)) == :too_few_values("a", 1)
-  expect explanation(by_ratio(:paired, lone)) == :too_few_pairs(1)
+  expect explanation(run_unpaired(lone, scale: :ratio)) == :too_few_values("a", 1)
+  expect explanation(run_paired(lone, scale: :ratio)) == :too_few_pairs(1)
 
   beside_lone = rows("a", [0.0, 0.0, 5.0, 6.0]) + rows("b", [2.0])
-  expect explanation(by_ratio(:welch, beside_lone)) == :too_few_values("b", 1)
+  expect explanation(run_unpaired(beside_lone, scale: :ratio)) == :too_few_values("b", 1)
 }
 
 test "the limit is explained before constant values and overflow" {
   flat = rows("a", [0.0, 0.0, 5.0, 5.0])
   expected: Explanation = :too_many_not_positive("a", 2, 4)
-  expect explanation(by_ratio(:welch, flat + rows("b", [2.0, 4.0, 5.0]))) == expected
+  expect explanation(run_unpaired(flat + rows("b", [2.0, 4.0, 5.0]), scale: :ratio)) == expected
 
   method = each(Method.all)
-  expect explanation(by_ratio(method, flat + rows("b", [2.0; 4]))) == expected
-  expect explanation(by_ratio(method, flat + rows("b", [1.0, 1.0, 1e-300, 1e300]))) == expected
+  expect explanation(run_t_test(method, flat + rows("b", [2.0; 4]), scale: :ratio)) == expected
+  expect explanation(run_t_test(method, flat + rows("b", [1.0, 1.0, 1e-300, 1e300]), scale: :ratio))
+    == expected
 }
 
 // A group with `count` values of zero or less, twice as many positive ones and `spare` more, and a
@@ -115,7 +126,7 @@ test "one value decides at the limit, whatever the test, the keys and the order"
     + [Row { value: 0.0, group: none }]
   rng.shuffle(edit records)
 
-  why = explanation(by_ratio(method, records, request.margin(:ratio)))
+  why = explanation(run_t_test(method, records, request.margin(:ratio), scale: :ratio))
   if spare_a == -1 {
     expect why == :too_many_not_positive("a", count_a, 3 * count_a - 1)
   } else if spare_b == -1 {
@@ -127,7 +138,7 @@ test "one value decides at the limit, whatever the test, the keys and the order"
 
 test "counts over a thousand are printed with commas" {
   a = List.filled(1001, 0.0) + List.filled(1000, 1.0) + List.filled(1000, 2.0)
-  expect "{by_ratio(:welch, rows("a", a) + rows("b", [1.0, 2.0, 4.0]))}" == """
+  expect "{run_unpaired(rows("a", a) + rows("b", [1.0, 2.0, 4.0]), scale: :ratio)}" == """
     No verdict: a has 1,001 of its 3,001 values at zero or below, and a test by ratio allows at most a third
       2,003 records used, 1,001 excluded
         1,001 because the value is zero or negative

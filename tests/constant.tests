@@ -2,7 +2,7 @@
 
 import groupmeans { Explanation, Variances }
 import ./calls { explanation, finding, run_anova, run_paired, run_repeated, run_unpaired }
-import ./samples { Row, rows }
+import ./samples { Row, numbered, rows }
 
 // Powers of two, so that scaling by them rounds nothing.
 const units = [1.0, -1.0, F64(1.0).ldexp(-600), F64(-1.0).ldexp(600)]
@@ -70,11 +70,10 @@ test "Fisher's analysis needs one group that varies beside the largest value of 
   if large == varying { return }
 
   for (epsilons, is_constant) in [(10.0, true), (10.001, false)] {
-    var records = List<Row>()
-    for at in 0..4 {
+    records = numbered(List.filled_by(4, at => {
       center = if at == large { 1.0 } else { 0.0 }
-      records.append(rows("{at}", jitter(center, if at == varying { epsilons } else { 0.0 }, 1.0)))
-    }
+      jitter(center, if at == varying { epsilons } else { 0.0 }, 1.0)
+    }))
 
     why = explanation(run_anova(records, variances: :equal))
     expect if is_constant { why == :constant_groups } else { why is none }

@@ -4,7 +4,7 @@ import groupmeans { Variances }
 import /stats/distributions { f_tail }
 import ./calls { explanation, finding, run_anova }
 import ./plain { Request, agree, expect_plain, plain_f_test, plain_mean, plain_unpaired }
-import ./samples { Row, rows }
+import ./samples { numbered }
 
 // A group's first two values differ, so that none is constant.
 data Sample { start: i8, gap: u8, others: List<i8> } where others.size <= 6
@@ -13,12 +13,6 @@ data Samples { first: Sample, second: Sample, others: List<Sample> } where other
 fn Sample.values(self) -> List<F64> {
   start = F64(@start)
   @others.map(n => F64(n)) + [start, start + 1.0 + F64(@gap)]
-}
-
-fn records_of(groups: [List<F64>]) -> List<Row> {
-  var records = List<Row>()
-  for at, values in groups { records.append(rows("{at}", values)) }
-  records
 }
 
 // Every size from 2 to 8 divides 840.
@@ -33,14 +27,14 @@ test "every number of an analysis agrees with the plain formulas" (
 ) {
   var groups = (samples.others + [samples.first, samples.second]).map(sample => sample.values())
   if variances == :unequal and are_too_small_for_welch(groups) {
-    refused = run_anova(records_of(groups))
+    refused = run_anova(numbered(groups))
     expect explanation(refused) == :groups_too_small(groups.size)
 
     // With each value twice, they're inside the limit, and have numbers to check.
     groups = groups.map(values => values + values)
   }
 
-  records = records_of(groups)
+  records = numbered(groups)
   (margin, confidence) = (request.margin(), request.confidence())
   found = finding(run_anova(records, margin, confidence, variances))
 

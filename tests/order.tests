@@ -4,17 +4,14 @@ import groupmeans { Margin, Variances }
 import random
 import ./calls { explanation, run_anova, run_paired, run_repeated, run_unpaired }
 import ./plain { agree }
-import ./samples { Row, rows }
+import ./samples { Row, numbered }
 
 // Two to six groups of a few small scores. Their means often tie, and their spreads and sizes too.
 fn scores(edit rng: random.Rng) -> List<Row> {
-  var records = List<Row>()
-  for group in 0..2 + rng.below(5) {
+  numbered(List.filled_by(2 + rng.below(5), _ => {
     others = List.filled_by(rng.below(3), _ => F64(rng.below(5)))
-    records.append(rows("{group}", others + [F64(rng.below(2)), F64(3 + rng.below(2))]))
-  }
-
-  records
+    others + [F64(rng.below(2)), F64(3 + rng.below(2))]
+  }))
 }
 
 fn expect_alike(records: [Row], shuffled: [Row], margin: Margin?, variances: Variances) {
@@ -41,11 +38,9 @@ test "the order of the records changes no outcome" (seed: u32, variances: Varian
 }
 
 test "the order of the records changes no repeated-measures analysis" (seed: u32) {
-  var rng = random.new(seed), records = List<Row>()
-  for group in 0..2 + rng.below(5) {
-    records.append(rows("{group}", List.filled_by(5, _ => F64(rng.below(4)) / 10.0)))
-  }
-
+  var rng = random.new(seed)
+  groups = List.filled_by(2 + rng.below(5), _ => List.filled_by(5, _ => F64(rng.below(4)) / 10.0))
+  var records = numbered(groups)
   margin = Margin.of(F64(rng.below(10)) / 10.0)
   before = run_repeated(records, margin).outcome
   rng.shuffle(edit records)
@@ -60,13 +55,14 @@ test "the order of the records changes no repeated-measures analysis" (seed: u32
 // The widest pair is steady, so it's the groups between them that decide. The last spread's
 // intervals overflow.
 test "a margin never costs an analysis its verdict" (seed: u32, variances: Variances) {
-  var rng = random.new(seed), records = rows("0", [-1.0, 0.0, 1.0]) + rows("1", [3.0, 4.0, 5.0])
+  var rng = random.new(seed), groups: List<List<F64>> = [[-1.0, 0.0, 1.0], [3.0, 4.0, 5.0]]
   spreads = [0.5, 100.0, 1e300, 5e307]
-  for group in 2..3 + rng.below(4) {
+  for _ in 0..1 + rng.below(4) {
     spread = spreads[rng.below(spreads.size)]
-    records.append(rows("{group}", [-spread, spread, 6.0]))
+    groups.push([-spread, spread, 6.0])
   }
 
+  records = numbered(groups)
   var shuffled = copy records
   rng.shuffle(edit shuffled)
   margin = each(100.0, 1e305)

@@ -5,7 +5,7 @@ import random
 import /stats/distributions { t_two_tails }
 import ./calls { finding, run_anova, run_paired, run_repeated, run_unpaired }
 import ./plain { agree, plain_mean, plain_variance }
-import ./samples { Row, normal_values, rows }
+import ./samples { Row, normal_values, numbered, rows }
 
 // One subject's value in each of three groups.
 data Subject { a: i8, b: i8, c: i8 }
@@ -245,14 +245,11 @@ test "the ends of floating point give sound numbers or an explanation" {
 test "the ends of confidence give sound intervals, however many groups share it" {
   (variances, count) = (each(Variances.all), each(2, 3, 500))
   confidence = each(0.5, F64(1.0).nextafter(0.0))
-  var records = rows("wide", [-1e6, 3e6])
 
   // Welch's analysis only takes 500 groups if the others are this large.
   size = if variances == :unequal and count == 500 { 45 } else { 2 }
-  for at in 1..count {
-    records.append(rows("{at}", List.filled_by(size, i => F64(at + i % 2))))
-  }
-
+  others = List.filled_by(count - 1, at => List.filled_by(size, i => F64(at + 1 + i % 2)))
+  records = rows("wide", [-1e6, 3e6]) + numbered(others)
   report = run_anova(records, 1.0, confidence, variances)
   widest = finding(report).widest
   expect_sound(widest)
@@ -291,11 +288,7 @@ test "in 1,000 experiments on six groups, all 15 intervals hold as often as the 
   variances = each(Variances.all)
   var rng = random.new(1936), missed = 0
   for _ in 0..1000 {
-    var records = List<Row>()
-    for at in 0..6 {
-      records.append(rows("{at}", normal_values(edit rng, 6 + at, 1.0, 2.0)))
-    }
-
+    records = numbered(List.filled_by(6, at => normal_values(edit rng, 6 + at, 1.0, 2.0)))
     analysis = finding(run_anova(records, variances: variances))
     if analysis.pairs().any(pair => pair.verdict == :different) { missed += 1 }
   }
@@ -310,11 +303,7 @@ test "alike groups of one size are seldom called different, however many and sma
   (count, size) = (each(6, 10, 18, 40), each(2, 3, 4, 6, 10))
   var rng = random.new(1951), falsely_different = 0
   for _ in 0..200 {
-    var records = List<Row>()
-    for at in 0..count {
-      records.append(rows("{at}", normal_values(edit rng, size, 50.0, 10.0)))
-    }
-
+    records = numbered(List.filled_by(count, _ => normal_values(edit rng, size, 50.0, 10.0)))
     outcome = run_anova(records).outcome
     if outcome is :tested(analysis) and analysis.verdict == :different { falsely_different += 1 }
   }
@@ -327,13 +316,13 @@ test "alike groups of one size are seldom called different, however many and sma
 test "in 1,000 experiments on drifting patients, mistakes are about as rare as the confidence says" {
   var rng = random.new(1959), falsely_different = 0, missed = 0
   for _ in 0..1000 {
-    var records = List<Row>(), levels = normal_values(edit rng, 12, 140.0, 15.0)
-    for visit in 0..10 {
+    var groups = List<List<F64>>(), levels = normal_values(edit rng, 12, 140.0, 15.0)
+    for _ in 0..10 {
       for at, step in normal_values(edit rng, 12, 0.0, 3.0) { levels[at] += step }
-      records.append(rows("{visit}", levels))
+      groups.push(levels)
     }
 
-    found = finding(run_repeated(records))
+    found = finding(run_repeated(numbered(groups)))
     if found.verdict == :different { falsely_different += 1 }
     if found.pairs().any(pair => pair.verdict == :different) { missed += 1 }
   }

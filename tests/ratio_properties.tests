@@ -2,6 +2,7 @@
 
 import groupmeans { Comparison, Margin, Method }
 import random
+import ./by_eye { verdict_by_eye }
 import ./calls { explanation, finding, run_paired, run_t_test, run_unpaired }
 import ./plain { Request, agree }
 import ./samples { Row, normal_values, rows }
@@ -120,13 +121,7 @@ test "the printed interval bears out the verdict" (subjects: List<(u8, u8)>) {
   margin = reach * each(1.0 - 1e-6, 1.0, 1.0 + 1e-6)
 
   found = finding(run_t_test(method, records, margin, scale: :ratio))
-  printed = found.difference_text().split('[').get(1) else panic("the interval is in brackets")
-  ends = printed.trim_suffix("]").split_text(", ").filter_map(end => end.to_float())
-  if 1.0 / margin < ends[0] and ends[1] < margin {
-    expect found.verdict == :equivalent
-  } else {
-    expect found.verdict == if ends[0] <= 1.0 <= ends[1] { :inconclusive } else { :different }
-  }
+  expect verdict_by_eye(found.difference_text(), margin, :ratio) == found.verdict
 }
 
 // The true ratio is on a limit of the margin, so every verdict of equivalence is a mistake. Each

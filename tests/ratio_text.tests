@@ -2,8 +2,9 @@
 
 import groupmeans { Margin, Method }
 import random
+import ./by_eye { number_in, printed_interval, verdict_by_eye }
 import ./calls { finding, run_paired, run_t_test, run_unpaired }
-import ./samples { Row, number_in, rows }
+import ./samples { Row, rows }
 
 test "a ratio near 1 is printed inside its interval" {
   records =
@@ -67,15 +68,9 @@ test "a printed ratio is inside its printed interval, which bears out the verdic
     run_t_test(method, close_to(each(1.0, factor, 1.0 / factor), seed), margin, scale: :ratio)
   )
   text = found.difference_text()
-  interval = text.cut_text("CI ").1 else panic("the text has no interval")
-  ratio = number_in(text, " = ", ",")
-  (low, high) = (number_in(interval, "[", ","), number_in(interval, ", ", "]"))
-  expect low <= ratio <= high
-  if margin is not none and 1.0 / factor < low and high < factor {
-    expect found.verdict == :equivalent
-  } else {
-    expect found.verdict == if low <= 1.0 <= high { :inconclusive } else { :different }
-  }
+  (ratio, printed) = (number_in(text, " = ", ","), printed_interval(text))
+  expect printed.low <= ratio <= printed.high
+  expect verdict_by_eye(text, margin, :ratio) == found.verdict
 
   // All three have the same number of digits, and no more than the ends need.
   ends = found.ratio_interval else panic("a comparison by ratio has the ratio's interval")
@@ -88,7 +83,8 @@ test "a printed ratio is inside its printed interval, which bears out the verdic
   }
 
   expect found.ratio is some(full) and ratio == plain_round(full, precision)
-  expect low == plain_round(ends.low, precision) and high == plain_round(ends.high, precision)
+  expect printed.low == plain_round(ends.low, precision)
+  expect printed.high == plain_round(ends.high, precision)
 }
 
 test "a group that varies never prints an SD of 1, and its mean has as many digits" (seed: u32) {

@@ -1,13 +1,9 @@
-// The owner's cases, whose numbers are rounded to five digits, and the edges of their rules.
+// Repeated-measures analysis, on worked examples and at the edges of its rules. The reference
+// values are rounded to five digits.
 
 import groupmeans { Comparison, Margin, Reason, RepeatedAnalysis, Report, repeated }
 import ./calls { explanation, finding, run_anova, run_repeated }
 import ./samples { Row, later_visits, rows, sleep, visits }
-
-// The cases number their subjects from 1, and `rows` does from 0.
-fn record(group: Text?, subject: Int?, value: F64?) -> Row {
-  Row { value, group, key: subject.map(number => number - 1) }
-}
 
 fn rounds_to(actual: F64, expected: F64) -> Bool {
   actual.is_near(expected, 0.5e-4 * F64(10.0).pow(expected.abs().log10().floor()))
@@ -60,15 +56,15 @@ test "one missing value takes its subject out of every group and pair" {
 test "each stray record gets the first reason that applies" {
   report = run_repeated(
     visits() + [
-      record("b", 1, 141.0),
-      record("b", 2, none),
-      record("a", none, 150.0),
-      record(none, 3, 150.0),
-      record("a", 7, 150.0),
-      record("a", 7, 151.0),
-      record("a", 8, 150.0),
-      record("b", 8, 149.0),
-      record("c", 8, F64.nan()),
+      Row { group: "b", key: 0, value: 141.0 },
+      Row { group: "b", key: 1, value: none },
+      Row { group: "a", key: none, value: 150.0 },
+      Row { group: none, key: 2, value: 150.0 },
+      Row { group: "a", key: 6, value: 150.0 },
+      Row { group: "a", key: 6, value: 151.0 },
+      Row { group: "a", key: 7, value: 150.0 },
+      Row { group: "b", key: 7, value: 149.0 },
+      Row { group: "c", key: 7, value: F64.nan() },
     ]
   )
 
@@ -119,10 +115,10 @@ test "a constant group is fine, and the F test decides even if no pair differs" 
 }
 
 test "a group that few subjects have is never dropped" {
-  one = run_repeated(visits() + [record("d", 1, 130.0)])
+  one = run_repeated(visits() + [Row { group: "d", key: 0, value: 130.0 }])
   expect explanation(one) == :too_few_subjects(1, 4) and one.used == 4 and one.excluded.size == 15
 
-  empty = run_repeated(visits() + [record("d", 1, none)])
+  empty = run_repeated(visits() + [Row { group: "d", key: 0, value: none }])
   expect explanation(empty) == :too_few_subjects(0, 4) and empty.used == 0
 }
 

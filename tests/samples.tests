@@ -4,9 +4,16 @@ import random
 
 pub data Row { value: F64?, group: Text?, key: Int? = none }
 
-// Each value's key is its position.
+// Each value's key is its position, from 0.
 pub fn rows(group: Str, values: [F64]) -> List<Row> {
   List.filled_by(values.size, at => Row { value: values[at], group, key: at })
+}
+
+// Each group's name is its position, from "0".
+pub fn numbered(groups: [List<F64>]) -> List<Row> {
+  var records = List<Row>()
+  for at, values in groups { records.append(rows("{at}", values)) }
+  records
 }
 
 // Extra hours of sleep that ten patients got from each of two drugs (Student, 1908).
@@ -41,10 +48,4 @@ pub fn normal_values(edit rng: random.Rng, count: Int, mean: F64, deviation: F64
     radius = (-2.0 * (1.0 - rng.float()).ln()).sqrt()
     mean + deviation * radius * F64(360.0 * rng.float()).to_radians().cos()
   })
-}
-
-// Reads the number that stands between the first `before` and the next `after`.
-pub fn number_in(text: Str, before: Str, after: Str) -> F64 {
-  rest = text.cut_text(before).1 else panic("the text has no {before}")
-  rest.cut_text(after).0.to_float() else panic("no number follows {before}")
 }

@@ -4,21 +4,15 @@ import groupmeans { Variances }
 import random
 import ./calls { explanation, finding, run_anova }
 import ./plain { Request }
-import ./samples { Row, rows }
+import ./samples { Row, numbered, rows }
 
-fn named_in_order(groups: [List<F64>]) -> List<Row> {
-  var records = List<Row>()
-  for at, values in groups { records.append(rows("g{at + 1}", values)) }
-  records
-}
-
-// Group gi of size n holds i, i + 1, ..., i + n - 1.
+// Each group counts up in ones. The first starts at 1, the second at 2, and so on.
 fn ladder(sizes: [Int]) -> List<Row> {
-  named_in_order(List.filled_by(sizes.size, at => List.filled_by(sizes[at], i => F64(at + 1 + i))))
+  numbered(List.filled_by(sizes.size, at => List.filled_by(sizes[at], i => F64(at + 1 + i))))
 }
 
 fn from_one_population() -> List<Row> {
-  named_in_order([
+  numbered([
     [40.0, 59.0, 47.0],
     [62.0, 52.0, 42.0],
     [47.0, 33.0, 65.0],
@@ -57,8 +51,8 @@ test "the limit starts at seven groups" {
 }
 
 test "too few values and constant groups are explained before the limit" {
-  expect explanation(run_anova(ladder([2; 6]) + rows("g7", [7.0, 7.0]))) == :constant_group("g7")
-  expect explanation(run_anova(ladder([2; 6]) + rows("g7", [7.0]))) == :too_few_values("g7", 1)
+  expect explanation(run_anova(ladder([2; 6]) + rows("6", [7.0, 7.0]))) == :constant_group("6")
+  expect explanation(run_anova(ladder([2; 6]) + rows("6", [7.0]))) == :too_few_values("6", 1)
 
   flat = ladder([2; 7]).map(row => Row { ..row, value: 1.0 })
   expect explanation(run_anova(flat)) == :constant_groups
@@ -123,7 +117,7 @@ test "one usable value decides at the limit, whatever the options and the order"
   (at, change) = (rng.below(sizes.size), each(-1, 0, 1))
   sizes[at] += change
 
-  name = "g{at + 1}"
+  name = "{at}"
   var records = ladder(sizes) + [Row { value: none, group: name }, Row { value: 1.0, group: none }]
   rng.shuffle(edit records)
 
@@ -141,8 +135,7 @@ test "one usable value decides at the limit, whatever the options and the order"
 test "the limit is explained before an overflow, unless that's of a group's own deviation" {
   vast: List<F64> = [-5e307, 5e307]
   six = List.filled(6, vast)
-  expect explanation(run_anova(named_in_order(six))) == :out_of_range
-  expect explanation(run_anova(named_in_order(six + [vast]))) == :groups_too_small(7)
-  expect explanation(run_anova(named_in_order(six) + rows("last", [-1.7e308, 1.7e308])))
-    == :out_of_range
+  expect explanation(run_anova(numbered(six))) == :out_of_range
+  expect explanation(run_anova(numbered(six + [vast]))) == :groups_too_small(7)
+  expect explanation(run_anova(numbered(six) + rows("6", [-1.7e308, 1.7e308]))) == :out_of_range
 }

@@ -1,8 +1,9 @@
-import groupmeans { Confidence, Explanation, Margin, Scale, Verdict }
+import groupmeans { Confidence, Explanation, Margin, Scale }
 import random
+import ./by_eye { number_in, verdict_by_eye }
 import ./calls { finding, run_anova, run_paired, run_repeated, run_unpaired }
 import ./plain { Request }
-import ./samples { Row, later_visits, normal_values, number_in, plants, rows, sleep, visits }
+import ./samples { Row, later_visits, normal_values, plants, rows, sleep, visits }
 
 test "a comparison prints its verdict, its evidence and what became of the records" {
   records = sleep() + [Row { value: none, group: "a" }, Row { value: 1.0, group: "b", key: 99 }]
@@ -143,14 +144,6 @@ test "the printed confidence is the one that was given, and is under 100%" (step
   expect percent < 100.0 and percent.is_near(100.0 * confidence, 1e-12)
 }
 
-// What README.md's table makes of a printed interval.
-fn verdict_by_eye(text: Str, margin: Margin?) -> Verdict {
-  interval = text.cut_text("CI ").1 else panic("the text has no interval")
-  (low, high) = (number_in(interval, "[", ","), number_in(interval, ", ", "]"))
-  if margin is some(limit) and -limit < low and high < limit { return :equivalent }
-  if low > 0.0 or high < 0.0 { :different } else { :inconclusive }
-}
-
 fn bar_of(text: Str) -> F64 { number_in(text, "(equivalence needs under ", ")") }
 
 // What a reader makes of the equivalence test's line alone.
@@ -169,14 +162,14 @@ test "a reader gets the same verdict from the printed numbers" (tail: List<i8>, 
 
   found = finding(run_unpaired(records, margin))
   text = "{found}\n"
-  expect verdict_by_eye(text, margin) == found.verdict
+  expect verdict_by_eye(text, margin, :difference) == found.verdict
   expect (number_in(text, ", p = ", "\n") < 0.05) == (found.p_value < 0.05)
   if margin is not none {
     expect bar_of(text) == 0.025 and passes_by_eye(text) == (found.verdict == :equivalent)
   }
 
   analysis = finding(run_anova(records, margin))
-  expect verdict_by_eye("{analysis}", margin) == analysis.widest.verdict
+  expect verdict_by_eye("{analysis}", margin, :difference) == analysis.widest.verdict
   expect (number_in("{analysis}", ", p = ", "\n") < 0.05) == (analysis.f_test.p_value < 0.05)
 }
 

@@ -2,7 +2,7 @@
 
 import random
 import ./calls { finding, run_anova, run_unpaired }
-import ./samples { Row, normal_values, rows }
+import ./samples { normal_values, numbered, rows }
 
 const trials = 3000
 
@@ -42,11 +42,8 @@ test "Welch's analysis calls tiny groups different from their own population too
   (large, percent) = each((30, 20.4), (100, 23.9))
   var rng = random.new(1947), mistakes = 0
   for _ in 0..trials {
-    var records = List<Row>()
-    for at, size in [2, 2, 2, large, large, large] {
-      records.append(rows("{at}", normal_values(edit rng, size, 0.0, 1.0)))
-    }
-
+    sizes = [2, 2, 2, large, large, large]
+    records = numbered(sizes.map(size => normal_values(edit rng, size, 0.0, 1.0)))
     if finding(run_anova(records)).verdict == :different { mistakes += 1 }
   }
 

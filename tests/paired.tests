@@ -3,6 +3,7 @@
 import groupmeans { paired }
 import /stats/helpers { is_close }
 import ./calls { explanation, finding, run_paired }
+import ./plain { Request, expect_plain, plain_paired, plain_variance }
 import ./samples { Row, rows, sleep }
 
 test "pairing finds the difference that the unpaired test misses" {
@@ -121,4 +122,14 @@ test "two pairs among stray records print a Hedges' g of 0, and a count for each
         1 because the pairing key is missing
         3 because the key is on several usable records of one group
     """
+}
+
+test "the paired test agrees with the plain formula" (pairs: List<(i8, i8)>, request: Request) {
+  records = rows("a", pairs.map(pair => F64(pair.0))) + rows("b", pairs.map(pair => F64(pair.1)))
+  changes = pairs.map(pair => F64(pair.0) - F64(pair.1))
+  outcome = run_paired(records, request.margin(), request.confidence()).outcome
+  expect (outcome is :tested(_)) == (changes.size >= 2 and plain_variance(changes) > 0.0)
+
+  :tested(found) = outcome else return
+  expect_plain(found, plain_paired(changes), request)
 }

@@ -3,6 +3,7 @@
 import groupmeans { Variances, unpaired }
 import /stats/helpers { is_close }
 import ./calls { explanation, finding, run_unpaired }
+import ./plain { Request, expect_plain, plain_unpaired, plain_variance }
 import ./samples { Row, rows, sleep }
 
 test "Welch's test is the default" {
@@ -104,4 +105,22 @@ test "a caller can judge an interval by another margin, which is a difference un
   ratios = groupmeans.Interval { low: 0.7, high: 0.9 }
   expect ratios.is_inside(1.5, :ratio) and not ratios.is_inside(1.25, :ratio)
   expect ratios.verdict(1.25, :ratio) == :different and ratios.verdict(1.25) == :equivalent
+}
+
+test "unpaired tests agree with the plain formulas" (
+  first: List<i8>,
+  second: List<i8>,
+  variances: Variances,
+  request: Request,
+) {
+  (a, b) = (first.map(n => F64(n)), second.map(n => F64(n)))
+  records = rows("a", a) + rows("b", b)
+  outcome = run_unpaired(records, request.margin(), request.confidence(), variances).outcome
+  must_vary = if variances == :equal { 1 } else { 2 }
+  is_testable =
+    min(a.size, b.size) >= 2 and [a, b].count(values => plain_variance(values) > 0.0) >= must_vary
+  expect (outcome is :tested(_)) == is_testable
+
+  :tested(found) = outcome else return
+  expect_plain(found, plain_unpaired([a, b], 0, 1, variances), request)
 }

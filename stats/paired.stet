@@ -45,11 +45,14 @@ pub fn compare_pairs(screening: Screening, matching: Matching, criteria: Criteri
   first = summarize(screening.names[0], firsts, scale)
   second = summarize(screening.names[1], seconds, scale)
   deviation = deviation_of_changes(first, second, firsts, seconds) else fail constant_changes(scale)
+  spec magnitude = max(first.magnitude, second.magnitude)
 
   // A deviation that exceeds the rounding of the larger group exceeds that of each.
-  spec magnitude = max(first.magnitude, second.magnitude)
-  proof smaller_values_round_less(deviation, magnitude, first.magnitude)
-  proof smaller_values_round_less(deviation, magnitude, second.magnitude)
+  proof {
+    smaller_values_round_less(deviation, magnitude, first.magnitude)
+    smaller_values_round_less(deviation, magnitude, second.magnitude)
+  }
+
   compare(first, second, paired_estimate(first, second, deviation), criteria)
 }
 

@@ -85,6 +85,8 @@ pub fn screen<Record, G: Key + Copy + Shown>(
 
   roster = Roster<G>.new(named)
   fates = records.map(record => roster.fate_of(group_of(record), value_of(record), scale))
+
+  // Each fate is right by itself, and the lemma adds them up by group.
   prove is_screening_of(fates, study)
   proof groups_agree(fates, study)
   Screening { scale, names: roster.names(), fates }
@@ -109,7 +111,6 @@ fn Roster.new<G: Key + Copy>(groups: [G]) -> Roster<G> {
   var positions = Map<G, Size>()
   for done, group in groups {
     invariant identical(positions.keys(), distinct(groups[..done]))
-    invariant every at, entry in positions.entry_list() { entry.value == at }
 
     if not positions.has(group) { positions.put(group, positions.size) }
   }

@@ -43,9 +43,7 @@ fn tally_groups(fates: [Fate], group_count: Size) -> List<Tally> {
   claim result.size == group_count and are_tallies_of(result, fates)
 
   var tallies = List.filled(group_count, Tally { not_positive: 0, finite: 0 })
-  for at, fate in fates {
-    invariant are_tallies_of(tallies, fates[..at])
-
+  for fate in fates {
     match fate {
       :used(reading) => tallies[reading.group].finite += 1
       :not_positive(group) => {

@@ -52,7 +52,9 @@ fn are_all_equivalent(family: Family<Groups>) -> Bool {
 
   for first in 0..family.group_count() {
     for second in first + 1..family.group_count() {
-      if not family.is_equivalent(first, second) { return false }
+      // An interval that overflows is wider than any margin.
+      pair = family.pair(first, second) catch _ { return false }
+      if pair.verdict != :equivalent { return false }
     }
   }
 

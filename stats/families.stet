@@ -95,15 +95,15 @@ pub fn Family.pair(self, first: Size, second: Size) -> Comparison {
   @tested.compare(first, second, @criteria)
 }
 
-// A pair whose interval overflows isn't, since that's wider than any margin.
-pub fn Family.is_equivalent(self, first: Size, second: Size) -> Bool {
-  (@pair(first, second).verdict == :equivalent) catch _ { false }
+pub spec fn Family.all_pairs_are_equivalent(self) -> Bool {
+  every first in 0..@tested.groups().size {
+    every second in first + 1..@tested.groups().size { @is_equivalent(first, second) }
+  }
 }
 
-pub spec fn Family.all_pairs_are_equivalent(self) -> Bool {
-  every first in 0..@group_count() {
-    every second in first + 1..@group_count() { @is_equivalent(first, second) }
-  }
+// Only claims use this, so that they share no slip with the analyses' own loops.
+fn Family.is_equivalent(self, first: Size, second: Size) -> Bool {
+  (@tested.compare(first, second, @criteria).verdict == :equivalent) catch _ { false }
 }
 
 // Every group against each later one. It fails if any of them is out of range.

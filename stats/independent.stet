@@ -5,8 +5,7 @@ import ./comparisons { Comparison, Criteria, Estimate, Spread, compare }
 import ./explanations { Explanation, past_floats }
 import ./families { Comparable }
 import ./rules {
-  exceeds_rounding, is_past_welch_limit, smaller_values_round_less, suits_scale, varies,
-  varies_beyond_rounding,
+  exceeds_rounding, is_past_welch_limit, smaller_values_round_less, varies, varies_beyond_rounding,
 }
 import ./screening { Screening, count_used, values_by_group, values_in }
 import ./summaries { Summary, summarize }

@@ -30,7 +30,7 @@ pub type Fate =
   | excluded(Reason)    // Excluded for any other reason.
 
 // Why the record is excluded, if it is.
-pub fn Fate.reason(self) -> Reason? {
+pub spec fn Fate.reason(self) -> Reason? {
   match self {
     :used(_) => none
     :not_positive(_) => Reason.not_positive
@@ -164,7 +164,11 @@ pub fn exclusions(fates: [Fate]) -> List<Exclusion> {
 
   var excluded = List<Exclusion>()
   for index, fate in fates {
-    if fate.reason() is some(reason) { excluded.push(Exclusion { index, reason }) }
+    match fate {
+      :used(_) => {}
+      :not_positive(_) => excluded.push(Exclusion { index, reason: :not_positive })
+      :excluded(reason) => excluded.push(Exclusion { index, reason })
+    }
   }
 
   excluded
